@@ -1,0 +1,5 @@
+# Courtside Scorer's Practice
+A drill for basketball statisticians, in the terminal.
+
+    stet build -o courtside
+    ./courtside
