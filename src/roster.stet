@@ -29,7 +29,7 @@ pub fn Team.players(self) -> List<Player> {
 
 pub data Member { number: Int, name: Text }
 
-pub type Roster { members: Map<Player, Member> }
+pub data Roster { members: Map<Player, Member> }
 
 const surnames: List<Text> = [
   "Abbott", "Baptiste", "Chen", "Delgado", "Eriksen", "Farah", "Gallo", "Haddad", "Ito", "Jensen",

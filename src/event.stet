@@ -1,0 +1,29 @@
+// The things that a scorer records.
+import ./roster { Player, Roster }
+
+pub table Shot | points: Int | noun: Str {
+  free_throw   | 1           | "a free throw"
+  two          | 2           | "a two"
+  three        | 3           | "a three"
+}
+
+// `leaves` is a substitution, and holds the teammate who comes on.
+pub type Action = makes(Shot) | misses(Shot) | rebounds | fouls | leaves(roster.Seat)
+
+pub data Event { player: Player, action: Action }
+
+// The player who comes on, if this is a substitution.
+pub fn Event.substitute(self) -> Player? {
+  if @action is :leaves(seat) { Player { team: @player.team, seat } } else { none }
+}
+
+pub fn Event.describe(self, teams: Roster) -> Text {
+  who = teams.mention(@player)
+  match @action {
+    :makes(shot) => "{who} makes {shot.noun}"
+    :misses(shot) => "{who} misses {shot.noun}"
+    :rebounds => "{who} rebounds"
+    :fouls => "{who} fouls"
+    :leaves(seat) => "{who} goes off for {teams.mention(Player { team: @player.team, seat })}"
+  }
+}
