@@ -1,6 +1,9 @@
 // What the tests of several modules share.
 import random
+import ./code
+import ./event { Event }
 import ./roster { Member, Player, Roster, Seat, Team }
+import ./scorebook { Entry, Scorebook }
 
 pub fn home(seat: Seat) -> Player { Player { team: :home, seat } }
 pub fn visitor(seat: Seat) -> Player { Player { team: :visitors, seat } }
@@ -20,4 +23,22 @@ pub fn sample_teams() -> Roster {
   }
 
   Roster { members }
+}
+
+pub fn coded(text: Str) -> Event {
+  code.parse(sample_teams(), text) catch _ { panic("a bad code") }
+}
+
+// Each word is a code and its time, as in "h10+2@0 v11r@3".
+pub fn book_of(words: Str) -> Scorebook {
+  var book = Scorebook.new()
+  for word in words.words() {
+    (text, at) = word.cut('@')
+    _ = book.add(Entry {
+      event: coded(text),
+      at: Size((at else "0").to_int() else panic("a bad time")),
+    })
+  }
+
+  book
 }

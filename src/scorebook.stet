@@ -1,0 +1,69 @@
+// The scorer's event log. It stores no totals, so they can't fall behind a correction.
+import ./event { Event }
+import ./roster { Team }
+import ./stats { Cell }
+
+pub data Entry {
+  event: Event,
+  // The position of the line that was being narrated when this was entered, or that it was put
+  // beside in a break. It's only a time, and says nothing about what that line was.
+  at: Size,
+  is_correction: Bool = false,
+}
+
+pub type Scorebook { pub readonly entries: List<Entry> = [] }
+  claim is_in_order(@entries)
+
+pub spec fn is_in_order(entries: [Entry]) -> Bool {
+  every later in 0..entries.size {
+    every earlier in 0..later { entries[earlier].at <= entries[later].at }
+  }
+}
+
+pub fn Scorebook.new() -> Scorebook { Scorebook {} }
+
+pub fn Scorebook.total(self, cell: Cell) -> Int { @entries.sum(entry => cell.amount(entry.event)) }
+
+pub fn Scorebook.score(self, team: Team) -> Int {
+  team.players().sum(player => @total(Cell { player, stat: :points }))
+}
+
+// Adds an entry after all the others of its time, and returns its position.
+pub fn Scorebook.add(edit self, entry: Entry) -> Size {
+  claim result <= (old @entries).size
+  claim @entries == (old @entries)[..result] + [entry] + (old @entries)[result..]
+  claim if (old @entries).all(other => other.at <= entry.at) { @entries == old @entries + [entry] }
+
+  index = @entries.find_where(other => other.at > entry.at) else @entries.size
+  @entries.insert(index, entry)
+  index
+}
+
+// Adds a correction just before the entry at `index`, at the same time.
+pub fn Scorebook.insert(edit self, index: Size, event: Event) {
+  require index < @entries.size
+  claim every cell: Cell { @total(cell) == (old self).total(cell) + cell.amount(event) }
+
+  @entries.insert(index, Entry { event, at: @entries[index].at, is_correction: true })
+}
+
+pub fn Scorebook.correct(edit self, index: Size, event: Event) {
+  require index < @entries.size
+  claim every cell: Cell {
+    @total(cell)
+      == (old self).total(cell) - cell.amount((old @entries)[index].event) + cell.amount(event)
+  }
+
+  // Typing the same code again isn't a correction, and mustn't cost an entry its live credit.
+  if @entries[index].event == event { return }
+  @entries[index] = Entry { event, at: @entries[index].at, is_correction: true }
+}
+
+pub fn Scorebook.remove(edit self, index: Size) {
+  require index < @entries.size
+  claim every cell: Cell {
+    @total(cell) == (old self).total(cell) - cell.amount((old @entries)[index].event)
+  }
+
+  _ = @entries.remove(index)
+}

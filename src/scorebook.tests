@@ -1,0 +1,37 @@
+import ./helpers { book_of, coded, home }
+import ./stats { Stat }
+
+fn line_of(book: Scorebook, player: roster.Player) -> List<Int> {
+  Stat.all.map(stat => book.total(Cell { player, stat }))
+}
+
+test "each kind of entry reaches its own columns" {
+  book =
+    book_of("h10+2 h10-2 h10-2 h10+3 h10+3 h10-3 h10-3 h10+1 h10-1 h10r h10f h10f h10s15 v10+2")
+  expect line_of(book, home(0)) == [9, 1, 3, 2, 4, 1, 2, 1, 2]
+  expect line_of(book, home(5)) == [0, 0, 0, 0, 0, 0, 0, 0, 0]
+  expect book.score(:home) == 9 and book.score(:visitors) == 2
+}
+
+test "the totals follow each correction to an earlier play" {
+  var book = book_of("h10+2@1 v10+3@5")
+  book.correct(0, coded("h11+3"))
+  expect line_of(book, home(0))[0] == 0 and line_of(book, home(1))[0] == 3
+  book.insert(0, coded("h11+1"))
+  expect book.score(:home) == 4
+  book.remove(2)
+  expect book.score(:visitors) == 0
+  expect book.entries.map(entry => (entry.at, entry.is_correction)) == [(1, true), (1, true)]
+}
+
+test "an entry goes after the others of its time" {
+  var book = book_of("h10r@1 h11r@3 h12r@5")
+  expect book.add(Entry { event: coded("h13r"), at: 3 }) == 2
+  expect book.add(Entry { event: coded("h14r"), at: 0 }) == 0
+}
+
+test "retyping the same code changes nothing" {
+  var book = book_of("h10+2@1")
+  book.correct(0, coded("h10+2"))
+  expect not book.entries[0].is_correction
+}

@@ -1,0 +1,50 @@
+// What each event adds to the box score.
+import ./event { Action, Event }
+import ./roster { Player }
+
+pub table Stat      | title: Str {
+  points            | "points"
+  twos_made         | "twos made"
+  twos_tried        | "twos attempted"
+  threes_made       | "threes made"
+  threes_tried      | "threes attempted"
+  free_throws_made  | "free throws made"
+  free_throws_tried | "free throws attempted"
+  rebounds          | "rebounds"
+  fouls             | "fouls"
+}
+
+// One number in the box score.
+pub data Cell { player: Player, stat: Stat }
+
+pub type Amount = Int where 0 <= it <= 3
+
+table worth(stat: Stat, action: Action) -> Amount {
+  :points            | :makes(:free_throw)               => 1
+  :points            | :makes(:two)                      => 2
+  :points            | :makes(:three)                    => 3
+  :twos_made         | :makes(:two)                      => 1
+  :twos_tried        | :makes(:two) or :misses(:two)     => 1
+  :threes_made       | :makes(:three)                    => 1
+  :threes_tried      | :makes(:three) or :misses(:three) => 1
+  :free_throws_made  | :makes(:free_throw)               => 1
+  :free_throws_tried | :makes(:free_throw) or :misses(:free_throw) => 1
+  :rebounds          | :rebounds                         => 1
+  :fouls             | :fouls                            => 1
+  _                  | _                                 => 0
+}
+
+pub fn Cell.amount(self, event: Event) -> Amount {
+  if event.player == @player { worth(@stat, event.action) } else { 0 }
+}
+
+// An event never counts for anyone else.
+claim every cell: Cell, event: Event { cell.player == event.player or cell.amount(event) == 0 }
+
+// The points agree with the shooting columns.
+claim every action: Action {
+  worth(:points, action)
+    == worth(:free_throws_made, action)
+      + 2 * worth(:twos_made, action)
+      + 3 * worth(:threes_made, action)
+}
