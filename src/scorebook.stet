@@ -22,6 +22,8 @@ pub spec fn is_in_order(entries: [Entry]) -> Bool {
 
 pub fn Scorebook.new() -> Scorebook { Scorebook {} }
 
+pub fn Scorebook.events(self) -> List<Event> { @entries.map(entry => entry.event) }
+
 pub fn Scorebook.total(self, cell: Cell) -> Int { @entries.sum(entry => cell.amount(entry.event)) }
 
 pub fn Scorebook.score(self, team: Team) -> Int {

@@ -1,0 +1,85 @@
+// What a run of events implies about the court, and which events that rules out. This module never
+// sees the true game, so a warning can't give it away.
+import ./event { Event }
+import ./roster { Player, Roster }
+import ./scorebook { Scorebook }
+
+pub const foul_limit = 5
+
+pub type Warning = on_bench(Player) | fouled_out(Player) | already_on(Player) | no_miss_to_rebound
+
+pub fn Warning.message(self, teams: Roster) -> Text {
+  match self {
+    :on_bench(player) => "you have {teams.mention(player)} on the bench"
+    :fouled_out(player) => "you have {teams.mention(player)} fouled out"
+    :already_on(player) => "you have {teams.mention(player)} on court already"
+    :no_miss_to_rebound => "you have no missed shot to rebound"
+  }
+}
+
+// The last substitution that names a player decides, even if it drew a warning itself. That way a
+// substitution that was missed stops causing warnings at the player's next one.
+pub fn is_on_court(events: [Event], player: Player) -> Bool {
+  last = events.last_where(event => event.action is :leaves(_) and event.involves(player))
+    else return player.is_starter()
+  last.substitute() == player
+}
+
+pub fn fouls(events: [Event], player: Player) -> Int {
+  events.count(event => event == Event { player, action: :fouls })
+}
+
+pub fn has_fouled_out(events: [Event], player: Player) -> Bool {
+  fouls(events, player) >= foul_limit
+}
+
+fn can_be_rebounded(events: [Event]) -> Bool {
+  last =
+    events.last_where(event => event.action is :makes(_) | :misses(_) | :rebounds) else return false
+  last.action is :misses(_)
+}
+
+// Says why `event` can't follow `earlier`, if it can't.
+pub fn check(earlier: [Event], event: Event) -> Warning? {
+  player = event.player
+  if not is_on_court(earlier, player) { return :on_bench(player) }
+
+  if event.substitute() is some(substitute) {
+    if is_on_court(earlier, substitute) { return :already_on(substitute) }
+    return if has_fouled_out(earlier, substitute) { :fouled_out(substitute) } else { none }
+  }
+
+  if has_fouled_out(earlier, player) { return :fouled_out(player) }
+  if event.action is :rebounds and not can_be_rebounded(earlier) { return :no_miss_to_rebound }
+  none
+}
+
+// The warning for one entry, given those before it as they now stand.
+pub fn warning(book: Scorebook, index: Size) -> Warning? uses nothing {
+  require index < book.entries.size
+  claim if is_benched(book.events()[..index], book.entries[index].event.player) {
+    result == :on_bench(book.entries[index].event.player)
+  }
+
+  claim if result is some(:on_bench(player)) { is_benched(book.events()[..index], player) }
+
+  events = book.events()
+  check(events[..index], events[index])
+}
+
+// A player is on the bench if they didn't start, or went off, and haven't come on since.
+spec fn is_benched(events: [Event], player: Player) -> Bool {
+  (player.seat >= 5 and stays_off(events, player, 0)) or any at in 0..events.size {
+    events[at].player == player
+      and events[at].action is :leaves(_)
+      and stays_off(events, player, at)
+  }
+}
+
+spec fn stays_off(events: [Event], player: Player, from: Int) -> Bool {
+  every at in 0..events.size {
+    if at >= from and events[at].player.team == player.team {
+      events[at].action != :leaves(player.seat)
+    }
+  }
+}

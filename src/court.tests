@@ -1,0 +1,47 @@
+import ./helpers { book_of, home, visitor }
+
+fn last_warning(words: Str) -> Warning? {
+  book = book_of(words)
+  warning(book, book.entries.size - 1)
+}
+
+test "nothing can be done from the bench" {
+  action = each("+2", "-3", "+1", "r", "f", "s16")
+  expect last_warning("v10-2 h15{action}") == :on_bench(home(5))
+  expect last_warning("h10s15 v10-2 h10{action}") == :on_bench(home(0))
+  expect last_warning("h10s15 v10-2 h15{action}") is none
+  expect last_warning("h10s15 h15s10 v10-2 h10{action}") is none
+  expect last_warning("h10s15 v10-2 v10{action}") is none
+}
+
+test "a substitute has to come from the bench" {
+  expect last_warning("v10s11") == :already_on(visitor(1))
+  expect last_warning("v10s10") == :already_on(visitor(0))
+  expect last_warning("v10s10 v10+2") is none
+}
+
+test "after five fouls a player can only go off" {
+  four = "h10f ".repeat(4)
+  expect last_warning("{four} h10f") is none
+  expect last_warning("{four} h10f h10+2") == :fouled_out(home(0))
+  expect last_warning("{four} h10f h10f") == :fouled_out(home(0))
+  expect last_warning("{four} h10f h10s15") is none
+  expect last_warning("{four} h10f h10s15 h11s10") == :fouled_out(home(0))
+}
+
+test "each miss has one rebound" {
+  expect last_warning(each("h10r", "v10+2 h10r", "v10-2 v11r h10r")) == :no_miss_to_rebound
+  expect last_warning(each("v10-2 h10r", "h10-1 h10r", "v10-3 h11s15 h10r")) is none
+}
+
+test "a missed substitution stops causing warnings at the player's next one" {
+  expect last_warning("h15s16") == :on_bench(home(5))
+  expect last_warning("h15s16 h16+2") is none
+}
+
+test "correcting an earlier entry clears a later warning" {
+  var book = book_of("h10s16 h15+2")
+  expect warning(book, 1) == :on_bench(home(5))
+  book.correct(0, helpers.coded("h10s15"))
+  expect warning(book, 1) is none
+}
