@@ -1,0 +1,171 @@
+// Invents a whole game from its number, before the drill begins.
+import random
+import ./court
+import ./event { Action, Event, Shot }
+import ./narration { Quarter }
+import ./roster { Player, Roster, Team }
+import ./stats { Cell }
+
+const quarter_seconds = 8 * 60
+
+// One narrated line. It has no event if there's nothing to record, as for a turnover.
+pub data Play { quarter: Quarter, seconds_left: Size, sentence: Text, event: Event? }
+
+// As in "Q2 6:05".
+pub fn Play.time(self) -> Text {
+  "Q{@quarter} {@seconds_left / 60}:{(@seconds_left % 60).zero_pad(2)}"
+}
+
+pub data Game { number: u32, teams: Roster, plays: List<Play> }
+
+pub fn Game.invent(number: u32, quarters: Quarter) -> Game {
+  var rng = random.new(number)
+  teams = Roster.invent(edit rng)
+
+  // There's no overtime, so a game that ends level is played again.
+  loop {
+    var script = Script { rng: random.new(rng.next()), teams }
+    for quarter in 1..=quarters { script.play_quarter(quarter) }
+    if script.score(:home) != script.score(:visitors) {
+      return Game { number, teams, plays: script.plays }
+    }
+  }
+}
+
+// Whether the play at this position is the buzzer.
+pub fn Game.ends_quarter(self, at: Size) -> Bool {
+  at + 1 == @plays.size or @plays[at + 1].quarter != @plays[at].quarter
+}
+
+// A game while it's being made up.
+type Script {
+  rng: random.Rng,
+  teams: Roster,
+  plays: List<Play> = [],
+  events: List<Event> = [],
+  quarter: Quarter = 1,
+  seconds_left: Size = quarter_seconds,
+}
+
+fn Script.play_quarter(edit self, quarter: Quarter) {
+  (@quarter, @seconds_left) = (quarter, quarter_seconds)
+  var offense: Team = if @rng.chance(0.5) { :home } else { :visitors }
+  @announce(narration.of_start(quarter, offense))
+  if quarter > 1 { @dead_ball() }
+
+  loop {
+    seconds = @rng.between(20, 45)
+    if seconds >= @seconds_left { break }
+    @seconds_left -= seconds
+    offense = @possession(offense)
+  }
+
+  @seconds_left = 0
+  @announce(narration.of_buzzer(quarter, @score(:home), @score(:visitors)))
+}
+
+// Returns the team that has the ball afterward, as `free_throws` and `rebound` do.
+fn Script.possession(edit self, offense: Team) -> Team {
+  defense = offense.opponent()
+  roll = @rng.below(100)
+  if roll < 8 {
+    @announce(narration.of_turnover(edit @rng, offense))
+    @dead_ball()
+    return defense
+  }
+
+  // A team with nobody left to bring on commits no more fouls, so it always has five players.
+  can_foul = not @bench(defense).is_empty()
+  shooter = @pick(@lineup(offense))
+  if can_foul and roll < 30 {
+    @foul(defense)
+    if roll < 20 { return @free_throws(shooter, is_pair: true) }
+    @dead_ball()
+    return offense
+  }
+
+  shot: Shot = if @rng.chance(0.3) { :three } else { :two }
+  if not @shoot(shooter, shot) { return @rebound(offense) }
+  if can_foul and shot is :two and @rng.chance(0.1) {
+    @foul(defense)
+    return @free_throws(shooter, is_pair: false)
+  }
+
+  defense
+}
+
+table accuracy(shot: Shot) -> F64 {
+  :free_throw => 0.68
+  :two        => 0.55
+  :three      => 0.36
+}
+
+fn Script.shoot(edit self, shooter: Player, shot: Shot, attempt: Str = "") -> Bool {
+  is_good = @rng.chance(accuracy(shot))
+  @record(shooter, if is_good { :makes(shot) } else { :misses(shot) }, attempt)
+  is_good
+}
+
+fn Script.free_throws(edit self, shooter: Player, is_pair: Bool) -> Team {
+  if is_pair { _ = @shoot(shooter, :free_throw, "first") }
+  if not @shoot(shooter, :free_throw, if is_pair { "second" } else { "extra" }) {
+    return @rebound(shooter.team)
+  }
+
+  @dead_ball()
+  shooter.team.opponent()
+}
+
+fn Script.rebound(edit self, offense: Team) -> Team {
+  team = if @rng.chance(0.3) { offense } else { offense.opponent() }
+  @record(@pick(@lineup(team)), :rebounds)
+  team
+}
+
+// Fouls tend to follow one player, so that even so short a game sometimes has a disqualification.
+fn Script.foul(edit self, team: Team) {
+  lineup = @lineup(team)
+  var player = @pick(lineup)
+  if @rng.chance(0.3) {
+    player = lineup.max_by(each => court.fouls(@events, each)) else panic("the lineup is empty")
+  }
+
+  @record(player, :fouls)
+  if court.has_fouled_out(@events, player) { @record(player, :leaves(@pick(@bench(team)).seat)) }
+}
+
+fn Script.dead_ball(edit self) {
+  for team in Team.all {
+    bench = @bench(team)
+    if not bench.is_empty() and @rng.chance(0.35) {
+      @record(@pick(@lineup(team)), :leaves(@pick(bench).seat))
+    }
+  }
+}
+
+fn Script.lineup(self, team: Team) -> List<Player> {
+  team.players().filter(player => court.is_on_court(@events, player))
+}
+
+// The players who may come on.
+fn Script.bench(self, team: Team) -> List<Player> {
+  team.players().filter(player => {
+    not court.is_on_court(@events, player) and not court.has_fouled_out(@events, player)
+  })
+}
+
+fn Script.pick(edit self, players: [Player]) -> Player { players[@rng.below(players.size)] }
+
+fn Script.score(self, team: Team) -> Int {
+  team.players().sum(player => @events.sum(event => Cell { player, stat: :points }.amount(event)))
+}
+
+fn Script.record(edit self, player: Player, action: Action, attempt: Str = "") {
+  event = Event { player, action }
+  @events.push(event)
+  @announce(narration.of_event(edit @rng, @teams, event, attempt), event)
+}
+
+fn Script.announce(edit self, take sentence: Text, event: Event? = none) {
+  @plays.push(Play { quarter: @quarter, seconds_left: @seconds_left, sentence, event })
+}

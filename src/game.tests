@@ -1,0 +1,78 @@
+// Referees the game with a lineup of its own, and calls nothing that the warnings use.
+test "an invented game keeps the rules of basketball" (number: u32) {
+  game = Game.invent(number, 4)
+  var playing =
+    Set.of((Team.home.players() + Team.visitors.players()).filter(each => each.seat < 5))
+  var fouls = Map<Player, Int>(), points = [0, 0], previous: Action = :rebounds
+  for event in game.plays.filter_map(play => play.event) {
+    player = event.player
+    expect playing.has(player)
+    expect (fouls.get(player) else 0) < 5 or event.action is :leaves(_)
+    expect event.action is :rebounds or previous is not :misses(:two | :three)
+    match event.action {
+      :makes(shot) => points[Int(player.team)] += shot.points
+      :misses(_) => {}
+      :rebounds => expect previous is :misses(_)
+      :fouls => fouls.increment(player)
+      :leaves(seat) => {
+        substitute = Player { team: player.team, seat }
+        expect not playing.has(substitute) and (fouls.get(substitute) else 0) < 5
+        _ = playing.swap_remove(player)
+        playing.add(substitute)
+      }
+    }
+
+    previous = event.action
+  }
+
+  expect points[0] != points[1]
+  expect game.plays[game.plays.size - 1].sentence.ends_with(
+    "Otters {points[0]}, Falcons {points[1]}."
+  )
+}
+
+test "the true events draw no warning" (number: u32) {
+  events = Game.invent(number, 4).plays.filter_map(play => play.event)
+  for at, event in events { expect court.check(events[..at], event) is none }
+}
+
+test "a sentence names its players, and fits on one row" (number: u32) {
+  game = Game.invent(number, 4)
+  for play in game.plays {
+    expect play.sentence.size <= 66
+    event = play.event else continue
+    expect play.sentence.contains(game.teams.mention(event.player))
+    if event.substitute() is some(other) {
+      expect play.sentence.contains(game.teams.mention(other))
+    }
+  }
+}
+
+test "each quarter ends at a buzzer, with nothing to record" (number: u32, quarters: Quarter) {
+  game = Game.invent(number, quarters)
+  var buzzers = 0
+  for at, play in game.plays {
+    expect game.ends_quarter(at) == (play.seconds_left == 0)
+    if game.ends_quarter(at) {
+      buzzers += 1
+      expect play.event is none and play.quarter == buzzers
+    }
+  }
+
+  expect buzzers == quarters
+}
+
+test "a number always gives the same game" {
+  expect Game.invent(7, 4) == Game.invent(7, 4)
+  expect Game.invent(7, 4).plays != Game.invent(8, 4).plays
+}
+
+test "some games have a player foul out, but not most" {
+  var games = 0
+  for number in 0..40 {
+    events = Game.invent(u32(number), 4).plays.filter_map(play => play.event)
+    if events.any(event => court.has_fouled_out(events, event.player)) { games += 1 }
+  }
+
+  expect 4 <= games <= 20
+}

@@ -1,0 +1,88 @@
+// The announcer's words. Each sentence about an event has all that its code needs.
+import random
+import ./event { Event }
+import ./roster { Roster, Team }
+
+pub type Quarter = Int where 1 <= it <= 4
+
+table ordinal(quarter: Quarter) -> Str {
+  1    => "first"
+  2    => "second"
+  3    => "third"
+  else => "fourth"
+}
+
+fn one_of(edit rng: random.Rng, phrases: List<Text>) -> Text { phrases[rng.below(phrases.size)] }
+
+// `attempt` says which free throw this is, so that two in a row never read the same.
+pub fn of_event(edit rng: random.Rng, teams: Roster, event: Event, attempt: Str) -> Text {
+  who = teams.mention(event.player)
+  one_of(edit rng, match event.action {
+    :makes(:two) => [
+      "{who} drives and lays it in.",
+      "{who} banks in a short jumper for two.",
+      "A quick pass inside, and {who} scores two.",
+      "{who} spins in the post and scores.",
+      "{who} floats one in from the lane.",
+    ]
+    :misses(:two) => [
+      "{who} drives, but the layup rolls out.",
+      "A short jumper from {who} hits the back rim.",
+      "{who} misses a hook shot in the lane.",
+      "{who} tries for two and comes up short.",
+    ]
+    :makes(:three) => [
+      "{who} sinks a three from the corner.",
+      "{who} lets fly from behind the arc. It's good!",
+      "Nothing but net for {who}, a three-pointer.",
+    ]
+    :misses(:three) => [
+      "{who} misses a three from the wing.",
+      "{who} lets fly from behind the arc. No good.",
+      "A three from {who} rattles in and out.",
+    ]
+    :makes(:free_throw) => [
+      "{who} makes the {attempt} free throw.",
+      "The {attempt} free throw by {who} is good.",
+    ]
+    :misses(:free_throw) => [
+      "{who} misses the {attempt} free throw.",
+      "The {attempt} free throw by {who} bounces out.",
+    ]
+    :rebounds => [
+      "{who} pulls down the rebound.",
+      "The rebound falls to {who}.",
+      "{who} boxes out and grabs the miss.",
+    ]
+    :fouls => [
+      "{who} is whistled for a foul.",
+      "The referee calls a pushing foul on {who}.",
+      "{who} reaches in, and that's a foul.",
+    ]
+    :leaves(seat) => {
+      substitute = teams.mention(roster.Player { team: event.player.team, seat })
+      ["{who} goes off for {substitute}.", "{substitute} comes on for {who}."]
+    }
+  })
+}
+
+pub fn of_turnover(edit rng: random.Rng, team: Team) -> Text {
+  one_of(edit rng, [
+    "The {team.title} throw the ball out of bounds.",
+    "The {team.title} are called for traveling.",
+    "The {team.title} lose the ball on a three-second call.",
+  ])
+}
+
+pub fn of_start(quarter: Quarter, offense: Team) -> Text {
+  if quarter == 1 {
+    return "The {offense.title} win the tip, and the game is on."
+  }
+
+  "The {offense.title} have the ball to start the {ordinal(quarter)} quarter."
+}
+
+pub fn of_buzzer(quarter: Quarter, home: Int, visitors: Int) -> Text {
+  score = "{Team.home.title} {home}, {Team.visitors.title} {visitors}"
+  "The buzzer ends the {ordinal(quarter)} quarter: {score}."
+}
