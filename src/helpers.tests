@@ -2,6 +2,7 @@
 import random
 import ./code
 import ./event { Event }
+import ./game { Play }
 import ./roster { Member, Player, Roster, Seat, Team }
 import ./scorebook { Entry, Scorebook }
 
@@ -41,4 +42,32 @@ pub fn book_of(words: Str) -> Scorebook {
   }
 
   book
+}
+
+// Each word is a play's code, or "." for a line with nothing to record.
+pub fn plays_of(words: Str) -> List<Play> {
+  words.words().map(word => Play {
+    quarter: 1,
+    seconds_left: 1,
+    sentence: word,
+    event: if word == "." { none } else { coded(word) },
+  })
+}
+
+// For generated games and logs. There are few of these, so that entries compete for plays.
+pub table Sample | code: Str {
+  basket         | "h10+2"
+  three          | "h10+3"
+  teammate       | "h11+2"
+  foul           | "v10f"
+}
+
+pub type Time = Int where 0 <= it < 10
+
+pub fn sample_plays(samples: [Sample?; 10]) -> List<Play> {
+  plays_of(samples.map(sample => Text(sample?.code else ".")).join(" "))
+}
+
+pub fn sample_book(typed: [(Sample, Time)]) -> Scorebook {
+  book_of(typed.map(((sample, at)) => "{sample.code}@{at}").join(" "))
 }

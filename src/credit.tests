@@ -1,0 +1,55 @@
+import ./helpers { Sample, Time, book_of, plays_of }
+
+fn credits_for(plays: Str, typed: Str) -> Credits {
+  match_up(plays_of(plays), book_of(typed).entries)
+}
+
+test "an entry earns credit up to three lines late, and never early" {
+  expect credits_for(". h10+2 . . . .", "h10+2@{each(1, 2, 3, 4)}") == [1]
+  expect credits_for(". h10+2 . . . .", "h10+2@{each(0, 5)}") == [none]
+}
+
+test "only the very same event earns credit" {
+  expect credits_for("h10+2", each("h10+3", "h10-2", "h11+2", "v10+2")) == [none]
+}
+
+test "a play that's entered twice is credited to the first entry" {
+  expect credits_for("h10+2 .", "h10+2@0 h10+2@1") == [0, none]
+}
+
+test "late entries may come in any order" {
+  expect credits_for("h10-2 v11r v12+3", "v12+3@2 v11r@2 h10-2@2") == [2, 1, 0]
+}
+
+test "a scorer who falls behind gets both of two free throws" {
+  expect credits_for("h10+1 h10+1 . . .", "h10+1@1 h10+1@4") == [0, 1]
+}
+
+test "of two plays that are alike, the one that she typed beside is credited" {
+  expect credits_for("h10r h11-2 h10r", "h10r@2") == [2]
+  expect credits_for("h10r h11-2 h10r", "h10r@0") == [0]
+  expect credits_for("h10r h10r h10r", "h10r@1 h10r@2") == [1, 2]
+}
+
+test "an empty log or game has no credits" {
+  expect credits_for("h10r", "").is_empty() and credits_for("", "h10r") == [none]
+}
+
+// Tries every way to share out the plays.
+fn most_credit(plays: [Play], entries: [Entry], taken: List<Int>) -> Int {
+  entry = entries.first() else return 0
+  var best = most_credit(plays, entries[1..], taken)
+  for at, play in plays {
+    if play.event == entry.event and at <= entry.at <= at + 3 and not taken.has(at) {
+      best = max(best, 1 + most_credit(plays, entries[1..], taken + [at]))
+    }
+  }
+
+  best
+}
+
+test "no other matching gives more credit" (samples: [Sample?; 10], typed: [(Sample, Time); 7]) {
+  (plays, book) = (helpers.sample_plays(samples), helpers.sample_book(typed))
+  expect match_up(plays, book.entries).count(credit => credit is not none)
+    == most_credit(plays, book.entries, [])
+}
