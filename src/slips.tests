@@ -1,0 +1,65 @@
+import ./code
+import ./helpers { Sample, Time, book_of, plays_of, sample_teams }
+
+fn written(event: Event?) -> Text {
+  if event is some(known) { code.write(sample_teams(), known) } else { "." }
+}
+
+// Each slip as its play's position, what she missed and what she typed.
+fn slips_for(game: Str, typed: Str) -> Text {
+  (plays, book) = (plays_of(game), book_of(typed))
+  find(plays, book.entries, credit.match_up(plays, book.entries))
+    .map(slip => "{slip.play} {written(slip.missed)} {written(slip.entry?.event)}")
+    .join(", ")
+}
+
+test "a credited entry isn't a slip" { expect slips_for("h10+2 . v10f", "h10+2@2 v10f@2") == "" }
+
+test "a play that wasn't entered is a slip" { expect slips_for(". h10+2", "") == "1 h10+2 ." }
+
+test "a mistyped entry leads to its play, even if it was late" {
+  typo = each("h11+2", "v10+2", "h10+3", "h10-2", "h10f")
+  expect slips_for("h10+2 v11f .", "v11f@1 {typo}@2") == "0 h10+2 {typo}"
+  expect slips_for("h10s15", "h15s10") == "0 h10s15 h15s10"
+}
+
+test "an entry that's too late leads to its play, and not to a recent one like it" {
+  expect slips_for("h10+2 . . . h11+2", "h10+2@4") == "0 h10+2 h10+2, 4 h11+2 ."
+}
+
+test "the closer likeness wins" {
+  expect slips_for("h10-2 h10r", "h10-3@1") == "0 h10-2 h10-3, 1 h10r ."
+  expect slips_for("h10-2 .", "h10f@0 h10-3@1") == "0 h10-2 h10-3, 0 . h10f"
+}
+
+test "a second entry for a play leads to that play" {
+  expect slips_for(". h10+2 . .", "h10+2@1 h10+2@3") == "1 . h10+2"
+}
+
+test "an entry like nothing that happened leads to the line that was showing" {
+  expect slips_for("h10+2 .", "v11f@1") == "0 h10+2 ., 1 . v11f"
+}
+
+test "all that lacks credit is in exactly one slip" (
+  samples: [Sample?; 10],
+  typed: [(Sample, Time)],
+) {
+  (plays, book) = (helpers.sample_plays(samples), helpers.sample_book(typed))
+  credits = credit.match_up(plays, book.entries)
+  slips = find(plays, book.entries, credits)
+  for at, play in plays {
+    missed = slips.filter(slip => slip.play == at).filter_map(slip => slip.missed)
+    expect missed == if play.event is some(event) and not credits.has(at) { [event] } else { [] }
+  }
+
+  var strays = List<Entry>()
+  for index, entry in book.entries {
+    if credits[index] is none { strays.push(entry) }
+  }
+
+  entered = slips.filter_map(slip => slip.entry)
+  expect entered.size == strays.size
+  for stray in strays {
+    expect entered.count(entry => entry == stray) == strays.count(entry => entry == stray)
+  }
+}
