@@ -1,6 +1,6 @@
 // What each event adds to the box score.
 import ./event { Action, Event }
-import ./roster { Player }
+import ./roster { Player, Team }
 
 pub table Stat      | title: Str {
   points            | "points"
@@ -16,6 +16,14 @@ pub table Stat      | title: Str {
 
 // One number in the box score.
 pub data Cell { player: Player, stat: Stat }
+
+pub fn Cell.all() -> List<Cell> {
+  claim every cell: Cell { result.has(cell) }
+
+  Team.all
+    .flat_map(team => team.players())
+    .flat_map(player => Stat.all.map(stat => Cell { player, stat }))
+}
 
 pub type Amount = Int where 0 <= it <= 3
 
