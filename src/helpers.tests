@@ -2,7 +2,7 @@
 import random
 import ./code
 import ./event { Event }
-import ./game { Play }
+import ./game { Game, Play }
 import ./roster { Member, Player, Roster, Seat, Team }
 import ./scorebook { Entry, Scorebook }
 
@@ -70,4 +70,14 @@ pub fn sample_plays(samples: [Sample?; 10]) -> List<Play> {
 
 pub fn sample_book(typed: [(Sample, Time)]) -> Scorebook {
   book_of(typed.map(((sample, at)) => "{sample.code}@{at}").join(" "))
+}
+
+// Each text is a quarter's plays, and gets a buzzer at its end.
+pub fn game_of(quarters: [Str]) -> Game {
+  var plays = List<Play>()
+  for index, words in quarters {
+    for play in plays_of("{words} .") { plays.push(Play { ..play, quarter: index + 1 }) }
+  }
+
+  Game { number: 0, teams: sample_teams(), plays }
 }

@@ -35,18 +35,13 @@ pub fn Scorebook.add(edit self, entry: Entry) -> Size {
   claim result <= (old @entries).size
   claim @entries == (old @entries)[..result] + [entry] + (old @entries)[result..]
   claim if (old @entries).all(other => other.at <= entry.at) { @entries == old @entries + [entry] }
+  claim every cell: Cell {
+    @total(cell) == (old self).total(cell) + cell.amount(entry.event)
+  }
 
   index = @entries.find_where(other => other.at > entry.at) else @entries.size
   @entries.insert(index, entry)
   index
-}
-
-// Adds a correction just before the entry at `index`, at the same time.
-pub fn Scorebook.insert(edit self, index: Size, event: Event) {
-  require index < @entries.size
-  claim every cell: Cell { @total(cell) == (old self).total(cell) + cell.amount(event) }
-
-  @entries.insert(index, Entry { event, at: @entries[index].at, is_correction: true })
 }
 
 pub fn Scorebook.correct(edit self, index: Size, event: Event) {

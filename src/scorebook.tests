@@ -17,7 +17,7 @@ test "the totals follow each correction to an earlier play" {
   var book = book_of("h10+2@1 v10+3@5")
   book.correct(0, coded("h11+3"))
   expect line_of(book, home(0))[0] == 0 and line_of(book, home(1))[0] == 3
-  book.insert(0, coded("h11+1"))
+  _ = book.add(Entry { event: coded("h11+1"), at: 1, is_correction: true })
   expect book.score(:home) == 4
   book.remove(2)
   expect book.score(:visitors) == 0

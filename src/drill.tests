@@ -1,0 +1,49 @@
+import ./helpers { coded, game_of }
+
+fn started(pace: Pace) -> Drill {
+  var drill = Drill.new(game_of(["h10+2 v10f", "v11+3"]))
+  drill.start(pace)
+  drill
+}
+
+test "play moves on when its time is up" {
+  var drill = started(:steady)
+  drill.pass_time(5900ms)
+  expect drill.narrated().size == 1
+  drill.pass_time(100ms)
+  expect drill.narrated().size == 2 and drill.waited == 0s
+}
+
+test "an untimed game waits" {
+  var drill = started(:untimed)
+  drill.pass_time(1h)
+  expect drill.now == 0
+}
+
+test "the clock waits at the buzzer, and through the break" {
+  var drill = started(:quick)
+  for _ in 0..10 { drill.pass_time(1m) }
+  expect drill.now == 2 and drill.phase is :live
+  drill.move_on()
+  drill.pass_time(1h)
+  expect drill.now == 2 and drill.phase is :on_break
+  drill.move_on()
+  expect drill.now == 3 and drill.phase is :live
+}
+
+test "the last break can still correct the first quarter" {
+  var drill = started(:untimed)
+  _ = drill.enter(coded("h11+2"))
+  _ = drill.enter(coded("h12r"))
+  while not drill.is_at_end() { drill.move_on() }
+  _ = drill.enter(coded("v11+3"))
+  drill.move_on()
+
+  drill.correct(0, coded("h10+2"))
+  drill.remove(1)
+  expect drill.add_missed(1, coded("v10f")) == 1
+  drill.move_on()
+
+  :finished(review) = drill.phase else panic("it didn't finish")
+  expect review.slips.is_empty() and review.marks == [:corrected, :corrected, none, :late, none]
+}
