@@ -3,16 +3,18 @@
 // A drill for basketball statisticians, on the whole terminal.
 import cli
 import io
-import random
 import screen_io { ScreenIo }
 import terminal
 import extra/term_ui as ui
-import ./roster { Roster }
+import ./app { App }
+import ./game { Game }
+import ./narration { Quarter }
 import ./view
 
 // Narrates an invented basketball game, for you to keep its statistics.
 data Options {
-  game: u32?,  // replay the game with this number
+  game: u32?,             // replay the game with this number
+  quarters: Quarter = 4,  // how many quarters to play
 }
 
 Options is cli.Cli { game as "--game NUMBER" }
@@ -24,10 +26,12 @@ const random_games = 100_000
 const time_to_stop = 5s
 
 // Takes over the terminal, runs the view until it ends, and then puts the terminal back.
-fn run_on_screen(edit teams: Roster) -> ui.Ending {
+fn run_on_screen(edit app: App) -> ui.Ending {
+  // Without this, a code that's typed straight after Esc would lose its first letter.
+  options = ui.Options { uses_alt: false }
   (ending, received) = terminal.full_screen(time_to_stop, screen => with ScreenIo = screen.io() {
-    ui.run(edit teams, (edit draft, edit provider) => with ui.View = edit provider {
-      view.show(draft)
+    ui.run(edit app, options, (edit draft, edit provider) => with ui.View = edit provider {
+      view.show(edit draft)
     })
   })
 
@@ -38,9 +42,9 @@ fn run_on_screen(edit teams: Roster) -> ui.Ending {
 
 fn main() -> u8 {
   options = cli.read<Options>("courtside") catch e { return cli.report(e) }
-  var rng = random.new(options.game else u32(Random.below(random_games)))
-  var teams = Roster.invent(edit rng)
-  ending = run_on_screen(edit teams) catch e {
+  number = options.game else u32(Random.below(random_games))
+  var app = App.new(Game.invent(number, options.quarters))
+  ending = run_on_screen(edit app) catch e {
     return io.report(1, "courtside: can't use the terminal: {e}")
   }
 

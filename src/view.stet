@@ -1,16 +1,35 @@
-// What the screen shows, and what each key does.
+// Chooses the screen. This runs again after every key and tick, so the screens change the state
+// only inside a handler.
 import extra/term_ui as ui
-import ./roster { Roster, Team }
+import extra/tui
+import ./app { App }
+import ./screens/live
+import ./screens/look
+import ./screens/welcome
 
-pub fn show(roster: Roster) {
-  ui.row(height: :fill, () => {
-    for team in Team.all {
-      ui.panel(team.title, width: :fill, () => {
-        for player in roster.by_number(team) { ui.label(roster.mention(player)) }
-      })
+pub fn show(edit app: App) {
+  match app.drill.phase {
+    :before_game => welcome.show(edit app)
+    :live => live.show(edit app)
+    :on_break => if ui.is_pressed(:char('o')) {
+      app.move_on()
+    } else {
+      ui.label("Break. Press o to play on.")
     }
-  })
+    :finished(_) => ui.quit()
+  }
 
-  if ui.is_pressed(:char('q'), help: "quit") { ui.quit() }
-  ui.key_help()
+  if app.is_paused { pause_dialog(edit app) }
+}
+
+fn pause_dialog(edit app: App) {
+  ui.dialog("pause", "Paused", () => {
+    ui.text("The game isn't saved if you quit.")
+    look.legend([("Enter", "carry on"), ("q", "quit")])
+    for key in [tui.Key.enter, :escape, :char('p'), :char('P')] {
+      if ui.is_pressed(key) { app.is_paused = false }
+    }
+
+    if ui.is_pressed(:char('q')) or ui.is_pressed(:char('Q')) { ui.quit() }
+  })
 }

@@ -1,8 +1,118 @@
-import random
+// A Session runs the view with no terminal.
+import ./code
+import ./game { Game }
+import ./helpers { game_of }
 
-test "the screen lists both teams" {
-  var rng = random.new(1), session = ui.Session.new((80, 24))
-  teams = Roster.invent(edit rng)
-  screen = session.render((edit provider) => with ui.View = edit provider { show(teams) }).text()
-  expect screen.count("(home ") == 8 and screen.count("(visitor ") == 8
+const escape = "\x1b"
+
+type Rig { app: App, session: ui.Session }
+
+fn Rig.new(take game: Game) -> Rig {
+  var rig = Rig { app: App.new(game), session: ui.Session.new((80, 24)) }
+  _ = rig.screen()
+  rig
+}
+
+fn Rig.screen(edit self) -> Text {
+  @session.render((edit provider) => with ui.View = edit provider { show(edit @app) }).text()
+}
+
+// Returns the screen after these keys.
+fn Rig.press(edit self, keys: Str) -> Text {
+  @session.send_keys(keys, uses_alt: false)
+  @screen()
+}
+
+fn Rig.wait(edit self, time: Duration) {
+  for _ in 0..time.ms() / 100 {
+    @session.advance(100ms)
+    _ = @screen()
+  }
+}
+
+fn Rig.log(self) -> Text {
+  @app.drill.book.events().map(event => code.write(@app.drill.teams(), event)).join(" ")
+}
+
+// Just after the tip, at the steady pace.
+fn playing(quarters: [Str]) -> Rig {
+  var rig = Rig.new(game_of(quarters))
+  _ = rig.press("\r")
+  rig
+}
+
+test "the first screen teaches the codes and sets the pace" {
+  var rig = Rig.new(game_of(["h10+2"]))
+  expect rig.screen().contains("h10s15   Player0 (home 10) goes off for Player5 (home 15)")
+  _ = rig.press("\x1b[B\r")
+  expect rig.app.drill.pace is :quick and rig.app.drill.phase is :live
+}
+
+test "a code is explained as it's typed, and logged at Enter" {
+  var rig = playing(["h10+2"])
+  expect rig.press("h10+").contains("end with the shot's points")
+  expect rig.press("3").contains("Player0 (home 10) makes a three") and rig.log() == ""
+  expect rig.press("\r").contains("Otters 3 - 0 Falcons") and rig.log() == "h10+3"
+}
+
+test "Backspace, Esc, capitals, spaces and = do what she'd expect" {
+  var rig = playing(["h10+2"])
+  _ = rig.press("h1é\x7f0r\x7ff\rv1{escape}")
+  _ = rig.press("V11 =2\r\r")
+  expect rig.log() == "h10f v11+2"
+}
+
+test "a text that isn't a code is refused, and doesn't spoil the next one" {
+  var rig = playing(["h10+2"])
+  expect rig.press("h99+2\r").contains("! Not logged: h99+2 (the Otters have no number 99)")
+  _ = rig.press("h10+2\r")
+  expect rig.log() == "h10+2"
+}
+
+test "a basket from her bench is pointed out and kept, even if the player really came on" {
+  var rig = playing(["h10s15 h15+2"])
+  screen = rig.press("\th15+2\r")
+  expect screen.contains("! Logged h15+2, but you have Player5 (home 15) on the bench")
+  expect screen.contains("Your log: !h15+2")
+}
+
+test "nothing shows whether a possible entry is true" {
+  var right = playing(["h10+2"])
+  var game = game_of(["v13f"])
+  game.plays[0].sentence = "h10+2"
+  var wrong = Rig.new(game)
+  _ = wrong.press("\r")
+  expect right.press("h10+2\r") == wrong.press("h10+2\r")
+}
+
+test "play moves on by itself, and a half-typed code survives" {
+  var rig = playing(["h10+2 v11f"])
+  _ = rig.press("h10")
+  rig.wait(5900ms)
+  expect not rig.screen().contains("v11f")
+  rig.wait(100ms)
+  expect rig.press("+2\r").contains("▶ v11f") and rig.log() == "h10+2"
+}
+
+test "a pause stops the clock and the typing" {
+  var rig = playing(["h10+2 v11f"])
+  expect rig.press("p").contains("Paused")
+  rig.wait(10s)
+  _ = rig.press("\th10+2\r")
+  expect rig.app.drill.now == 0 and rig.log() == "" and not rig.app.is_paused
+}
+
+test "one stray q doesn't end the game" {
+  var rig = playing(["h10+2"])
+  _ = rig.press("q")
+  expect not rig.session.has_quit()
+  _ = rig.press("q")
+  expect rig.session.has_quit()
+}
+
+test "the break waits for a half-typed code" {
+  var rig = playing(["h10+2"])
+  expect rig.press("\th10\t").contains("Finish that code") and rig.app.drill.phase is :live
+  _ = rig.press("+2\r\t")
+  expect rig.app.drill.phase is :on_break and rig.log() == "h10+2"
 }

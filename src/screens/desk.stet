@@ -1,0 +1,68 @@
+// The scorer's desk: what surrounds the plays, both during a quarter and in a break.
+import extra/term_ui as ui
+import extra/tui
+import ../app { App }
+import ../code
+import ../drill { Drill }
+import ./look { line, run }
+
+pub fn header(drill: Drill, title: Str) {
+  line(
+    [run(" {title} ", tui.Style { reverse: true, bold: true }), run("  Your book: ", look.muted)]
+      + look.score(team => drill.book.score(team))
+  )
+}
+
+// The code that she's typing, what it means so far, and what came of the last one.
+pub fn prompt(app: App, idle_hint: Str) {
+  hint = if app.draft.is_empty() { idle_hint } else { meaning(app) }
+  line([
+    run("> {app.draft}", look.strong),
+    run(" ", tui.Style { reverse: true }),
+    run("  {hint}", look.muted),
+  ])
+
+  match app.notice {
+    some(notice) if notice.tone is :warning => ui.label("! {notice.text}", style: look.warning)
+    some(notice) => ui.label("  {notice.text}")
+    none => ui.label("")
+  }
+}
+
+fn meaning(app: App) -> Text {
+  teams = app.drill.teams()
+  code.parse(teams, app.draft).describe(teams) catch problem { problem.message(teams) }
+}
+
+pub fn codes() {
+  look.legend([
+    ("h12+2", "made"),
+    ("h12-3", "missed"),
+    ("v5+1", "free throw"),
+    ("v5r", "rebound"),
+    ("v5f", "foul"),
+    ("h12s4", "4 on"),
+  ])
+}
+
+// Every code starts with h or v, so a letter typed before one can be a command. `command` returns
+// whether it knows the letter.
+pub fn read_keys(edit app: App, command: fn(edit App, Char) -> Bool) {
+  ui.on_event(event => {
+    match event {
+      :key(:char(char), :plain) => if not app.draft.is_empty() {
+        app.type_char(char)
+      } else if char.lower_ascii() is 'p' | 'q' {
+        app.is_paused = true
+      } else if not command(edit app, char.lower_ascii()) {
+        app.type_char(char)
+      }
+      :key(:backspace, _) => _ = app.draft.pop()
+      :key(:escape, _) => app.draft.clear()
+      :key(:enter, _) => app.submit()
+      else => return false
+    }
+
+    true
+  })
+}

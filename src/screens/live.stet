@@ -1,0 +1,81 @@
+// The screen during a quarter.
+import extra/term_ui as ui
+import extra/tui { Run }
+import ../app { App }
+import ../code
+import ../court
+import ../credit
+import ../drill { Drill }
+import ./desk
+import ./look { line, run }
+
+const tick = 100ms
+
+pub fn show(edit app: App) {
+  desk.header(app.drill, app.drill.narrated()[app.drill.now].time())
+  ui.panel(
+    "Play by play",
+    height: :fill,
+    () => ui.with_size((_, rows) => narration(app.drill, rows)),
+  )
+  countdown(app.drill)
+  ui.with_size(height: :fixed(1), (columns, _) => recent_entries(app.drill, columns))
+  desk.prompt(app, "type a code, then Enter")
+  desk.codes()
+  tab = if app.drill.is_at_buzzer() { "take the break" } else { "next play" }
+  look.legend([("Enter", "log it"), ("Esc", "clear"), ("Tab", tab), ("p", "pause"), ("q", "quit")])
+
+  desk.read_keys(edit app, (edit _app, _) => false)
+  if ui.is_pressed(:tab) { app.move_on() }
+
+  // Time is counted in ticks, so no plays go by while the program is suspended.
+  if not app.is_paused and ui.every("clock", tick) { app.drill.pass_time(tick) }
+}
+
+// The latest line is always on the bottom row. A bar marks those that can still earn credit.
+fn narration(drill: Drill, rows: Size) {
+  ui.spacer()
+  for at in max(drill.now + 1 - rows, 0)..=drill.now {
+    play = drill.narrated()[at]
+    (marker, style) = match drill.now - at {
+      0 => ("▶", look.strong)
+      age if age <= credit.grace => ("│", look.plain)
+      else => (" ", look.muted)
+    }
+
+    line([run("{play.time()} ", look.muted), run("{marker} {play.sentence}", style)])
+  }
+}
+
+fn countdown(drill: Drill) {
+  if drill.is_at_buzzer() {
+    ui.label("The clock has stopped. Finish your entries, then press Tab.", style: look.strong)
+  } else if drill.pace.time_per_play is some(limit) {
+    ui.with_size(height: :fixed(1), (columns, _) => {
+      left = columns * (limit - drill.waited).ms() / limit.ms()
+      ui.label("━".repeat(left), style: tui.Style { color: :green })
+    })
+  } else {
+    ui.label("Press Tab for the next play.", style: look.muted)
+  }
+}
+
+// As many of her latest entries as fit.
+fn recent_entries(drill: Drill, columns: Size) {
+  title = "Your log:"
+  var runs = List<Run>(), width = title.size
+  for index, entry in reverse drill.book.entries {
+    text = code.write(drill.teams(), entry.event)
+    item = if court.warning(drill.book, index) is none {
+      run(" {text}")
+    } else {
+      run(" !{text}", look.warning)
+    }
+
+    width += item.text.size
+    if width > columns { break }
+    runs.push(item)
+  }
+
+  line([run(title, look.muted)] + runs.reversed())
+}

@@ -1,0 +1,32 @@
+// The colors and small pieces that the screens share. Color is never the only sign of anything.
+import extra/term_ui as ui
+import extra/tui { Run, Style }
+import ../roster { Team }
+
+pub const plain = Style {}
+pub const muted = Style { dim: true }
+pub const strong = Style { bold: true }
+pub const warning = Style { color: :yellow, bold: true }
+
+pub table team_style(team: Team) -> Style {
+  :home     => Style { color: :cyan, bold: true }
+  :visitors => Style { color: :magenta, bold: true }
+}
+
+pub fn run(take text: Text, style: Style = plain) -> Run { Run { text, style } }
+
+pub fn line(take runs: List<Run>) { ui.styled_text(runs, wraps: false) }
+
+// As in "Otters 12 - 10 Falcons".
+pub fn score(points: fn(Team) -> Int) -> List<Run> {
+  [
+    run("{Team.home.title} {points(:home)}", team_style(:home)),
+    run(" - "),
+    run("{points(:visitors)} {Team.visitors.title}", team_style(:visitors)),
+  ]
+}
+
+// A row of keys, each with what it does.
+pub fn legend(items: [(Str, Str)]) {
+  line(items.flat_map(((key, meaning)) => [run(key, strong), run(" {meaning}  ", muted)]))
+}
