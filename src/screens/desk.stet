@@ -41,7 +41,7 @@ pub fn codes() {
     ("v5+1", "free throw"),
     ("v5r", "rebound"),
     ("v5f", "foul"),
-    ("h12s4", "4 on"),
+    ("h12s4", "sub"),
   ])
 }
 

@@ -6,6 +6,7 @@ import ../code
 import ../court
 import ../credit
 import ../drill { Drill }
+import ./box_score
 import ./desk
 import ./look { line, run }
 
@@ -21,6 +22,7 @@ pub fn show(edit app: App) {
   countdown(app.drill)
   ui.with_size(height: :fixed(1), (columns, _) => recent_entries(app.drill, columns))
   desk.prompt(app, "type a code, then Enter")
+  box_score.show(app.drill)
   desk.codes()
   tab = if app.drill.is_at_buzzer() { "take the break" } else { "next play" }
   look.legend([("Enter", "log it"), ("Esc", "clear"), ("Tab", tab), ("p", "pause"), ("q", "quit")])

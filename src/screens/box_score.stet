@@ -1,0 +1,57 @@
+// Her box score, with the teams side by side.
+import extra/term_ui as ui
+import extra/tui { Run, Style }
+import ../court
+import ../drill { Drill }
+import ../roster { Player, Team }
+import ../stats { Cell, Stat }
+import ./look { line, run }
+
+// A shooting column shows the makes, and then the attempts.
+table Column  | title: Str | width: Size | first: Stat       | second: Stat? {
+  points      | "PTS"      | 4           | :points           | none
+  twos        | "2P"       | 6           | :twos_made        | :twos_tried
+  threes      | "3P"       | 5           | :threes_made      | :threes_tried
+  free_throws | "FT"       | 5           | :free_throws_made | :free_throws_tried
+  rebounds    | "REB"      | 4           | :rebounds         | none
+  fouls       | "PF"       | 3           | :fouls            | none
+}
+
+const name_width = 12
+
+pub fn show(drill: Drill) {
+  ui.row(height: :fixed(1 + roster.squad_size), gap: 1, () => {
+    for team in Team.all { ui.column(width: :fill, () => team_table(drill, team)) }
+  })
+}
+
+fn team_table(drill: Drill, team: Team) {
+  var heading = " {team.letter}  {team.title}".pad_end(name_width)
+  for column in Column.all { heading += column.title.pad_start(column.width) }
+  line([run(heading, Style { ..look.team_style(team), reverse: true })])
+
+  events = drill.book.events()
+  for player in drill.teams().by_number(team) {
+    member = drill.teams().member(player)
+    is_playing = court.is_on_court(events, player)
+    style = if is_playing { look.plain } else { look.muted }
+    marker = if is_playing { "•" } else { " " }
+    number = "{member.number}".pad_start(2)
+    var runs: List<Run> = [run("{marker}{number} {member.name}".pad_end(name_width), style)]
+    for column in Column.all { runs += figures(drill, player, column, style) }
+    line(runs)
+  }
+}
+
+fn figures(drill: Drill, player: Player, column: Column, style: Style) -> List<Run> {
+  var runs: List<Run> = [figure(drill, Cell { player, stat: column.first }, style)]
+  if column.second is some(stat) {
+    runs += [run("-", style), figure(drill, Cell { player, stat }, style)]
+  }
+
+  // A figure that outgrows its column pushes the others along, and never runs into them.
+  padding = max(column.width - runs.sum(each => each.text.size), 1)
+  [run(" ".repeat(padding))] + runs
+}
+
+fn figure(drill: Drill, cell: Cell, style: Style) -> Run { run("{drill.book.total(cell)}", style) }
