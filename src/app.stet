@@ -10,6 +10,9 @@ pub type Tone = plain | warning
 // What came of her last action.
 pub data Notice { tone: Tone, text: Text }
 
+// A row of the list that she corrects in a break.
+pub type Row = play(Size) | entry(Size)
+
 pub data App {
   drill: Drill,
   draft: Text = "",
@@ -35,7 +38,19 @@ pub fn App.type_char(edit self, char: Char) {
 
 pub fn App.submit(edit self) {
   event = @take_draft() else return
-  @report("Logged", @drill.enter(event))
+  if @drill.phase is :live { return @report("Logged", @drill.enter(event)) }
+
+  match @rows()[@selected] {
+    :play(at) => {
+      index = @drill.add_missed(at, event)
+      @report("Added", index)
+      @select(:entry(index))
+    }
+    :entry(index) => {
+      @drill.correct(index, event)
+      @report("Changed to", index)
+    }
+  }
 }
 
 // The draft is cleared even if it's refused, or her next code would be typed onto the end of it.
@@ -67,4 +82,61 @@ pub fn App.move_on(edit self) {
 
   @drill.move_on()
   if changes_screen { (@notice, @selected) = (none, 0) }
+
+  // A break opens at the start of the quarter that has just ended.
+  if @drill.phase is :on_break {
+    quarter = @drill.latest().quarter
+    @select(:play(@drill.narrated().count(play => play.quarter < quarter)))
+  }
+}
+
+// Each line that has been narrated, followed by the entries of its time.
+pub fn App.rows(self) -> List<Row> {
+  entries = @drill.book.entries
+  var rows = List<Row>(), next = 0
+  for at in 0..=@drill.now {
+    rows.push(:play(at))
+    while next < entries.size and entries[next].at == at {
+      rows.push(:entry(next))
+      next += 1
+    }
+  }
+
+  rows
+}
+
+fn App.select(edit self, row: Row) {
+  @selected = @rows().find(row) else panic("there's no such row")
+}
+
+pub fn App.delete_selected(edit self) {
+  :entry(index) = @rows()[@selected] else return @warn("Select one of your entries to delete")
+  text = "Deleted {code.write(@drill.teams(), @drill.book.entries[index].event)}"
+  @drill.remove(index)
+  @notice = Notice { tone: :plain, text }
+
+  // This is its line, ready for a new code, or the entry before it.
+  @selected -= 1
+}
+
+// The positions of the rows whose entries are impossible.
+pub fn App.warned_rows(self) -> List<Size> {
+  var warned = List<Size>()
+  for position, row in @rows() {
+    if row is :entry(index) and court.warning(@drill.book, index) is not none {
+      warned.push(position)
+    }
+  }
+
+  warned
+}
+
+pub fn App.select_next_warning(edit self) {
+  warned = @warned_rows()
+  first = warned.first() else {
+    @notice = Notice { tone: :plain, text: "Your log has no warnings" }
+    return
+  }
+
+  @selected = warned.first_where(position => position > @selected) else first
 }

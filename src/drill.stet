@@ -49,6 +49,7 @@ pub fn Drill.new(take game: Game) -> Drill {
 pub fn Drill.number(self) -> u32 { @game.number }
 pub fn Drill.teams(self) -> read Roster { @game.teams }
 pub fn Drill.narrated(self) -> [Play] { @game.plays[..@now + 1] }
+pub fn Drill.latest(self) -> Play { @game.plays[@now] }
 pub fn Drill.is_at_buzzer(self) -> Bool { @game.ends_quarter(@now) }
 pub fn Drill.is_at_end(self) -> Bool { @now + 1 == @game.plays.size }
 

@@ -3,6 +3,7 @@
 import extra/term_ui as ui
 import extra/tui
 import ./app { App }
+import ./screens/corrections
 import ./screens/live
 import ./screens/look
 import ./screens/welcome
@@ -11,11 +12,7 @@ pub fn show(edit app: App) {
   match app.drill.phase {
     :before_game => welcome.show(edit app)
     :live => live.show(edit app)
-    :on_break => if ui.is_pressed(:char('o')) {
-      app.move_on()
-    } else {
-      ui.label("Break. Press o to play on.")
-    }
+    :on_break => corrections.show(edit app)
     :finished(_) => ui.quit()
   }
 

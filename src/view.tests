@@ -4,6 +4,9 @@ import ./game { Game }
 import ./helpers { game_of }
 
 const escape = "\x1b"
+const up = "\x1b[A"
+const down = "\x1b[B"
+const delete = "\x1b[3~"
 
 type Rig { app: App, session: ui.Session }
 
@@ -44,7 +47,7 @@ fn playing(quarters: [Str]) -> Rig {
 test "the first screen teaches the codes and sets the pace" {
   var rig = Rig.new(game_of(["h10+2"]))
   expect rig.screen().contains("h10s15   Player0 (home 10) goes off for Player5 (home 15)")
-  _ = rig.press("\x1b[B\r")
+  _ = rig.press("{down}\r")
   expect rig.app.drill.pace is :quick and rig.app.drill.phase is :live
 }
 
@@ -122,4 +125,51 @@ test "the box score shows her totals and her lineup" {
   expect screen.contains(" h  Otters   PTS    2P   3P   FT REB PF")
   expect screen.contains("•10 Player0    5   1-2  1-1  0-1   1  1")
   expect screen.contains(" 11 Player9 ") and screen.contains("•17 Player15")
+}
+
+test "in a break, a code replaces the selected entry, and the totals follow" {
+  var rig = playing(["h10+2 v11f"])
+  _ = rig.press("h11+3\r\tv11f\r\t\t")
+  screen = rig.press("{down}h10+2\r")
+  expect rig.log() == "h10+2 v11f" and screen.contains("Otters 2 - 0")
+  expect screen.contains("•10 Player0    2") and screen.contains("•11 Player1    0")
+}
+
+test "a code typed on a narrated line adds an entry, and replaces none" {
+  var rig = playing(["h10-2 v11r v12+2"])
+  _ = rig.press("\th10-2\r\tv12+2\r\t\t")
+  _ = rig.press("{down}v11r\r")
+  expect rig.log() == "h10-2 v11r v12+2" and rig.app.drill.book.entries[1].at == 1
+}
+
+test "only an entry can be deleted, even on the last row" {
+  var rig = playing(["h10+2"])
+  key = each("x", delete)
+  expect rig.press("\th10+2\r\t{key}").contains("Select one of your entries")
+  expect rig.press("{down}{down}{key}").contains("Deleted h10+2") and rig.log() == ""
+}
+
+test "nothing can be deleted during play" {
+  var rig = playing(["h10+2"])
+  _ = rig.press("h10+2\r{up}{delete}x\r")
+  expect rig.log() == "h10+2"
+}
+
+test "w goes round the warnings, and adding the missed substitution clears them" {
+  var rig = playing(["h10s15 h15+2 h15f"])
+  expect rig.press("\th15+2\r\th15f\r\t\t").contains("(2 warnings)")
+  for row in [2, 4, 2] {
+    _ = rig.press("w")
+    expect rig.app.selected == row
+  }
+
+  expect rig.press("{up}{up}h10s15\r").contains("(0 warnings)")
+  expect rig.press("w").contains("Your log has no warnings")
+}
+
+test "a break opens at the quarter that has ended, and shows nothing of the next" {
+  var rig = playing(["h10+2", "v11+2", "v12+3"])
+  screen = rig.press("h10+2\r\t\to\t\t")
+  expect rig.app.rows()[rig.app.selected] == :play(2)
+  expect screen.contains("v11+2") and not screen.contains("v12+3")
 }

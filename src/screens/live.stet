@@ -13,7 +13,7 @@ import ./look { line, run }
 const tick = 100ms
 
 pub fn show(edit app: App) {
-  desk.header(app.drill, app.drill.narrated()[app.drill.now].time())
+  desk.header(app.drill, app.drill.latest().time())
   ui.panel(
     "Play by play",
     height: :fill,
