@@ -13,6 +13,13 @@ pub data Notice { tone: Tone, text: Text }
 // A row of the list that she corrects in a break.
 pub type Row = play(Size) | entry(Size)
 
+// A page of the review.
+pub table Page | title: Str {
+  summary      | "Summary"
+  differences  | "Differences"
+  plays        | "Every play"
+}
+
 pub data App {
   drill: Drill,
   draft: Text = "",
@@ -20,6 +27,10 @@ pub data App {
   // The selected row of whichever list is showing.
   selected: Size = 0,
   is_paused: Bool = false,
+  page: Page = :summary,
+  // The list of plays has its own selection, so that she can return to the difference that led
+  // there.
+  selected_play: Size = 0,
 }
 
 pub fn App.new(take game: Game) -> App {

@@ -48,6 +48,8 @@ fn main() -> u8 {
     return io.report(1, "courtside: can't use the terminal: {e}")
   }
 
+  if app.drill.phase is :finished(review) { Console.print("Game {number}: {review.verdict()}") }
+
   match ending {
     :quit => 0
     :interrupted => 130  // as a shell reports Ctrl-C

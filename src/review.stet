@@ -1,10 +1,10 @@
 // Compares the finished log with the true game.
 import ./credit
 import ./game { Play }
-import ./roster { Player, Team }
+import ./roster { Team }
 import ./scorebook { Scorebook }
 import ./slips { Slip }
-import ./stats { Cell, Stat }
+import ./stats { Cell }
 
 // A total that she has wrong, and the slips that moved it.
 pub data Difference { cell: Cell, hers: Int, actual: Int, causes: List<Slip> }
@@ -118,6 +118,14 @@ fn drift(play_count: Size, found: [Slip]) -> List<Size> {
 
 pub fn Review.count(self, mark: Mark) -> Int { @marks.count(each => each == mark) }
 
-pub fn Review.is_wrong(self, player: Player, stat: Stat) -> Bool {
-  @differences.any(difference => difference.cell == Cell { player, stat })
+// As in "48 of 52 plays credited, 6 differences in the totals".
+pub fn Review.verdict(self) -> Text {
+  credited = @marks.count(mark => mark is not none)
+  plays = credited + @slips.count(slip => slip.missed is not none)
+  wrong = @differences.size.with_noun("difference", "differences")
+  "{credited} of {plays.with_noun("play", "plays")} credited, {wrong} in the totals"
+}
+
+pub fn Review.is_wrong(self, cell: Cell) -> Bool {
+  @differences.any(difference => difference.cell == cell)
 }

@@ -32,7 +32,7 @@ test "slips that cancel out leave no difference, but are still slips" {
 test "a correction removes its difference, and is marked as one" {
   plays = plays_of("h10r h11f h12f")
   var book = book_of("h13r@0 h11f@2 h12f@2")
-  expect Review.new(plays, book).is_wrong(home(3), :rebounds)
+  expect Review.new(plays, book).is_wrong(Cell { player: home(3), stat: :rebounds })
   book.correct(0, helpers.coded("h10r"))
   review = Review.new(plays, book)
   expect review.differences.is_empty() and review.marks == [:corrected, :late, :on_time]

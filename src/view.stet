@@ -6,6 +6,7 @@ import ./app { App }
 import ./screens/corrections
 import ./screens/live
 import ./screens/look
+import ./screens/results
 import ./screens/welcome
 
 pub fn show(edit app: App) {
@@ -13,7 +14,7 @@ pub fn show(edit app: App) {
     :before_game => welcome.show(edit app)
     :live => live.show(edit app)
     :on_break => corrections.show(edit app)
-    :finished(_) => ui.quit()
+    :finished(review) => results.show(edit app, review)
   }
 
   if app.is_paused { pause_dialog(edit app) }

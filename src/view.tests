@@ -6,6 +6,7 @@ import ./helpers { game_of }
 const escape = "\x1b"
 const up = "\x1b[A"
 const down = "\x1b[B"
+const right = "\x1b[C"
 const delete = "\x1b[3~"
 
 type Rig { app: App, session: ui.Session }
@@ -16,9 +17,13 @@ fn Rig.new(take game: Game) -> Rig {
   rig
 }
 
-fn Rig.screen(edit self) -> Text {
-  @session.render((edit provider) => with ui.View = edit provider { show(edit @app) }).text()
+fn Rig.frame(edit self) -> tui.Frame {
+  @session.render((edit provider) => with ui.View = edit provider { show(edit @app) })
 }
+
+fn Rig.screen(edit self) -> Text { @frame().text() }
+
+fn Rig.highlighted(edit self) -> Text { ui.highlighted_text(@frame()) }
 
 // Returns the screen after these keys.
 fn Rig.press(edit self, keys: Str) -> Text {
@@ -80,12 +85,12 @@ test "a basket from her bench is pointed out and kept, even if the player really
 }
 
 test "nothing shows whether a possible entry is true" {
-  var right = playing(["h10+2"])
+  var truthful = playing(["h10+2"])
   var game = game_of(["v13f"])
   game.plays[0].sentence = "h10+2"
-  var wrong = Rig.new(game)
-  _ = wrong.press("\r")
-  expect right.press("h10+2\r") == wrong.press("h10+2\r")
+  var mistaken = Rig.new(game)
+  _ = mistaken.press("\r")
+  expect truthful.press("h10+2\r") == mistaken.press("h10+2\r")
 }
 
 test "play moves on by itself, and a half-typed code survives" {
@@ -172,4 +177,57 @@ test "a break opens at the quarter that has ended, and shows nothing of the next
   screen = rig.press("h10+2\r\t\to\t\t")
   expect rig.app.rows()[rig.app.selected] == :play(2)
   expect screen.contains("v11+2") and not screen.contains("v12+3")
+}
+
+// She has one play on time, one late, one mistyped, one missed, and one entry too many.
+fn reviewing() -> Rig {
+  var rig = playing(["h10r v11f h12+3 v13+1"])
+  _ = rig.press("h10r\rh10r\r\t\tv11f\rh12+2\r\t\t\to")
+  rig
+}
+
+test "the summary sets her score beside the true one" {
+  screen = reviewing().screen()
+  expect screen.contains("Final score  Otters 3 - 1 Falcons")
+  expect screen.contains("Your book    Otters 2 - 0 Falcons")
+  expect screen.contains("2 of 4 plays credited, 9 differences in the totals")
+  expect screen.contains("1 on time, 1 late, 0 corrected")
+}
+
+test "a difference names its play, and Enter goes there and Esc back" {
+  var rig = reviewing()
+  screen = rig.press("{right}{down}")
+  expect screen.contains("Player0 (home 10), rebounds: you have 2, and it was 1")
+  expect screen.contains("You logged h10r an extra time.")
+  expect rig.highlighted().contains("Player2 (home 12), points: you have 2, and it was 3")
+  expect rig.highlighted().contains("-1 Q1 0:01 h12+3")
+
+  expect rig.press("\r").contains("3 slips")
+  expect rig.highlighted().contains("You logged h12+2, and it was h12+3.")
+  _ = rig.press("n")
+  expect rig.highlighted().contains("You didn't log v13+1.")
+  _ = rig.press(escape)
+  expect rig.highlighted().contains("points: you have 2, and it was 3")
+}
+
+test "slips that leave the totals right are still shown" {
+  var rig = playing(["h10+2 . . . v10s15"])
+  _ = rig.press("\t\t\t\th10+2\r\th11s16\r\to")
+  expect rig.press("\t\r").contains("Every player's totals are right.")
+  screen = rig.press("\t")
+  expect screen.contains("You logged h10+2 4 lines later, too late for credit.")
+  expect screen.contains("You logged h11s16, and it was v10s15.")
+}
+
+test "a scorer who types what she's told has no warning and no difference" (number: u32) {
+  var rig = Rig.new(Game.invent(number, 1))
+  var keys = "\r"
+  game = Game.invent(number, 1)
+  for play in game.plays {
+    if play.event is some(event) { keys += "{code.write(game.teams, event)}\r" }
+    keys += "\t"
+  }
+
+  expect rig.press(keys).contains("(0 warnings)")
+  expect rig.press("o").contains("0 differences") and rig.screen().contains("never drifted")
 }

@@ -1,4 +1,4 @@
-// Her box score, with the teams side by side.
+// Her box score, with the teams side by side. After the game, the wrong figures are highlighted.
 import extra/term_ui as ui
 import extra/tui { Run, Style }
 import ../court
@@ -54,4 +54,10 @@ fn figures(drill: Drill, player: Player, column: Column, style: Style) -> List<R
   [run(" ".repeat(padding))] + runs
 }
 
-fn figure(drill: Drill, cell: Cell, style: Style) -> Run { run("{drill.book.total(cell)}", style) }
+fn figure(drill: Drill, cell: Cell, style: Style) -> Run {
+  is_wrong = drill.phase is :finished(review) and review.is_wrong(cell)
+  run(
+    "{drill.book.total(cell)}",
+    if is_wrong { Style { ..look.bad, reverse: true } } else { style },
+  )
+}

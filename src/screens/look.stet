@@ -6,6 +6,8 @@ import ../roster { Team }
 pub const plain = Style {}
 pub const muted = Style { dim: true }
 pub const strong = Style { bold: true }
+pub const good = Style { color: :green }
+pub const bad = Style { color: :red }
 pub const warning = Style { color: :yellow, bold: true }
 
 pub table team_style(team: Team) -> Style {

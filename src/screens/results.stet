@@ -1,0 +1,155 @@
+// The screens after the game, which are the only ones to show what really happened.
+import extra/term_ui as ui
+import extra/tui { Run }
+import ../app { App, Page }
+import ../code
+import ../drill { Drill }
+import ../review { Difference, Mark, Review }
+import ../slips { Slip }
+import ./box_score
+import ./look { line, run }
+
+pub fn show(edit app: App, review: Review) {
+  var tab: Size = Int(app.page)
+  ui.tabs("pages", Page.all.map(page => page.title), edit tab, takes_focus: false)
+  if ui.is_pressed(:tab) { tab = (tab + 1) % Page.all.size }
+  app.page = Page.all[tab]
+
+  match app.page {
+    :summary => summary(app.drill, review)
+    :differences => differences(edit app, review)
+    :plays => every_play(edit app, review)
+  }
+
+  if ui.is_pressed(:char('q')) or ui.is_pressed(:char('Q')) { ui.quit() }
+}
+
+fn summary(drill: Drill, findings: Review) {
+  ui.panel("Game {drill.number()}", padding: (1, 0), () => {
+    line([run("Final score  ")] + look.score(team => review.true_score(drill.narrated(), team)))
+    line([run("Your book    ")] + look.score(team => drill.book.score(team)))
+    ui.label(findings.verdict(), style: look.strong)
+    ui.label(
+      "{findings.count(:on_time)} on time, {findings.count(:late)} late, "
+        + "{findings.count(:corrected)} corrected in a break"
+    )
+  })
+
+  ui.panel(
+    "Drift of your totals, from tip-off to the end",
+    height: :fill,
+    () => drift_chart(findings.drift),
+  )
+  box_score.show(drill)
+  look.legend([("←→", "change page"), ("q", "quit"), ("", "A highlighted figure is wrong.")])
+}
+
+fn drift_chart(drift: [Size]) {
+  if drift.all(gap => gap == 0) {
+    return ui.label(" Your totals never drifted.", style: look.good)
+  }
+
+  ui.with_size((columns, rows) => {
+    // The last column is always the last play.
+    bars = List.filled_by(columns, column => drift[((column + 1) * drift.size - 1) / columns])
+    ui.sparkline(bars, style: look.bad, height: :fixed(rows))
+  })
+}
+
+// Each cause is an item of its own, so that Enter can lead to its play.
+fn differences(edit app: App, review: Review) {
+  var items = List<(Size, Size)>()
+  for index, difference in review.differences {
+    for cause in 0..difference.causes.size { items.push((index, cause)) }
+  }
+
+  ui.panel(review.differences.size.with_noun("difference", "differences"), height: :fill, () => {
+    if items.is_empty() {
+      return ui.label(" Every player's totals are right.", style: look.good)
+    }
+
+    app.selected = ui.list("differences", items.size, app.selected, item => {
+      (index, cause) = items[item]
+      if cause == 0 { heading(app.drill, review.differences[index]) }
+      cause_lines(app.drill, review.differences[index], review.differences[index].causes[cause])
+    })
+
+    if ui.is_pressed(:enter) {
+      (index, cause) = items[app.selected]
+      (app.page, app.selected_play) = (:plays, review.differences[index].causes[cause].play)
+    }
+  })
+
+  look.legend([("↑↓", "select"), ("Enter", "go to the play"), ("←→", "change page"), ("q", "quit")])
+}
+
+fn heading(drill: Drill, difference: Difference) {
+  cell = difference.cell
+  line([
+    run(drill.teams().mention(cell.player), look.team_style(cell.player.team)),
+    run(
+      ", {cell.stat.title}: you have {difference.hers}, and it was {difference.actual}",
+      look.strong,
+    ),
+  ])
+}
+
+fn cause_lines(drill: Drill, difference: Difference, slip: Slip) {
+  (play, effect) = (drill.narrated()[slip.play], slip.effect(difference.cell))
+  signed = if effect > 0 { "+{effect}" } else { "{effect}" }
+  line([run(" {signed} ", look.bad), run("{play.time()} ", look.muted), run(play.sentence)])
+  ui.label("            {explain(drill, slip)}", style: look.muted)
+}
+
+fn every_play(edit app: App, review: Review) {
+  ui.panel(review.slips.size.with_noun("slip", "slips"), height: :fill, () => {
+    app.selected_play = ui.list("plays", review.marks.size, app.selected_play, at => {
+      play = app.drill.narrated()[at]
+      slips = review.slips.filter(slip => slip.play == at)
+      line([sign(review.marks[at], slips), run(" {play.time()} ", look.muted), run(play.sentence)])
+      for slip in slips {
+        ui.label("          {explain(app.drill, slip)}", style: look.bad)
+      }
+    })
+  })
+
+  look.legend([
+    ("✓", "on time"),
+    ("~", "late"),
+    ("+", "corrected"),
+    ("✗", "slip"),
+    ("n", "next slip"),
+    ("←→", "change page"),
+    ("q", "quit"),
+  ])
+
+  if ui.is_pressed(:escape) { app.page = :differences }
+  if ui.is_pressed(:char('n')) and review.slips.first() is some(first) {
+    app.selected_play =
+      (review.slips.first_where(slip => slip.play > app.selected_play) else first).play
+  }
+}
+
+fn sign(mark: Mark?, slips: [Slip]) -> Run {
+  match mark {
+    some(:on_time) => run("✓", look.good)
+    some(:late) => run("~", look.good)
+    some(:corrected) => run("+", look.good)
+    none => if slips.is_empty() { run(" ") } else { run("✗", look.bad) }
+  }
+}
+
+fn explain(drill: Drill, slip: Slip) -> Text {
+  teams = drill.teams()
+  entry = slip.entry
+    else return "You didn't log {code.write(teams, slip.missed else panic("the slip is empty"))}."
+
+  typed = code.write(teams, entry.event)
+  match slip.missed {
+    some(missed) if missed == entry.event =>
+      "You logged {typed} {entry.at - slip.play} lines later, too late for credit."
+    some(missed) => "You logged {typed}, and it was {code.write(teams, missed)}."
+    none if drill.narrated()[slip.play].event == entry.event => "You logged {typed} an extra time."
+    none => "You logged {typed} here, and no recent play matches it."
+  }
+}
