@@ -9,7 +9,20 @@ import ./screens/look
 import ./screens/results
 import ./screens/welcome
 
+const min_columns = 80
+const min_rows = 22
+
+// While the plays can't be read, the game isn't shown, which also stops its clock.
 pub fn show(edit app: App) {
+  ui.with_size((columns, rows) => {
+    if columns >= min_columns and rows >= min_rows { return show_phase(edit app) }
+    ui.text(
+      "The game is waiting. Make this window at least {min_columns} by {min_rows}, or quit with Ctrl-C."
+    )
+  })
+}
+
+fn show_phase(edit app: App) {
   match app.drill.phase {
     :before_game => welcome.show(edit app)
     :live => live.show(edit app)

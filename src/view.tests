@@ -231,3 +231,13 @@ test "a scorer who types what she's told has no warning and no difference" (numb
   expect rig.press(keys).contains("(0 warnings)")
   expect rig.press("o").contains("0 differences") and rig.screen().contains("never drifted")
 }
+
+test "the game waits while the window is too small to read it" {
+  var rig = playing(["h10+2 v11f"])
+  rig.session.resize(each((79, 24), (80, 21), (1, 1)))
+  rig.wait(10s)
+  rig.session.resize((80, 22))
+  expect rig.screen().contains("▶ h10+2")
+  rig.wait(6s)
+  expect rig.screen().contains("▶ v11f")
+}
