@@ -35,3 +35,18 @@ test "it says so if there's no terminal" {
   Terminal.attached = false
   expect main() == 1 and Log.lines.any(line => line.contains("can't use the terminal"))
 }
+
+test "a game that she never types into runs by the clock, and its result is printed" {
+  run_as_written()
+  Env.arguments = ["--game", "7", "--quarters", "1"]
+  Stdin.after(1s, "\x1b[B\r")
+  Stdin.after(2m, "\to")
+  Stdin.after(121s, "q")
+  expect main() == 0
+  expect Stdout.out.contains("Game 7: 0 of 25 plays credited")
+}
+
+test "a game has one to four quarters" {
+  Env.arguments = ["--quarters", each("0", "5")]
+  expect main() == 2
+}

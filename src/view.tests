@@ -241,3 +241,46 @@ test "the game waits while the window is too small to read it" {
   rig.wait(6s)
   expect rig.screen().contains("▶ v11f")
 }
+
+table Key      | bytes: Str {
+  basket       | "h10+2\r"
+  from_bench   | "h15+3\r"
+  rebound      | "v11r\r"
+  substitution | "h10s15\r"
+  half_a_code  | "v1"
+  nonsense     | "é?"
+  enter        | "\r"
+  tab          | "\t"
+  two_tabs     | "\t\t"
+  up           | "\x1b[A"
+  down         | "\x1b[B"
+  end          | "\x1b[F"
+  right        | "\x1b[C"
+  escape       | "\x1b"
+  backspace    | "\x7f"
+  delete       | "x"
+  next_warning | "w"
+  next_slip    | "n"
+  onward       | "o"
+  pause        | "p"
+}
+
+test "whatever she presses, the score on the screen is her log's" (
+  keys: [Key; 60],
+  breaks: [Bool; 2],
+) {
+  var rig = playing(["h10+2 v11r", "h15+3"])
+  for is_skipped in breaks {
+    if is_skipped { _ = rig.press("h10+2\r\t\t\t") }
+  }
+
+  for key in keys {
+    (before, was_break) = (copy rig.log(), rig.app.drill.phase is :on_break)
+    screen = rig.press(key.bytes)
+    log = rig.log()
+    expect was_break or log.starts_with(before)
+    if rig.app.page is :summary {
+      expect screen.contains("Otters {2 * log.count("h10+2") + 3 * log.count("h15+3")} - 0 Falcons")
+    }
+  }
+}
