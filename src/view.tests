@@ -177,6 +177,7 @@ test "a break opens at the quarter that has ended, and shows nothing of the next
   screen = rig.press("h10+2\r\t\to\t\t")
   expect rig.app.rows()[rig.app.selected] == :play(2)
   expect screen.contains("v11+2") and not screen.contains("v12+3")
+  expect screen.contains("Your book: Otters 2 - 0 Falcons   Scoreboard: 2 - 2")
 }
 
 // She has one play on time, one late, one mistyped, one missed, and one entry too many.

@@ -5,13 +5,14 @@ import ../app { App, Row }
 import ../code
 import ../court
 import ../drill { Drill }
+import ../review
 import ./box_score
 import ./desk
 import ./look { line, run }
 
 pub fn show(edit app: App) {
   rows = app.rows()
-  desk.header(app.drill, "Break after Q{app.drill.latest().quarter}")
+  desk.header(app.drill, "Break after Q{app.drill.latest().quarter}", scoreboard(app.drill))
   title = "Correct your log ({app.warned_rows().size.with_noun("warning", "warnings")})"
   ui.panel(title, height: :fill, () => {
     app.selected = ui.list("log", rows.size, app.selected, index => row(app.drill, rows[index]))
@@ -45,6 +46,12 @@ pub fn show(edit app: App) {
   })
 
   if ui.is_pressed(:delete) and app.draft.is_empty() { app.delete_selected() }
+}
+
+// The score that was announced at the buzzer, for her to check her book against.
+fn scoreboard(drill: Drill) -> Text {
+  plays = drill.narrated()
+  "Scoreboard: {review.true_score(plays, :home)} - {review.true_score(plays, :visitors)}"
 }
 
 fn row(drill: Drill, item: Row) {

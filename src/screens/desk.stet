@@ -6,10 +6,11 @@ import ../code
 import ../drill { Drill }
 import ./look { line, run }
 
-pub fn header(drill: Drill, title: Str) {
+pub fn header(drill: Drill, title: Str, aside: Str = "") {
   line(
     [run(" {title} ", tui.Style { reverse: true, bold: true }), run("  Your book: ", look.muted)]
       + look.score(team => drill.book.score(team))
+      + [run("   {aside}")]
   )
 }
 

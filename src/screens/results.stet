@@ -1,4 +1,4 @@
-// The screens after the game, which are the only ones to show what really happened.
+// The screens after the game, which are the only ones to say which entries were right.
 import extra/term_ui as ui
 import extra/tui { Run }
 import ../app { App, Page }
@@ -62,6 +62,12 @@ fn differences(edit app: App, review: Review) {
   for index, difference in review.differences {
     for cause in 0..difference.causes.size { items.push((index, cause)) }
   }
+
+  // This is the order of the box score.
+  items.sort_by(((index, _)) => {
+    player = review.differences[index].cell.player
+    (Int(player.team), app.drill.teams().member(player).number)
+  })
 
   ui.panel(review.differences.size.with_noun("difference", "differences"), height: :fill, () => {
     if items.is_empty() {
