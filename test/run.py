@@ -1,0 +1,57 @@
+#!/usr/bin/env python3
+"""Types into the built program, PROGRAM, on a terminal of its own, and checks what it draws.
+
+It plays one quarter through to the review, with a log far longer than anyone could type.
+"""
+import fcntl
+import os
+import pty
+import re
+import select
+import struct
+import subprocess
+import termios
+import time
+
+REDRAW = "\x0c"
+DOWN = "\x1b[B"
+
+terminal, far_end = pty.openpty()
+fcntl.ioctl(far_end, termios.TIOCSWINSZ, struct.pack("HHHH", 24, 80, 0, 0))
+child = subprocess.Popen(
+    [os.environ["PROGRAM"], "--game", "7", "--quarters", "1"],
+    stdin=far_end, stdout=far_end, stderr=far_end,
+    start_new_session=True, env={**os.environ, "TERM": "xterm"},
+)
+
+
+def expect(keys, text):
+    """Presses the keys, and waits for the text. Spaces are ignored, as they may be cursor moves."""
+    os.write(terminal, keys.encode())
+    output, deadline = b"", time.monotonic() + 30
+    while text.replace(" ", "").encode() not in re.sub(rb"\x1b\[[0-?]*[ -/]*[@-~]| ", b"", output):
+        assert time.monotonic() < deadline, f"it didn't show {text!r}, but {output[-3000:]!r}"
+        if select.select([terminal], [], [], 0.2)[0]:
+            output += os.read(terminal, 65536)
+        else:
+            # Only what has changed is drawn, which may be just a part of the text.
+            os.write(terminal, REDRAW.encode())
+
+
+try:
+    expect("", "choose a pace")
+
+    # At the quick pace, the first shot comes by the clock.
+    expect(DOWN + "\r", "A three from Varga (visitor 34)")
+    expect("v34-3\rh42+2\r", "you have Baptiste (home 42) on the bench")
+    for batch in range(1, 11):
+        expect("h13+2\r" * 100 + REDRAW, f"Otters {2 + 200 * batch} - 0")
+
+    expect("\t" * 30, "(1 warning)")
+    expect("wx", "Otters 2000 - 0")
+    expect("o", "Final score Otters 4 - 8 Falcons")
+    expect("\t", "You didn't log")
+    expect("q", "Game 7:")
+    assert child.wait(10) == 0
+finally:
+    child.kill()
