@@ -21,6 +21,11 @@ pub fn amount(cell: Cell, event: Event?) -> stats.Amount {
 // The slips, in the order of the game.
 pub fn find(plays: [Play], entries: [Entry], credits: [Size?]) -> List<Slip> {
   proved require is_sound(plays, entries, credits)
+
+  // She's never blamed for missing a play that she has credit for, or one that didn't happen.
+  claim every slip in result { is_fair(slip, plays, credits) }
+
+  // The slips account for all that her totals are off by.
   claim every cell: Cell {
     result.sum(slip => slip.effect(cell))
       == entries.sum(entry => cell.amount(entry.event))
@@ -132,6 +137,13 @@ fn add_unpaired(edit slips: List<Slip>, strays: [Entry], plays: [Play]) {
     play = if repeated is some(offset) { first + offset } else { entry.at }
     slips.push(Slip { play, missed: none, entry })
   }
+}
+
+spec fn is_fair(slip: Slip, plays: [Play], credits: [Size?]) -> Bool {
+  slip.missed is none
+    or (slip.play < plays.size
+      and plays[slip.play].event == slip.missed
+      and not credits.has(slip.play))
 }
 
 // How far one of her totals is off, by the slips so far and the entries that are still to place.
