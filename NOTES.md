@@ -12,3 +12,18 @@
 4. Every difference in the player totals leads back to the plays responsible, and they account for all of it.
 5. Nothing that I've logged changes, unless I correct it during a break.
 6. The invented game is a possible one. If I type what I'm told, I get no warnings and no differences.
+
+## Other rules
+- She keeps the book for both teams. Each has eight players, and five fouls put a player out.
+- A text that isn't a code, or has a number that nobody wears, is refused and cleared.
+- Capitals and spaces in a code don't matter, and `=` and `_` stand for `+` and `-`. Pasted text is ignored.
+- A flagged entry counts in her totals, and can earn credit. Warnings follow the order of the log, and are worked out again after each correction.
+- A player is on court or not by the last substitution that names them, even a flagged one.
+- An entry's time is the line that's showing when she presses Enter. Lines with nothing to record count toward the three. A changed entry keeps its time, so one that was too late has to be deleted and added under its play.
+- If a play is entered twice, the first entry has the credit. If two recent plays are alike and only one is entered, the later play has it.
+- The clock stops at each buzzer until she presses Tab, and a break doesn't begin or end while a code is half typed.
+- Every quarter has a break after it, even the last. A break shows all the narration so far and the true score, but not which entries are right.
+- An entry with no credit is blamed on the same event if she missed that in the last 12 lines, or else on a similar play that she missed in the last three. Failing that, it's blamed on the play that it repeats, or the line that was showing.
+- Substitutions earn credit, but aren't a total. Their slips, and those that cancel out, appear only under "Every play".
+- A game never ends level, and there's no overtime. Nothing is saved, and quitting from the review prints a one-line result.
+- The game waits while it's paused or suspended, or the window is too small.
