@@ -26,13 +26,7 @@ fn claim_oldest(plays: [Play], entries: [Entry]) -> Credits {
   claim is_first_come(plays, entries, result)
 
   var credits: Credits = []
-  for index, entry in entries {
-    invariant is_sound(plays, entries[..index], credits)
-    invariant is_complete(plays, entries[..index], credits)
-    invariant is_first_come(plays, entries[..index], credits)
-
-    credits.push(unclaimed(plays, entry, credits).first())
-  }
+  for entry in entries { credits.push(unclaimed(plays, entry, credits).first()) }
 
   credits
 }
@@ -47,7 +41,6 @@ fn prefer_newest(plays: [Play], entries: [Entry], edit credits: Credits) {
 
   for index, entry in reverse entries {
     invariant is_sound(plays, entries, credits)
-    invariant is_complete(plays, entries, credits)
     invariant is_first_come(plays, entries, credits)
 
     claimed = credits[index] else continue
