@@ -35,7 +35,7 @@ An entry earns credit if it's up to three lines late, and a bar marks the lines 
 - What each event is worth in the box score, reading codes, and the other warnings (fouled out, already on court, and no miss to rebound).
 - That the invented game keeps the rules, and that you get full credit if you're never more than three lines behind.
 - Which play a wrong entry was meant for. That's a best guess, from how alike and how close together they are.
-- The clock, the keys and all that's drawn.
+- The clock, the keys and all that's drawn, including the counts of credit and the drift chart.
 
 That a correction happens during a break is checked at run time.
 

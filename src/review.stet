@@ -30,6 +30,15 @@ pub fn Review.new(plays: [Play], book: Scorebook) -> Review {
 
   claim every difference in result.differences { is_explained(difference, plays, book) }
 
+  // The causes are among the game's slips, and none of those blames her unfairly.
+  claim every difference in result.differences {
+    every cause in difference.causes { result.slips.has(cause) }
+  }
+
+  claim every slip in result.slips {
+    slips.is_fair(slip, plays, credit.match_up(plays, book.entries))
+  }
+
   credits = credit.match_up(plays, book.entries)
   found = slips.find(plays, book.entries, credits)
   Review {
@@ -69,6 +78,9 @@ fn differences(plays: [Play], book: Scorebook, found: [Slip]) -> List<Difference
   }
 
   claim every difference in result { is_explained(difference, plays, book) }
+  claim every difference in result {
+    every cause in difference.causes { found.has(cause) }
+  }
 
   var listed = List<Difference>()
   for cell in Cell.all() {

@@ -139,7 +139,7 @@ fn add_unpaired(edit slips: List<Slip>, strays: [Entry], plays: [Play]) {
   }
 }
 
-spec fn is_fair(slip: Slip, plays: [Play], credits: [Size?]) -> Bool {
+pub spec fn is_fair(slip: Slip, plays: [Play], credits: [Size?]) -> Bool {
   slip.missed is none
     or (slip.play < plays.size
       and plays[slip.play].event == slip.missed
