@@ -33,6 +33,20 @@ pub type Drill {
     old @phase is :on_break or begins_with(@book.entries, old @book.entries)
   }
 
+  // No line is skipped or narrated twice.
+  claim every method { old @now <= @now <= old @now + 1 }
+
+  // A break comes only at a buzzer, and play never gets past a buzzer without one.
+  claim if @phase is :on_break { @game.ends_quarter(@now) }
+  claim every method {
+    if old @phase is :live and @game.ends_quarter(old @now) {
+      @now == old @now and @phase is :live | :on_break
+    }
+  }
+
+  // The review comes after the last line.
+  claim if @phase is :finished(_) { @now + 1 == @game.plays.size }
+
   // The review is of the log as it now stands.
   claim if @phase is :finished(review) { review == Review.new(@game.plays, @book) }
 
@@ -55,12 +69,15 @@ pub fn Drill.is_at_end(self) -> Bool { @now + 1 == @game.plays.size }
 
 pub fn Drill.start(edit self, pace: Pace) {
   require @phase is :before_game
+  claim @book == old @book
 
   (@pace, @phase) = (pace, :live)
 }
 
 // The clock stops at a buzzer, so that a break never interrupts a code.
 pub fn Drill.pass_time(edit self, time: Duration) {
+  claim @book == old @book and @phase == old @phase
+
   if @phase is not :live or @is_at_buzzer() { return }
   limit = @pace.time_per_play else return
   @waited += time
@@ -70,6 +87,7 @@ pub fn Drill.pass_time(edit self, time: Duration) {
 // Goes to the next play, or into or out of a break.
 pub fn Drill.move_on(edit self) {
   require @phase is :live | :on_break
+  claim @book == old @book
 
   @waited = 0s
   if @phase is :live and @is_at_buzzer() {
@@ -92,18 +110,30 @@ pub fn Drill.enter(edit self, event: Event) -> Size {
 // Adds an entry beside an earlier play, and returns its position.
 pub fn Drill.add_missed(edit self, play: Size, event: Event) -> Size {
   require @phase is :on_break, play <= @now
+  claim result <= (old @book.entries).size
+  claim @book.entries
+    == (old @book.entries)[..result]
+      + [Entry { event, at: play, is_correction: true }]
+      + (old @book.entries)[result..]
 
   @book.add(Entry { event, at: play, is_correction: true })
 }
 
 pub fn Drill.correct(edit self, index: Size, event: Event) {
   require @phase is :on_break, index < @book.entries.size
+  claim @book.entries.size == (old @book.entries).size
+  claim @book.entries[index].event == event
+  claim @book.entries[index].at == (old @book.entries)[index].at
+  claim every other in 0..@book.entries.size {
+    other == index or @book.entries[other] == (old @book.entries)[other]
+  }
 
   @book.correct(index, event)
 }
 
 pub fn Drill.remove(edit self, index: Size) {
   require @phase is :on_break, index < @book.entries.size
+  claim @book.entries == (old @book.entries)[..index] + (old @book.entries)[index + 1..]
 
   @book.remove(index)
 }

@@ -34,6 +34,7 @@ pub fn Scorebook.score(self, team: Team) -> Int {
 pub fn Scorebook.add(edit self, entry: Entry) -> Size {
   claim result <= (old @entries).size
   claim @entries == (old @entries)[..result] + [entry] + (old @entries)[result..]
+  claim every later in @entries[result + 1..] { later.at > entry.at }
   claim if (old @entries).all(other => other.at <= entry.at) { @entries == old @entries + [entry] }
   claim every cell: Cell {
     @total(cell) == (old self).total(cell) + cell.amount(entry.event)
@@ -46,6 +47,17 @@ pub fn Scorebook.add(edit self, entry: Entry) -> Size {
 
 pub fn Scorebook.correct(edit self, index: Size, event: Event) {
   require index < @entries.size
+
+  // That entry says what she typed, even if it's worth nothing, and keeps its time and its place.
+  claim @entries.size == (old @entries).size
+  claim @entries[index].event == event and @entries[index].at == (old @entries)[index].at
+  claim every other in 0..@entries.size {
+    other == index or @entries[other] == (old @entries)[other]
+  }
+
+  // It counts as typed live only if it was, and still says the same.
+  claim @entries[index].is_correction
+    == ((old @entries)[index].is_correction or (old @entries)[index].event != event)
   claim every cell: Cell {
     @total(cell)
       == (old self).total(cell) - cell.amount((old @entries)[index].event) + cell.amount(event)
@@ -58,6 +70,7 @@ pub fn Scorebook.correct(edit self, index: Size, event: Event) {
 
 pub fn Scorebook.remove(edit self, index: Size) {
   require index < @entries.size
+  claim @entries == (old @entries)[..index] + (old @entries)[index + 1..]
   claim every cell: Cell {
     @total(cell) == (old self).total(cell) - cell.amount((old @entries)[index].event)
   }

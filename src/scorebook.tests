@@ -35,3 +35,12 @@ test "retyping the same code changes nothing" {
   book.correct(0, coded("h10+2"))
   expect not book.entries[0].is_correction
 }
+
+test "one substitution can be changed to another, wherever it is in the log" {
+  var book = book_of("h10s15@0 h11s16@2 v10s15@5")
+  var expected = copy book.entries
+  index = each(0..3)
+  book.correct(index, coded("h12s17"))
+  expected[index] = Entry { event: coded("h12s17"), at: expected[index].at, is_correction: true }
+  expect book.entries == expected
+}
