@@ -12,6 +12,8 @@ pub fn match_up(plays: [Play], entries: [Entry]) -> Credits {
   proved require is_in_order(entries)
   claim is_sound(plays, entries, result)
   claim is_complete(plays, entries, result)
+  claim is_first_come(plays, entries, result)
+  claim is_newest(plays, entries, result)
 
   var credits = claim_oldest(plays, entries)
   prefer_newest(plays, entries, edit credits)
@@ -21,12 +23,26 @@ pub fn match_up(plays: [Play], entries: [Entry]) -> Credits {
 // Each entry takes the oldest play that it can. That one is the first to go out of reach, so a
 // scorer who is running behind never loses a play to her own earlier entry.
 fn claim_oldest(plays: [Play], entries: [Entry]) -> Credits {
+  proved require is_in_order(entries)
   claim is_sound(plays, entries, result)
   claim is_complete(plays, entries, result)
   claim is_first_come(plays, entries, result)
+  claim is_uncrossed(entries, result)
 
   var credits: Credits = []
-  for entry in entries { credits.push(unclaimed(plays, entry, credits).first()) }
+  for index, entry in entries {
+    invariant is_sound(plays, entries[..index], credits)
+    invariant is_uncrossed(entries[..index], credits)
+    invariant every done in 0..index {
+      every play in 0..plays.size {
+        if credits[done] is some(claimed) and play < claimed and fits(plays, entries[done], play) {
+          credits.has(play)
+        }
+      }
+    }
+
+    credits.push(unclaimed(plays, entry, credits).first())
+  }
 
   credits
 }
@@ -36,12 +52,20 @@ fn claim_oldest(plays: [Play], entries: [Entry]) -> Credits {
 fn prefer_newest(plays: [Play], entries: [Entry], edit credits: Credits) {
   proved require is_in_order(entries), is_sound(plays, entries, credits)
   proved require is_complete(plays, entries, credits), is_first_come(plays, entries, credits)
+  proved require is_uncrossed(entries, credits)
   claim is_sound(plays, entries, credits)
   claim is_complete(plays, entries, credits)
+  claim is_first_come(plays, entries, credits)
+  claim is_newest(plays, entries, credits)
+  claim every index in 0..entries.size {
+    (credits[index] is none) == ((old credits)[index] is none)
+  }
 
   for index, entry in reverse entries {
     invariant is_sound(plays, entries, credits)
     invariant is_first_come(plays, entries, credits)
+    invariant is_uncrossed(entries, credits)
+    invariant every done in index..entries.size { has_newest(plays, entries, credits, done) }
 
     claimed = credits[index] else continue
     newest = unclaimed(plays, entry, credits).last() else continue
@@ -53,7 +77,9 @@ fn prefer_newest(plays: [Play], entries: [Entry], edit credits: Credits) {
 fn unclaimed(plays: [Play], entry: Entry, credits: [Size?]) -> List<Size> {
   claim every play in result { fits(plays, entry, play) and not credits.has(play) }
   claim every play in 0..plays.size {
-    if fits(plays, entry, play) and not credits.has(play) { result.size > 0 }
+    if fits(plays, entry, play) and not credits.has(play) {
+      result.size > 0 and result[0] <= play <= result[result.size - 1]
+    }
   }
 
   var found = List<Size>()
@@ -88,11 +114,36 @@ pub spec fn is_complete(plays: [Play], entries: [Entry], credits: [Size?]) -> Bo
 }
 
 // No entry goes without credit because a later one took its play.
-spec fn is_first_come(plays: [Play], entries: [Entry], credits: [Size?]) -> Bool {
+pub spec fn is_first_come(plays: [Play], entries: [Entry], credits: [Size?]) -> Bool {
   credits.size == entries.size and every later in 0..entries.size {
     every index in 0..later {
       if credits[index] is none and credits[later] is some(play) {
         not fits(plays, entries[index], play)
+      }
+    }
+  }
+}
+
+// No entry is credited with one play while a later one that it fits goes unclaimed.
+spec fn is_newest(plays: [Play], entries: [Entry], credits: [Size?]) -> Bool {
+  credits.size == entries.size
+    and every index in 0..entries.size { has_newest(plays, entries, credits, index) }
+}
+
+spec fn has_newest(plays: [Play], entries: [Entry], credits: [Size?], index: Int) -> Bool {
+  every play in 0..plays.size {
+    if credits[index] is some(claimed) and play > claimed and fits(plays, entries[index], play) {
+      credits.has(play)
+    }
+  }
+}
+
+// Entries that are alike have their plays in the same order as themselves.
+spec fn is_uncrossed(entries: [Entry], credits: [Size?]) -> Bool {
+  credits.size == entries.size and every later in 0..entries.size {
+    every earlier in 0..later {
+      if credits[earlier] is some(first) and credits[later] is some(second) {
+        entries[earlier].event != entries[later].event or first < second
       }
     }
   }

@@ -31,6 +31,10 @@ test "of two plays that are alike, the one that she typed beside is credited" {
   expect credits_for("h10r h10r h10r", "h10r@1 h10r@2") == [1, 2]
 }
 
+test "an entry too many goes without credit, even after the others have moved to later plays" {
+  expect credits_for("h10r . h10r . . h10r . . .", "h10r@2 h10r@6 h10r@8") == [2, 5, none]
+}
+
 test "an empty log or game has no credits" {
   expect credits_for("h10r", "").is_empty() and credits_for("", "h10r") == [none]
 }
