@@ -25,6 +25,19 @@ pub fn find(plays: [Play], entries: [Entry], credits: [Size?]) -> List<Slip> {
   // She's never blamed for missing a play that she has credit for, or one that didn't happen.
   claim every slip in result { is_fair(slip, plays, credits) }
 
+  // Each play that has no credit is in just one slip, even a substitution, which moves no total.
+  claim every play in 0..plays.size {
+    times_missed(result, play) == if is_owed(plays, credits, play) { 1 } else { 0 }
+  }
+
+  // So is each entry that has none, and no slip holds any other entry.
+  claim every entry: Entry {
+    times_blamed(result, entry) == times_uncredited(entries, credits, entry)
+  }
+
+  claim every slip in result { is_placed(slip, plays) }
+  claim every later in 1..result.size { result[later - 1].play <= result[later].play }
+
   // The slips account for all that her totals are off by.
   claim every cell: Cell {
     result.sum(slip => slip.effect(cell))
@@ -39,6 +52,12 @@ pub fn find(plays: [Play], entries: [Entry], credits: [Size?]) -> List<Slip> {
   strays = pair_up(edit slips, strays, :close)
   strays = pair_up(edit slips, strays, :related)
   add_unpaired(edit slips, strays, plays)
+
+  // This is quicker to prove before the sort than after it.
+  prove every entry: Entry {
+    times_blamed(slips, entry) == times_uncredited(entries, credits, entry)
+  }
+
   slips.sort_by(slip => slip.play)
   slips
 }
@@ -50,6 +69,18 @@ fn leftovers(plays: [Play], entries: [Entry], credits: [Size?]) -> (List<Slip>, 
     drift(result.0, result.1, cell)
       == entries.sum(entry => cell.amount(entry.event))
         - plays.sum(play => amount(cell, play.event))
+  }
+
+  claim every slip in result.0 {
+    slip.entry is none and slip.missed is not none and is_fair(slip, plays, credits)
+  }
+
+  claim every play in 0..plays.size {
+    times_missed(result.0, play) == if is_owed(plays, credits, play) { 1 } else { 0 }
+  }
+
+  claim every entry: Entry {
+    result.1.count_of(entry) == times_uncredited(entries, credits, entry)
   }
 
   var owed = plays.map(play => play.event), strays = List<Entry>()
@@ -65,6 +96,11 @@ fn leftovers(plays: [Play], entries: [Entry], credits: [Size?]) -> (List<Slip>, 
           - plays.sum(play => amount(cell, play.event))
     }
 
+    invariant every stray: Entry {
+      strays.count_of(stray)
+        == range_list(0, index).count(at => entries[at] == stray and credits[at] is none)
+    }
+
     if credits[index] is some(play) { owed[play] = none } else { strays.push(entry) }
   }
 
@@ -72,6 +108,10 @@ fn leftovers(plays: [Play], entries: [Entry], credits: [Size?]) -> (List<Slip>, 
   for play, missed in owed {
     invariant every cell: Cell {
       slips.sum(slip => slip.effect(cell)) == -owed[..play].sum(event => amount(cell, event))
+    }
+
+    invariant every other in 0..plays.size {
+      times_missed(slips, other) == if other < play and owed[other] is not none { 1 } else { 0 }
     }
 
     if missed is not none { slips.push(Slip { play, missed, entry: none }) }
@@ -101,12 +141,27 @@ fn likeness(a: Event, b: Event) -> Likeness {
 // Gives each stray entry to the latest missed play that's this like it, and returns the others.
 fn pair_up(edit slips: List<Slip>, strays: [Entry], wanted: Likeness) -> List<Entry> {
   claim every cell: Cell { drift(slips, result, cell) == drift(old slips, strays, cell) }
+  claim every play: Int { times_missed(slips, play) == times_missed(old slips, play) }
+  claim every entry: Entry {
+    copies(slips, result, entry) == copies(old slips, strays, entry)
+  }
+
+  claim slips.size == (old slips).size
+  claim every at in 0..slips.size {
+    (slip, before) = (slips[at], (old slips)[at])
+    slip == before or (slip.play == before.play and slip.missed == before.missed and is_near(slip))
+  }
 
   reach = if wanted is :identical { memory } else { grace }
   var others = List<Entry>()
   for index, entry in strays {
     invariant every cell: Cell {
       drift(slips, others, cell) == drift(old slips, strays[..index], cell)
+    }
+
+    invariant every play: Int { times_missed(slips, play) == times_missed(old slips, play) }
+    invariant every stray: Entry {
+      copies(slips, others, stray) == copies(old slips, strays[..index], stray)
     }
 
     found = slips.find_last_where(slip => {
@@ -126,10 +181,23 @@ fn pair_up(edit slips: List<Slip>, strays: [Entry], wanted: Likeness) -> List<En
 // the line that was being narrated.
 fn add_unpaired(edit slips: List<Slip>, strays: [Entry], plays: [Play]) {
   claim every cell: Cell { drift(slips, [], cell) == drift(old slips, strays, cell) }
+  claim every play: Int { times_missed(slips, play) == times_missed(old slips, play) }
+  claim every entry: Entry {
+    times_blamed(slips, entry) == copies(old slips, strays, entry)
+  }
+
+  claim every slip in slips {
+    (old slips).has(slip) or (slip.missed is none and is_placed(slip, plays))
+  }
 
   for index, entry in strays {
     invariant every cell: Cell {
       drift(slips, [], cell) == drift(old slips, strays[..index], cell)
+    }
+
+    invariant every play: Int { times_missed(slips, play) == times_missed(old slips, play) }
+    invariant every stray: Entry {
+      times_blamed(slips, stray) == copies(old slips, strays[..index], stray)
     }
 
     first = max(entry.at - memory, 0)
@@ -144,6 +212,44 @@ pub spec fn is_fair(slip: Slip, plays: [Play], credits: [Size?]) -> Bool {
     or (slip.play < plays.size
       and plays[slip.play].event == slip.missed
       and not credits.has(slip.play))
+}
+
+// The play had something to record, and no entry has credit for it.
+pub spec fn is_owed(plays: [Play], credits: [Size?], play: Int) -> Bool {
+  0 <= play < plays.size and plays[play].event is not none and not credits.has(play)
+}
+
+pub spec fn times_missed(slips: [Slip], play: Int) -> Int {
+  slips.count(slip => slip.play == play and slip.missed is not none)
+}
+
+// Entries are counted, since her log may have several that are just the same.
+pub spec fn times_blamed(slips: [Slip], entry: Entry) -> Int {
+  slips.count(slip => slip.entry == entry)
+}
+
+pub spec fn times_uncredited(entries: [Entry], credits: [Size?], entry: Entry) -> Int {
+  range_list(0, entries.size).count(at => entries[at] == entry and credits[at] is none)
+}
+
+// A slip leads to a play of the game. An entry that stands for no missed play leads to the line
+// that was showing, or to a play that it repeats.
+pub spec fn is_placed(slip: Slip, plays: [Play]) -> Bool {
+  play = plays.get(slip.play) else return false
+  entry = slip.entry else return slip.missed is not none
+  if slip.missed is not none { return is_near(slip) }
+  entry.at == slip.play or (play.event == entry.event and 0 <= entry.at - slip.play <= 12)
+}
+
+// The entry came within three lines of the missed play, or within 12 if it's the very same event.
+spec fn is_near(slip: Slip) -> Bool {
+  slip.entry is some(entry)
+    and 0 <= entry.at - slip.play <= if slip.missed == entry.event { 12 } else { 3 }
+}
+
+// How many of an entry there are, in the slips so far and among those that are still to place.
+spec fn copies(slips: [Slip], strays: [Entry], entry: Entry) -> Int {
+  times_blamed(slips, entry) + strays.count_of(entry)
 }
 
 // How far one of her totals is off, by the slips so far and the entries that are still to place.

@@ -27,6 +27,30 @@ test "an entry that's too late leads to its play, and not to a recent one like i
   expect slips_for("h10+2 . . . h11+2", "h10+2@4") == "0 h10+2 h10+2, 4 h11+2 ."
 }
 
+test "the same event is looked for 12 lines back, and no further" {
+  game = "h10+2" + " .".repeat(13)
+  expect slips_for(game, "h10+2@12") == "0 h10+2 h10+2"
+  expect slips_for(game, "h10+2@13") == "0 h10+2 ., 13 . h10+2"
+  expect slips_for(game, "h10+2@0 h10+2@12") == "0 . h10+2"
+  expect slips_for(game, "h10+2@0 h10+2@13") == "13 . h10+2"
+}
+
+test "a similar play is looked for three lines back, and never ahead" {
+  expect slips_for(". h10+2 . . . .", "h11+2@4") == "1 h10+2 h11+2"
+  expect slips_for(". h10+2 . . . .", "h11+2@5") == "1 h10+2 ., 5 . h11+2"
+  expect slips_for(". h10+2 . . . .", "h11+2@0") == "0 . h11+2, 1 h10+2 ."
+}
+
+test "of two plays that are as likely, an entry leads to the later" {
+  expect slips_for("h10+2 h11+2", "h12+2@1") == "0 h10+2 ., 1 h11+2 h12+2"
+  expect slips_for("h10r h10r .", "h10r@0 h10r@1 h10r@2") == "1 . h10r"
+}
+
+test "a teammate's play is likelier than an opponent's" {
+  expect slips_for("h10r v10r", "h11r@1") == "0 h10r h11r, 1 v10r ."
+  expect slips_for("h10s15 v10s15", "h11s16@1") == "0 h10s15 h11s16, 1 v10s15 ."
+}
+
 test "the closer likeness wins" {
   expect slips_for("h10-2 h10r", "h10-3@1") == "0 h10-2 h10-3, 1 h10r ."
   expect slips_for("h10-2 .", "h10f@0 h10-3@1") == "0 h10-2 h10-3, 0 . h10f"
