@@ -2,7 +2,7 @@
 import ./credit
 import ./game { Play }
 import ./roster { Team }
-import ./scorebook { Scorebook }
+import ./scorebook { Entry, Scorebook }
 import ./slips { Slip }
 import ./stats { Cell }
 
@@ -39,8 +39,38 @@ pub fn Review.new(plays: [Play], book: Scorebook) -> Review {
     slips.is_fair(slip, plays, credit.match_up(plays, book.entries))
   }
 
+  // No cause is left out, not even two that cancel each other.
+  claim every difference in result.differences {
+    difference.causes == result.slips.filter(slip => slip.effect(difference.cell) != 0)
+  }
+
+  // What has credit is marked and counted, and all the rest is in the slips, once each.
+  spec earned = credit.match_up(plays, book.entries)
+  claim are_marks_of(result.marks, plays, book.entries, earned)
+  claim every mark: Mark {
+    result.count(mark) == times_earned(book.entries, earned, mark)
+  }
+
+  claim result.credited() == earned.count(play => play is not none)
+  claim result.recordable() == plays.count(play => play.event is not none)
+  claim every play in 0..plays.size {
+    slips.times_missed(result.slips, play) == if slips.is_owed(plays, earned, play) { 1 } else { 0 }
+  }
+
+  claim every entry: Entry {
+    slips.times_blamed(result.slips, entry) == slips.times_uncredited(book.entries, earned, entry)
+  }
+
+  claim every slip in result.slips { slips.is_placed(slip, plays) }
+
+  // She's never told that an entry was too late if it came within three lines.
+  claim every slip in result.slips {
+    if slip.entry is some(entry) and slip.missed == entry.event { entry.at - slip.play > 3 }
+  }
+
   credits = credit.match_up(plays, book.entries)
   found = slips.find(plays, book.entries, credits)
+  proof none_is_recent(plays, book.entries, credits, found)
   Review {
     marks: marks(plays, book, credits),
     slips: found,
@@ -57,6 +87,61 @@ spec fn is_explained(difference: Difference, plays: [Play], book: Scorebook) -> 
     and difference.hers != difference.actual
     and difference.causes.sum(slip => slip.effect(cell)) == difference.hers - difference.actual
     and every slip in difference.causes { slip.effect(cell) != 0 }
+}
+
+// A play has a mark just if an entry has credit for it, and the mark is that entry's.
+spec fn are_marks_of(
+  all_marks: [Mark?],
+  plays: [Play],
+  entries: [Entry],
+  credits: [Size?],
+) -> Bool {
+  all_marks.size == plays.size and credits.size == entries.size and every play in 0..plays.size {
+    (all_marks[play] is not none) == credits.has(play) and every index in 0..entries.size {
+      if credits[index] == play and all_marks[play] is some(mark) {
+        earns(entries[index], play, mark)
+      }
+    }
+  }
+}
+
+spec fn earns(entry: Entry, play: Int, mark: Mark) -> Bool {
+  match mark {
+    :on_time => not entry.is_correction and entry.at == play
+    :late => not entry.is_correction and 1 <= entry.at - play <= 3
+    :corrected => entry.is_correction
+  }
+}
+
+spec fn times_earned(entries: [Entry], credits: [Size?], mark: Mark) -> Int {
+  range_list(0, entries.size)
+    .count(at => credits[at] is some(play) and earns(entries[at], play, mark))
+}
+
+// An entry that named a missed play within three lines would have had credit for it.
+proof fn none_is_recent(plays: [Play], entries: [Entry], credits: [Size?], found: [Slip]) {
+  require credit.is_complete(plays, entries, credits)
+  require every slip in found {
+    slips.is_fair(slip, plays, credits) and slips.is_placed(slip, plays)
+  }
+
+  require every entry: Entry {
+    slips.times_blamed(found, entry) == slips.times_uncredited(entries, credits, entry)
+  }
+
+  claim every slip in found {
+    if slip.entry is some(entry) and slip.missed == entry.event { entry.at - slip.play > 3 }
+  }
+
+  prove every slip in found {
+    if slip.entry is some(entry) { slips.times_blamed(found, entry) > 0 }
+  }
+
+  prove every slip in found {
+    if slip.entry is some(entry) {
+      any at in 0..entries.size { entries[at] == entry and credits[at] is none }
+    }
+  }
 }
 
 pub fn true_total(plays: [Play], cell: Cell) -> Int {
@@ -82,6 +167,10 @@ fn differences(plays: [Play], book: Scorebook, found: [Slip]) -> List<Difference
     every cause in difference.causes { found.has(cause) }
   }
 
+  claim every difference in result {
+    difference.causes == found.filter(slip => slip.effect(difference.cell) != 0)
+  }
+
   var listed = List<Difference>()
   for cell in Cell.all() {
     (hers, actual) = (book.total(cell), true_total(plays, cell))
@@ -99,8 +188,25 @@ fn differences(plays: [Play], book: Scorebook, found: [Slip]) -> List<Difference
 }
 
 fn marks(plays: [Play], book: Scorebook, credits: [Size?]) -> List<Mark?> {
+  proved require credit.is_sound(plays, book.entries, credits)
+  claim are_marks_of(result, plays, book.entries, credits)
+  claim every mark: Mark {
+    result.count(each => each == mark) == times_earned(book.entries, credits, mark)
+  }
+
+  claim result.count(mark => mark is not none) == credits.count(play => play is not none)
+
   var all_marks: List<Mark?> = List.filled(plays.size, none)
   for index, entry in book.entries {
+    invariant are_marks_of(all_marks, plays, book.entries[..index], credits[..index])
+    invariant every mark: Mark {
+      all_marks.count(each => each == mark) == range_list(0, index)
+        .count(at => credits[at] is some(play) and earns(book.entries[at], play, mark))
+    }
+
+    invariant all_marks.count(mark => mark is not none)
+      == credits[..index].count(play => play is not none)
+
     play = credits[index] else continue
     all_marks[play] = if entry.is_correction {
       :corrected
@@ -130,12 +236,18 @@ fn drift(play_count: Size, found: [Slip]) -> List<Size> {
 
 pub fn Review.count(self, mark: Mark) -> Int { @marks.count(each => each == mark) }
 
+pub fn Review.credited(self) -> Int { @marks.count(mark => mark is not none) }
+
+// How many plays had something to record.
+pub fn Review.recordable(self) -> Int {
+  @credited() + @slips.count(slip => slip.missed is not none)
+}
+
 // As in "48 of 52 plays credited, 6 differences in the totals".
 pub fn Review.verdict(self) -> Text {
-  credited = @marks.count(mark => mark is not none)
-  plays = credited + @slips.count(slip => slip.missed is not none)
+  plays = @recordable().with_noun("play", "plays")
   wrong = @differences.size.with_noun("difference", "differences")
-  "{credited} of {plays.with_noun("play", "plays")} credited, {wrong} in the totals"
+  "{@credited()} of {plays} credited, {wrong} in the totals"
 }
 
 pub fn Review.is_wrong(self, cell: Cell) -> Bool {

@@ -30,6 +30,8 @@ pub fn find(plays: [Play], entries: [Entry], credits: [Size?]) -> List<Slip> {
     times_missed(result, play) == if is_owed(plays, credits, play) { 1 } else { 0 }
   }
 
+  claim plays_missed(result) == plays_owed(plays, credits)
+
   // So is each entry that has none, and no slip holds any other entry.
   claim every entry: Entry {
     times_blamed(result, entry) == times_uncredited(entries, credits, entry)
@@ -71,6 +73,7 @@ fn leftovers(plays: [Play], entries: [Entry], credits: [Size?]) -> (List<Slip>, 
         - plays.sum(play => amount(cell, play.event))
   }
 
+  claim plays_missed(result.0) == plays_owed(plays, credits)
   claim every slip in result.0 {
     slip.entry is none and slip.missed is not none and is_fair(slip, plays, credits)
   }
@@ -101,6 +104,8 @@ fn leftovers(plays: [Play], entries: [Entry], credits: [Size?]) -> (List<Slip>, 
         == range_list(0, index).count(at => entries[at] == stray and credits[at] is none)
     }
 
+    invariant owed.count(event => event is not none) == plays_owed(plays, credits[..index])
+
     if credits[index] is some(play) { owed[play] = none } else { strays.push(entry) }
   }
 
@@ -113,6 +118,8 @@ fn leftovers(plays: [Play], entries: [Entry], credits: [Size?]) -> (List<Slip>, 
     invariant every other in 0..plays.size {
       times_missed(slips, other) == if other < play and owed[other] is not none { 1 } else { 0 }
     }
+
+    invariant plays_missed(slips) == owed[..play].count(event => event is not none)
 
     if missed is not none { slips.push(Slip { play, missed, entry: none }) }
   }
@@ -146,6 +153,7 @@ fn pair_up(edit slips: List<Slip>, strays: [Entry], wanted: Likeness) -> List<En
     copies(slips, result, entry) == copies(old slips, strays, entry)
   }
 
+  claim plays_missed(slips) == plays_missed(old slips)
   claim slips.size == (old slips).size
   claim every at in 0..slips.size {
     (slip, before) = (slips[at], (old slips)[at])
@@ -163,6 +171,8 @@ fn pair_up(edit slips: List<Slip>, strays: [Entry], wanted: Likeness) -> List<En
     invariant every stray: Entry {
       copies(slips, others, stray) == copies(old slips, strays[..index], stray)
     }
+
+    invariant plays_missed(slips) == plays_missed(old slips)
 
     found = slips.find_last_where(slip => {
       slip.entry is none
@@ -186,6 +196,7 @@ fn add_unpaired(edit slips: List<Slip>, strays: [Entry], plays: [Play]) {
     times_blamed(slips, entry) == copies(old slips, strays, entry)
   }
 
+  claim plays_missed(slips) == plays_missed(old slips)
   claim every slip in slips {
     (old slips).has(slip) or (slip.missed is none and is_placed(slip, plays))
   }
@@ -199,6 +210,8 @@ fn add_unpaired(edit slips: List<Slip>, strays: [Entry], plays: [Play]) {
     invariant every stray: Entry {
       times_blamed(slips, stray) == copies(old slips, strays[..index], stray)
     }
+
+    invariant plays_missed(slips) == plays_missed(old slips)
 
     first = max(entry.at - memory, 0)
     repeated = plays[first..entry.at + 1].find_last_where(play => play.event == entry.event)
@@ -221,6 +234,12 @@ pub spec fn is_owed(plays: [Play], credits: [Size?], play: Int) -> Bool {
 
 pub spec fn times_missed(slips: [Slip], play: Int) -> Int {
   slips.count(slip => slip.play == play and slip.missed is not none)
+}
+
+pub spec fn plays_missed(slips: [Slip]) -> Int { slips.count(slip => slip.missed is not none) }
+
+pub spec fn plays_owed(plays: [Play], credits: [Size?]) -> Int {
+  plays.count(play => play.event is not none) - credits.count(play => play is not none)
 }
 
 // Entries are counted, since her log may have several that are just the same.
