@@ -28,6 +28,10 @@ pub fn Review.new(plays: [Play], book: Scorebook) -> Review {
       == (book.total(cell) != true_total(plays, cell))
   }
 
+  claim every cell: Cell {
+    result.is_wrong(cell) == (book.total(cell) != true_total(plays, cell))
+  }
+
   claim every difference in result.differences { is_explained(difference, plays, book) }
 
   // The causes are among the game's slips, and none of those blames her unfairly.
@@ -149,6 +153,8 @@ pub fn true_total(plays: [Play], cell: Cell) -> Int {
 }
 
 pub fn true_score(plays: [Play], team: Team) -> Int {
+  claim result == plays.sum(play => stats.points_for(team, play.event))
+
   team.players().sum(player => true_total(plays, Cell { player, stat: :points }))
 }
 

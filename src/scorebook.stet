@@ -27,6 +27,8 @@ pub fn Scorebook.events(self) -> List<Event> { @entries.map(entry => entry.event
 pub fn Scorebook.total(self, cell: Cell) -> Int { @entries.sum(entry => cell.amount(entry.event)) }
 
 pub fn Scorebook.score(self, team: Team) -> Int {
+  claim result == @entries.sum(entry => stats.points_for(team, entry.event))
+
   team.players().sum(player => @total(Cell { player, stat: :points }))
 }
 

@@ -19,6 +19,7 @@ pub data Cell { player: Player, stat: Stat }
 
 pub fn Cell.all() -> List<Cell> {
   claim every cell: Cell { result.has(cell) }
+  claim result.size == 2 * roster.squad_size * Stat.all.size  // So none is there twice.
 
   Team.all
     .flat_map(team => team.players())
@@ -49,10 +50,38 @@ pub fn Cell.amount(self, event: Event) -> Amount {
 // An event never counts for anyone else.
 claim every cell: Cell, event: Event { cell.player == event.player or cell.amount(event) == 0 }
 
+// What each column counts, in words that don't rely on the table.
+claim every cell: Cell, event: Event {
+  if cell.player == event.player { cell.amount(event) == counted(cell.stat, event.action) }
+}
+
+spec fn counted(stat: Stat, action: Action) -> Int {
+  scored = if action is :makes(shot) { shot.points } else { 0 }
+  tried = if action is :makes(shot) | :misses(shot) { shot.points } else { 0 }
+  counts = match stat {
+    :points => return scored
+    :twos_made => scored == 2
+    :twos_tried => tried == 2
+    :threes_made => scored == 3
+    :threes_tried => tried == 3
+    :free_throws_made => scored == 1
+    :free_throws_tried => tried == 1
+    :rebounds => action is :rebounds
+    :fouls => action is :fouls
+  }
+
+  if counts { 1 } else { 0 }
+}
+
 // The points agree with the shooting columns.
 claim every action: Action {
   worth(:points, action)
     == worth(:free_throws_made, action)
       + 2 * worth(:twos_made, action)
       + 3 * worth(:threes_made, action)
+}
+
+pub spec fn points_for(team: Team, event: Event?) -> Int {
+  happened = event else return 0
+  if happened.player.team == team and happened.action is :makes(shot) { shot.points } else { 0 }
 }
