@@ -66,6 +66,7 @@ pub fn Review.new(plays: [Play], book: Scorebook) -> Review {
   }
 
   claim every slip in result.slips { slips.is_placed(slip, plays) }
+  claim is_drift_of(result.drift, plays.size, result.slips, Cell.all())
 
   // She's never told that an entry was too late if it came within three lines.
   claim every slip in result.slips {
@@ -227,17 +228,51 @@ fn marks(plays: [Play], book: Scorebook, credits: [Size?]) -> List<Mark?> {
 }
 
 fn drift(play_count: Size, found: [Slip]) -> List<Size> {
+  claim is_drift_of(result, play_count, found, Cell.all())
+
   cells = Cell.all()
   var gaps = List.filled(cells.size, 0), series = List<Size>()
   for play in 0..play_count {
-    for slip in found.filter(each => each.play == play) {
+    invariant is_drift_of(series, play, found, cells)
+    invariant gaps.size == cells.size
+    invariant every at in 0..cells.size { gaps[at] == gap_before(found, play, cells[at]) }
+
+    here = found.filter(each => each.play == play)
+    for done, slip in here {
+      invariant gaps.size == cells.size
+      invariant every at in 0..cells.size {
+        gaps[at]
+          == gap_before(found, play, cells[at]) + here[..done].sum(each => each.effect(cells[at]))
+      }
+
       for index, cell in cells { gaps[index] += slip.effect(cell) }
+    }
+
+    prove every at in 0..cells.size { gaps[at] == gap_before(found, play + 1, cells[at]) } by {
+      gap_grows(found, play, cells[at])
     }
 
     series.push(gaps.sum(gap => gap.abs()))
   }
 
   series
+}
+
+// After each play, the drift is how far the slips so far have put each total off, all added up.
+spec fn is_drift_of(series: [Size], play_count: Int, found: [Slip], cells: [Cell]) -> Bool {
+  series.size == play_count and every play in 0..play_count {
+    series[play] == cells.sum(cell => gap_before(found, play + 1, cell).abs())
+  }
+}
+
+spec fn gap_before(found: [Slip], play: Int, cell: Cell) -> Int {
+  found.sum(slip => if slip.play < play { slip.effect(cell) } else { 0 })
+}
+
+proof fn gap_grows(found: [Slip], play: Int, cell: Cell) {
+  claim gap_before(found, play + 1, cell)
+    == gap_before(found, play, cell)
+      + found.filter(each => each.play == play).sum(each => each.effect(cell))
 }
 
 pub fn Review.count(self, mark: Mark) -> Int { @marks.count(each => each == mark) }
