@@ -20,6 +20,8 @@ pub fn Warning.message(self, teams: Roster) -> Text {
 // The last substitution that names a player decides, even if it drew a warning itself. That way a
 // substitution that was missed stops causing warnings at the player's next one.
 pub fn is_on_court(events: [Event], player: Player) -> Bool {
+  claim result == not is_benched(events, player)
+
   last = events.last_where(event => event.action is :leaves(_) and event.involves(player))
     else return player.is_starter()
   last.substitute() == player
@@ -34,6 +36,8 @@ pub fn has_fouled_out(events: [Event], player: Player) -> Bool {
 }
 
 fn can_be_rebounded(events: [Event]) -> Bool {
+  claim result == has_loose_miss(events)
+
   last =
     events.last_where(event => event.action is :makes(_) | :misses(_) | :rebounds) else return false
   last.action is :misses(_)
@@ -41,6 +45,9 @@ fn can_be_rebounded(events: [Event]) -> Bool {
 
 // Says why `event` can't follow `earlier`, if it can't.
 pub fn check(earlier: [Event], event: Event) -> Warning? {
+  claim (result is none) == is_possible(earlier, event)
+  claim if result is some(reason) { is_true_of(reason, earlier, event) }
+
   player = event.player
   if not is_on_court(earlier, player) { return :on_bench(player) }
 
@@ -63,12 +70,55 @@ pub fn warning(book: Scorebook, index: Size) -> Warning? uses nothing {
 
   claim if result is some(:on_bench(player)) { is_benched(book.events()[..index], player) }
 
+  // Every impossible entry is pointed out and no other, and what she's told is true of her log.
+  claim (result is none) == is_possible(book.events()[..index], book.entries[index].event)
+  claim if result is some(reason) {
+    is_true_of(reason, book.events()[..index], book.entries[index].event)
+  }
+
   events = book.events()
   check(events[..index], events[index])
 }
 
+// Only a player on court can act, and after five fouls can only go off. A substitute comes from the
+// bench with fewer than five, and a rebound needs a miss.
+pub spec fn is_possible(earlier: [Event], event: Event) -> Bool {
+  player = event.player
+  not is_benched(earlier, player) and match event.action {
+    :leaves(seat) => may_come_on(earlier, Player { team: player.team, seat })
+    :rebounds => not has_five_fouls(earlier, player) and has_loose_miss(earlier)
+    :makes(_) | :misses(_) | :fouls => not has_five_fouls(earlier, player)
+  }
+}
+
+spec fn is_true_of(reason: Warning, earlier: [Event], event: Event) -> Bool {
+  match reason {
+    :on_bench(player) => player == event.player and is_benched(earlier, player)
+    :fouled_out(player) =>
+      player == (event.substitute() else event.player) and has_five_fouls(earlier, player)
+    :already_on(player) => player == event.substitute() and not is_benched(earlier, player)
+    :no_miss_to_rebound => event.action is :rebounds and not has_loose_miss(earlier)
+  }
+}
+
+pub spec fn may_come_on(events: [Event], player: Player) -> Bool {
+  is_benched(events, player) and not has_five_fouls(events, player)
+}
+
+pub spec fn has_five_fouls(events: [Event], player: Player) -> Bool {
+  events.count(event => event.player == player and event.action is :fouls) >= 5
+}
+
+// A shot was missed, and nobody has rebounded or scored since.
+pub spec fn has_loose_miss(events: [Event]) -> Bool {
+  any at in 0..events.size {
+    events[at].action is :misses(_)
+      and every later in at..events.size { events[later].action is not :makes(_) | :rebounds }
+  }
+}
+
 // A player is on the bench if they didn't start, or went off, and haven't come on since.
-spec fn is_benched(events: [Event], player: Player) -> Bool {
+pub spec fn is_benched(events: [Event], player: Player) -> Bool {
   (player.seat >= 5 and stays_off(events, player, 0)) or any at in 0..events.size {
     events[at].player == player
       and events[at].action is :leaves(_)

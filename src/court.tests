@@ -45,3 +45,12 @@ test "correcting an earlier entry clears a later warning" {
   book.correct(0, helpers.coded("h10s15"))
   expect warning(book, 1) is none
 }
+
+test "each warning says what's wrong, and with whom" {
+  teams = helpers.sample_teams()
+  expect Warning.on_bench(home(5)).message(teams) == "you have Player5 (home 15) on the bench"
+  expect Warning.fouled_out(home(0)).message(teams) == "you have Player0 (home 10) fouled out"
+  expect Warning.already_on(visitor(1)).message(teams)
+    == "you have Player9 (visitor 11) on court already"
+  expect Warning.no_miss_to_rebound.message(teams) == "you have no missed shot to rebound"
+}
