@@ -91,6 +91,10 @@ pub spec fn is_possible(earlier: [Event], event: Event) -> Bool {
   }
 }
 
+pub spec fn are_possible(events: [Event]) -> Bool {
+  every at in 0..events.size { is_possible(events[..at], events[at]) }
+}
+
 spec fn is_true_of(reason: Warning, earlier: [Event], event: Event) -> Bool {
   match reason {
     :on_bench(player) => player == event.player and is_benched(earlier, player)
@@ -132,4 +136,20 @@ spec fn stays_off(events: [Event], player: Player, from: Int) -> Bool {
       events[at].action != :leaves(player.seat)
     }
   }
+}
+
+// What one more event does to the court.
+pub spec fn follows(earlier: [Event], event: Event, events: [Event]) -> Bool {
+  (event.action is not :misses(_) or has_loose_miss(events)) and every player: Player {
+    goes_off = event.player == player and event.action is :leaves(_)
+    comes_on = event.player.team == player.team and event.action == :leaves(player.seat)
+    has_fouled = event.player == player and event.action is :fouls
+    is_benched(events, player) == (not comes_on and (goes_off or is_benched(earlier, player)))
+      and (has_fouled or has_five_fouls(events, player) == has_five_fouls(earlier, player))
+  }
+}
+
+pub proof fn one_more(events: [Event], event: Event) {
+  claim follows(events, event, events + [event])
+  claim if are_possible(events) and is_possible(events, event) { are_possible(events + [event]) }
 }

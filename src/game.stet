@@ -1,6 +1,6 @@
 // Invents a whole game from its number, before the drill begins.
 import random
-import ./court
+import ./court { are_possible, has_five_fouls, is_benched }
 import ./event { Action, Event, Shot }
 import ./narration { Quarter }
 import ./roster { Player, Roster, Team }
@@ -19,13 +19,22 @@ pub fn Play.time(self) -> Text {
 pub data Game { number: u32, teams: Roster, plays: List<Play> }
 
 pub fn Game.invent(number: u32, quarters: Quarter) -> Game {
+  // Each event can follow those before it, and one team wins.
+  claim are_possible(events_of(result.plays))
+  claim points(events_of(result.plays), :home) != points(events_of(result.plays), :visitors)
+
   var rng = random.new(number)
   teams = Roster.invent(edit rng)
 
   // There's no overtime, so a game that ends level is played again.
   loop {
     var script = Script { rng: random.new(rng.next()), teams }
-    for quarter in 1..=quarters { script.play_quarter(quarter) }
+    for quarter in 1..=quarters {
+      invariant is_ready(script.events)
+
+      script.play_quarter(quarter)
+    }
+
     if script.score(:home) != script.score(:visitors) {
       return Game { number, teams, plays: script.plays }
     }
@@ -46,14 +55,34 @@ type Script {
   quarter: Quarter = 1,
   seconds_left: Size = quarter_seconds,
 }
+  claim @events == events_of(@plays)
+  claim are_possible(@events)
+
+pub spec fn events_of(plays: [Play]) -> [Event] { plays.filter_map(play => play.event) }
+
+spec fn points(events: [Event], team: Team) -> Int {
+  events.sum(event => stats.points_for(team, event))
+}
+
+// Play can go on, since everyone who has fouled out has gone off.
+spec fn is_ready(events: [Event]) -> Bool {
+  every player: Player {
+    is_benched(events, player) or not has_five_fouls(events, player)
+  }
+}
 
 fn Script.play_quarter(edit self, quarter: Quarter) {
+  proved require is_ready(@events)
+  claim is_ready(@events)
+
   (@quarter, @seconds_left) = (quarter, quarter_seconds)
   var offense: Team = if @rng.chance(0.5) { :home } else { :visitors }
   @announce(narration.of_start(quarter, offense))
   if quarter > 1 { @dead_ball() }
 
   loop {
+    invariant is_ready(@events)
+
     seconds = @rng.between(20, 45)
     if seconds >= @seconds_left { break }
     @seconds_left -= seconds
@@ -66,6 +95,9 @@ fn Script.play_quarter(edit self, quarter: Quarter) {
 
 // Returns the team that has the ball afterward, as `free_throws` and `rebound` do.
 fn Script.possession(edit self, offense: Team) -> Team {
+  proved require is_ready(@events)
+  claim is_ready(@events)
+
   defense = offense.opponent()
   roll = @rng.below(100)
   if roll < 8 {
@@ -101,12 +133,19 @@ table accuracy(shot: Shot) -> F64 {
 }
 
 fn Script.shoot(edit self, shooter: Player, shot: Shot, attempt: Str = "") -> Bool {
+  proved require is_ready(@events), not is_benched(@events, shooter)
+  claim is_ready(@events) and not is_benched(@events, shooter)
+  claim result or court.has_loose_miss(@events)
+
   is_good = @rng.chance(accuracy(shot))
   @record(shooter, if is_good { :makes(shot) } else { :misses(shot) }, attempt)
   is_good
 }
 
 fn Script.free_throws(edit self, shooter: Player, is_pair: Bool) -> Team {
+  proved require is_ready(@events), not is_benched(@events, shooter)
+  claim is_ready(@events)
+
   if is_pair { _ = @shoot(shooter, :free_throw, "first") }
   if not @shoot(shooter, :free_throw, if is_pair { "second" } else { "extra" }) {
     return @rebound(shooter.team)
@@ -117,6 +156,9 @@ fn Script.free_throws(edit self, shooter: Player, is_pair: Bool) -> Team {
 }
 
 fn Script.rebound(edit self, offense: Team) -> Team {
+  proved require is_ready(@events), court.has_loose_miss(@events)
+  claim is_ready(@events)
+
   team = if @rng.chance(0.3) { offense } else { offense.opponent() }
   @record(@pick(@lineup(team)), :rebounds)
   team
@@ -124,6 +166,12 @@ fn Script.rebound(edit self, offense: Team) -> Team {
 
 // Fouls tend to follow one player, so that even so short a game sometimes has a disqualification.
 fn Script.foul(edit self, team: Team) {
+  proved require is_ready(@events)
+  claim is_ready(@events)
+  claim every other: Player {
+    other.team == team or is_benched(@events, other) == is_benched(old @events, other)
+  }
+
   lineup = @lineup(team)
   var player = @pick(lineup)
   if @rng.chance(0.3) {
@@ -135,7 +183,12 @@ fn Script.foul(edit self, team: Team) {
 }
 
 fn Script.dead_ball(edit self) {
+  proved require is_ready(@events)
+  claim is_ready(@events)
+
   for team in Team.all {
+    invariant is_ready(@events)
+
     bench = @bench(team)
     if not bench.is_empty() and @rng.chance(0.35) {
       @record(@pick(@lineup(team)), :leaves(@pick(bench).seat))
@@ -144,11 +197,15 @@ fn Script.dead_ball(edit self) {
 }
 
 fn Script.lineup(self, team: Team) -> List<Player> {
+  claim every player in result { player.team == team and not is_benched(@events, player) }
+
   team.players().filter(player => court.is_on_court(@events, player))
 }
 
 // The players who may come on.
 fn Script.bench(self, team: Team) -> List<Player> {
+  claim every player in result { player.team == team and court.may_come_on(@events, player) }
+
   team.players().filter(player => {
     not court.is_on_court(@events, player) and not court.has_fouled_out(@events, player)
   })
@@ -157,15 +214,24 @@ fn Script.bench(self, team: Team) -> List<Player> {
 fn Script.pick(edit self, players: [Player]) -> Player { players[@rng.below(players.size)] }
 
 fn Script.score(self, team: Team) -> Int {
+  claim result == points(@events, team)
+
   team.players().sum(player => @events.sum(event => Cell { player, stat: :points }.amount(event)))
 }
 
 fn Script.record(edit self, player: Player, action: Action, attempt: Str = "") {
+  proved require court.is_possible(@events, Event { player, action })
+  claim @events == old @events + [Event { player, action }]
+  claim court.follows(old @events, Event { player, action }, @events)
+
   event = Event { player, action }
-  @events.push(event)
+  proof court.one_more(@events, event)
   @announce(narration.of_event(edit @rng, @teams, event, attempt), event)
 }
 
 fn Script.announce(edit self, take sentence: Text, event: Event? = none) {
+  proved require if event is some(happened) { are_possible(@events + [happened]) }
+
+  if event is some(happened) { @events.push(happened) }
   @plays.push(Play { quarter: @quarter, seconds_left: @seconds_left, sentence, event })
 }

@@ -1,4 +1,5 @@
 // Compares the finished log with the true game.
+import ./court
 import ./credit
 import ./game { Play }
 import ./roster { Team }
@@ -82,6 +83,28 @@ pub fn Review.new(plays: [Play], book: Scorebook) -> Review {
     differences: differences(plays, book, found),
     drift: drift(plays.size, found),
   }
+}
+
+// If her log has just the events of a possible game, as every invented one is, then it has no
+// warnings and no wrong total, however late she typed them.
+pub proof fn a_faithful_log_is_clean(plays: [Play], book: Scorebook) {
+  require court.are_possible(game.events_of(plays)), book.events() == game.events_of(plays)
+  claim every index in 0..book.entries.size { court.warning(book, index) is none }
+  claim every cell: Cell { book.total(cell) == true_total(plays, cell) }
+
+  prove every cell: Cell {
+    book.entries.sum(entry => cell.amount(entry.event))
+      == plays.sum(play => slips.amount(cell, play.event))
+  } by {
+    events_add_up(plays, cell)
+  }
+}
+
+proof fn events_add_up(plays: [Play], cell: Cell) {
+  claim game.events_of(plays).sum(event => cell.amount(event))
+    == plays.sum(play => slips.amount(cell, play.event))
+
+  if not plays.is_empty() { events_add_up(plays[..plays.size - 1], cell) }
 }
 
 // Both totals are right, and the causes add up to the gap between them, with none to spare.
