@@ -1,3 +1,6 @@
+import ./code
+import ./listener
+
 // Referees the game with a lineup of its own, and calls nothing that the warnings use.
 test "an invented game keeps the rules of basketball" (number: u32) {
   game = Game.invent(number, 4)
@@ -45,6 +48,76 @@ test "a sentence names its players, and fits on one row" (number: u32) {
     if event.substitute() is some(other) {
       expect play.sentence.contains(game.teams.mention(other))
     }
+  }
+}
+
+test "a sentence says just what its play has to record" (number: u32) {
+  game = Game.invent(number, 4)
+  for play in game.plays {
+    expect listener.code_for(play.sentence)
+      == play.event.map(event => code.write(game.teams, event))
+  }
+}
+
+test "each buzzer announces the baskets that she has heard" (number: u32) {
+  var points = [0, 0]
+  for play in Game.invent(number, 4).plays {
+    if listener.code_for(play.sentence) is some(heard)
+        and heard.cut('+').1?.to_int() is some(worth) {
+      points[if heard.starts_with("h") { 0 } else { 1 }] += worth
+    }
+
+    if play.seconds_left == 0 {
+      expect play.sentence.ends_with("Otters {points[0]}, Falcons {points[1]}.")
+    }
+  }
+}
+
+test "free throws follow an opponent's foul, as a pair or after a basket" (number: u32) {
+  plays = Game.invent(number, 4).plays.filter(play => play.event?.action is not some(:leaves(_)))
+  for at, play in plays {
+    if not play.sentence.contains("free throw") { continue }
+    shooter = play.event?.player else panic("nobody took it")
+    if play.sentence.contains("second") {
+      expect plays[at - 1].sentence.contains("first free throw")
+        and plays[at - 1].event?.player == shooter
+      continue
+    }
+
+    expect plays[at - 1].event is some(foul)
+      and foul.action is :fouls
+      and foul.player.team != shooter.team
+    if play.sentence.contains("extra") {
+      expect plays[at - 2].event == Event { player: shooter, action: :makes(:two) }
+    } else {
+      expect plays[at + 1].sentence.contains("second free throw")
+    }
+  }
+}
+
+test "only the team that has the ball shoots it or loses it" (number: u32) {
+  var offense: Team = :home
+  for play in Game.invent(number, 4).plays {
+    if Team.all.first_where(team => play.sentence.starts_with("The {team.title} ")) is some(named) {
+      is_start = play.seconds_left == 8 * 60
+      expect is_start or named == offense
+      offense = if is_start { named } else { named.opponent() }
+    }
+
+    event = play.event else continue
+    if event.action is :makes(:two | :three) | :misses(:two | :three) {
+      expect event.player.team == offense
+    }
+
+    if event.action is :makes(_) { offense = event.player.team.opponent() }
+    if event.action is :rebounds { offense = event.player.team }
+  }
+}
+
+test "the game clock runs down from eight minutes in each quarter" (number: u32) {
+  for quarter in Game.invent(number, 4).plays.chunks_by(play => play.quarter) {
+    expect quarter[0].time() == "Q{quarter[0].quarter} 8:00"
+    expect quarter.map(play => play.seconds_left).reversed().is_sorted()
   }
 }
 
