@@ -95,10 +95,7 @@ pub fn App.move_on(edit self) {
   if changes_screen { (@notice, @selected) = (none, 0) }
 
   // A break opens at the start of the quarter that has just ended.
-  if @drill.phase is :on_break {
-    quarter = @drill.latest().quarter
-    @select(:play(@drill.narrated().count(play => play.quarter < quarter)))
-  }
+  if @drill.phase is :on_break { @select(:play(@drill.quarter_start())) }
 }
 
 // Each line that has been narrated, followed by the entries of its time.

@@ -1,8 +1,8 @@
 // One run through a game: what has been narrated, and when the log may change.
 import ./event { Event }
-import ./game { Game, Play }
+import ./game { Game, Line }
 import ./review { Review }
-import ./roster { Roster }
+import ./roster { Roster, Team }
 import ./scorebook { Entry, Scorebook }
 
 pub table Pace | title: Str | time_per_play: Duration? {
@@ -16,7 +16,7 @@ pub table Pace | title: Str | time_per_play: Duration? {
 pub type Phase = before_game | live | on_break | finished(Review)
 
 pub type Drill {
-  // This is private, so that the screen can't show a play before its time.
+  // This is private, so that the screen can't show a play before its time, or give away its event.
   game: Game,
   pub readonly book: Scorebook = Scorebook.new(),
   pub readonly phase: Phase = :before_game,
@@ -62,10 +62,34 @@ pub fn Drill.new(take game: Game) -> Drill {
 
 pub fn Drill.number(self) -> u32 { @game.number }
 pub fn Drill.teams(self) -> read Roster { @game.teams }
-pub fn Drill.narrated(self) -> [Play] { @game.plays[..@now + 1] }
-pub fn Drill.latest(self) -> Play { @game.plays[@now] }
+pub fn Drill.latest(self) -> read Line { @line(@now) }
 pub fn Drill.is_at_buzzer(self) -> Bool { @game.ends_quarter(@now) }
 pub fn Drill.is_at_end(self) -> Bool { @now + 1 == @game.plays.size }
+
+pub fn Drill.line(self, at: Size) -> read Line {
+  require at <= @now
+
+  @game.plays[at].line
+}
+
+// The position of this quarter's first line.
+pub fn Drill.quarter_start(self) -> Size {
+  @game.plays.count(play => play.line.quarter < @latest().quarter)
+}
+
+// The true score, as it was announced at the buzzer.
+pub fn Drill.scoreboard(self, team: Team) -> Int {
+  require @phase is :on_break | :finished(_)
+
+  review.true_score(@game.plays[..@now + 1], team)
+}
+
+// What really happened in a play. Only the review may say.
+pub fn Drill.true_event(self, at: Size) -> Event? {
+  require @phase is :finished(_), at <= @now
+
+  @game.plays[at].event
+}
 
 pub fn Drill.start(edit self, pace: Pace) {
   require @phase is :before_game

@@ -9,9 +9,9 @@ fn started(pace: Pace) -> Drill {
 test "play moves on when its time is up" {
   var drill = started(:steady)
   drill.pass_time(5900ms)
-  expect drill.narrated().size == 1
+  expect drill.now == 0
   drill.pass_time(100ms)
-  expect drill.narrated().size == 2 and drill.waited == 0s
+  expect drill.now == 1 and drill.waited == 0s
 }
 
 test "an untimed game waits" {

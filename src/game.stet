@@ -8,13 +8,16 @@ import ./stats { Cell }
 
 const quarter_seconds = 8 * 60
 
-// One narrated line. It has no event if there's nothing to record, as for a turnover.
-pub data Play { quarter: Quarter, seconds_left: Size, sentence: Text, event: Event? }
+// All that she's told of a play.
+pub data Line { quarter: Quarter, seconds_left: Size, sentence: Text }
 
 // As in "Q2 6:05".
-pub fn Play.time(self) -> Text {
+pub fn Line.time(self) -> Text {
   "Q{@quarter} {@seconds_left / 60}:{(@seconds_left % 60).zero_pad(2)}"
 }
+
+// A play has no event if there's nothing to record, as for a turnover.
+pub data Play { line: Line, event: Event? }
 
 pub data Game { number: u32, teams: Roster, plays: List<Play> }
 
@@ -43,7 +46,7 @@ pub fn Game.invent(number: u32, quarters: Quarter) -> Game {
 
 // Whether the play at this position is the buzzer.
 pub fn Game.ends_quarter(self, at: Size) -> Bool {
-  at + 1 == @plays.size or @plays[at + 1].quarter != @plays[at].quarter
+  at + 1 == @plays.size or @plays[at + 1].line.quarter != @plays[at].line.quarter
 }
 
 // A game while it's being made up.
@@ -233,5 +236,6 @@ fn Script.announce(edit self, take sentence: Text, event: Event? = none) {
   proved require if event is some(happened) { are_possible(@events + [happened]) }
 
   if event is some(happened) { @events.push(happened) }
-  @plays.push(Play { quarter: @quarter, seconds_left: @seconds_left, sentence, event })
+  line = Line { quarter: @quarter, seconds_left: @seconds_left, sentence }
+  @plays.push(Play { line, event })
 }

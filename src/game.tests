@@ -29,7 +29,7 @@ test "an invented game keeps the rules of basketball" (number: u32) {
   }
 
   expect points[0] != points[1]
-  expect game.plays[game.plays.size - 1].sentence.ends_with(
+  expect game.plays[game.plays.size - 1].line.sentence.ends_with(
     "Otters {points[0]}, Falcons {points[1]}."
   )
 }
@@ -42,11 +42,11 @@ test "the true events draw no warning" (number: u32) {
 test "a sentence names its players, and fits on one row" (number: u32) {
   game = Game.invent(number, 4)
   for play in game.plays {
-    expect play.sentence.size <= 66
+    expect play.line.sentence.size <= 66
     event = play.event else continue
-    expect play.sentence.contains(game.teams.mention(event.player))
+    expect play.line.sentence.contains(game.teams.mention(event.player))
     if event.substitute() is some(other) {
-      expect play.sentence.contains(game.teams.mention(other))
+      expect play.line.sentence.contains(game.teams.mention(other))
     }
   }
 }
@@ -54,7 +54,7 @@ test "a sentence names its players, and fits on one row" (number: u32) {
 test "a sentence says just what its play has to record" (number: u32) {
   game = Game.invent(number, 4)
   for play in game.plays {
-    expect listener.code_for(play.sentence)
+    expect listener.code_for(play.line.sentence)
       == play.event.map(event => code.write(game.teams, event))
   }
 }
@@ -62,13 +62,13 @@ test "a sentence says just what its play has to record" (number: u32) {
 test "each buzzer announces the baskets that she has heard" (number: u32) {
   var points = [0, 0]
   for play in Game.invent(number, 4).plays {
-    if listener.code_for(play.sentence) is some(heard)
+    if listener.code_for(play.line.sentence) is some(heard)
         and heard.cut('+').1?.to_int() is some(worth) {
       points[if heard.starts_with("h") { 0 } else { 1 }] += worth
     }
 
-    if play.seconds_left == 0 {
-      expect play.sentence.ends_with("Otters {points[0]}, Falcons {points[1]}.")
+    if play.line.seconds_left == 0 {
+      expect play.line.sentence.ends_with("Otters {points[0]}, Falcons {points[1]}.")
     }
   }
 }
@@ -76,10 +76,10 @@ test "each buzzer announces the baskets that she has heard" (number: u32) {
 test "free throws follow an opponent's foul, as a pair or after a basket" (number: u32) {
   plays = Game.invent(number, 4).plays.filter(play => play.event?.action is not some(:leaves(_)))
   for at, play in plays {
-    if not play.sentence.contains("free throw") { continue }
+    if not play.line.sentence.contains("free throw") { continue }
     shooter = play.event?.player else panic("nobody took it")
-    if play.sentence.contains("second") {
-      expect plays[at - 1].sentence.contains("first free throw")
+    if play.line.sentence.contains("second") {
+      expect plays[at - 1].line.sentence.contains("first free throw")
         and plays[at - 1].event?.player == shooter
       continue
     }
@@ -87,10 +87,10 @@ test "free throws follow an opponent's foul, as a pair or after a basket" (numbe
     expect plays[at - 1].event is some(foul)
       and foul.action is :fouls
       and foul.player.team != shooter.team
-    if play.sentence.contains("extra") {
+    if play.line.sentence.contains("extra") {
       expect plays[at - 2].event == Event { player: shooter, action: :makes(:two) }
     } else {
-      expect plays[at + 1].sentence.contains("second free throw")
+      expect plays[at + 1].line.sentence.contains("second free throw")
     }
   }
 }
@@ -98,8 +98,9 @@ test "free throws follow an opponent's foul, as a pair or after a basket" (numbe
 test "only the team that has the ball shoots it or loses it" (number: u32) {
   var offense: Team = :home
   for play in Game.invent(number, 4).plays {
-    if Team.all.first_where(team => play.sentence.starts_with("The {team.title} ")) is some(named) {
-      is_start = play.seconds_left == 8 * 60
+    if Team.all.first_where(team => play.line.sentence.starts_with("The {team.title} "))
+        is some(named) {
+      is_start = play.line.seconds_left == 8 * 60
       expect is_start or named == offense
       offense = if is_start { named } else { named.opponent() }
     }
@@ -115,9 +116,9 @@ test "only the team that has the ball shoots it or loses it" (number: u32) {
 }
 
 test "the game clock runs down from eight minutes in each quarter" (number: u32) {
-  for quarter in Game.invent(number, 4).plays.chunks_by(play => play.quarter) {
-    expect quarter[0].time() == "Q{quarter[0].quarter} 8:00"
-    expect quarter.map(play => play.seconds_left).reversed().is_sorted()
+  for quarter in Game.invent(number, 4).plays.chunks_by(play => play.line.quarter) {
+    expect quarter[0].line.time() == "Q{quarter[0].line.quarter} 8:00"
+    expect quarter.map(play => play.line.seconds_left).reversed().is_sorted()
   }
 }
 
@@ -125,10 +126,10 @@ test "each quarter ends at a buzzer, with nothing to record" (number: u32, quart
   game = Game.invent(number, quarters)
   var buzzers = 0
   for at, play in game.plays {
-    expect game.ends_quarter(at) == (play.seconds_left == 0)
+    expect game.ends_quarter(at) == (play.line.seconds_left == 0)
     if game.ends_quarter(at) {
       buzzers += 1
-      expect play.event is none and play.quarter == buzzers
+      expect play.event is none and play.line.quarter == buzzers
     }
   }
 

@@ -2,7 +2,7 @@
 import random
 import ./code
 import ./event { Event }
-import ./game { Game, Play }
+import ./game { Game, Line, Play }
 import ./roster { Member, Player, Roster, Seat, Team }
 import ./scorebook { Entry, Scorebook }
 
@@ -47,9 +47,7 @@ pub fn book_of(words: Str) -> Scorebook {
 // Each word is a play's code, or "." for a line with nothing to record.
 pub fn plays_of(words: Str) -> List<Play> {
   words.words().map(word => Play {
-    quarter: 1,
-    seconds_left: 1,
-    sentence: word,
+    line: Line { quarter: 1, seconds_left: 1, sentence: word },
     event: if word == "." { none } else { coded(word) },
   })
 }
@@ -76,7 +74,9 @@ pub fn sample_book(typed: [(Sample, Time)]) -> Scorebook {
 pub fn game_of(quarters: [Str]) -> Game {
   var plays = List<Play>()
   for index, words in quarters {
-    for play in plays_of("{words} .") { plays.push(Play { ..play, quarter: index + 1 }) }
+    for play in plays_of("{words} .") {
+      plays.push(Play { ..play, line: Line { ..play.line, quarter: index + 1 } })
+    }
   }
 
   Game { number: 0, teams: sample_teams(), plays }

@@ -1,5 +1,6 @@
 // A Session runs the view with no terminal.
 import ./code
+import ./event { Event }
 import ./game { Game }
 import ./helpers { game_of }
 
@@ -87,7 +88,7 @@ test "a basket from her bench is pointed out and kept, even if the player really
 test "nothing shows whether a possible entry is true" {
   var truthful = playing(["h10+2"])
   var game = game_of(["v13f"])
-  game.plays[0].sentence = "h10+2"
+  game.plays[0].line.sentence = "h10+2"
   var mistaken = Rig.new(game)
   _ = mistaken.press("\r")
   expect truthful.press("h10+2\r") == mistaken.press("h10+2\r")
@@ -284,4 +285,49 @@ test "whatever she presses, the score on the screen is her log's" (
       expect screen.contains("Otters {2 * log.count("h10+2") + 3 * log.count("h15+3")} - 0 Falcons")
     }
   }
+}
+
+// All that's drawn, with its colors, but for the true score that a break shows.
+fn Rig.seen(edit self) -> List<List<tui.Run>> {
+  var rows = @frame().runs()
+  drill = @app.drill
+  if drill.phase is :on_break {
+    score = "Scoreboard: {drill.scoreboard(:home)} - {drill.scoreboard(:visitors)}"
+    for edit run in rows[0] { run.text = run.text.replace(score, "").trim_end() }
+  }
+
+  rows
+}
+
+// Presses the same keys in two games that are narrated alike, though other things happened in the
+// second. They have to look the same until the review.
+fn expect_no_hint(other_events: [Event?], keys: [Str]) {
+  game = game_of(["h10+2 v11r h10s15", "h15+3"])
+  var other_game = game
+  for at, event in other_events { other_game.plays[at].event = event }
+
+  var real = Rig.new(game), other = Rig.new(other_game)
+  for key in ["\r"] + keys {
+    _ = real.press(key)
+    _ = other.press(key)
+    if real.app.drill.phase is :finished(_) { return }
+    expect real.seen() == other.seen()
+  }
+}
+
+test "nothing in a break shows which entries are true, or which plays she missed" {
+  first_quarter = ["h10+2", "\r", "\t", "h15+3\r", "\t", "h11s15\r", "\t", "\t"]
+  corrections = [down, "h10+3\r", "h10+2", "\r", "w", "x", "v11r\r", "x", "w", "o"]
+  second_quarter = ["h15+3\r", "h15+3\r", "\t", "\t", up]
+  other: Event? = each(none, helpers.coded("h11s15"), helpers.coded("h15+3"))
+  expect_no_hint([other; 6], first_quarter[..] + corrections + second_quarter)
+}
+
+test "whatever she presses, nothing before the review depends on what really happened" (
+  other_events: [Event?; 6],
+  in_play: [Key; 10],
+  in_break: [Key; 15],
+) {
+  to_the_break = [Key.escape, :two_tabs, :two_tabs]
+  expect_no_hint(other_events, (in_play[..] + to_the_break + in_break).map(key => key.bytes))
 }

@@ -5,12 +5,13 @@ import ../app { App, Row }
 import ../code
 import ../court
 import ../drill { Drill }
-import ../review
 import ./box_score
 import ./desk
 import ./look { line, run }
 
 pub fn show(edit app: App) {
+  claim Drill.true_event never called
+
   rows = app.rows()
   desk.header(app.drill, "Break after Q{app.drill.latest().quarter}", scoreboard(app.drill))
   title = "Correct your log ({app.warned_rows().size.with_noun("warning", "warnings")})"
@@ -50,14 +51,13 @@ pub fn show(edit app: App) {
 
 // The score that was announced at the buzzer, for her to check her book against.
 fn scoreboard(drill: Drill) -> Text {
-  plays = drill.narrated()
-  "Scoreboard: {review.true_score(plays, :home)} - {review.true_score(plays, :visitors)}"
+  "Scoreboard: {drill.scoreboard(:home)} - {drill.scoreboard(:visitors)}"
 }
 
 fn row(drill: Drill, item: Row) {
   match item {
     :play(at) => {
-      play = drill.narrated()[at]
+      play = drill.line(at)
       line([run("{play.time()} ", look.muted), run(play.sentence)])
     }
     :entry(index) => {

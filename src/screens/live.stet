@@ -13,6 +13,9 @@ import ./look { line, run }
 const tick = 100ms
 
 pub fn show(edit app: App) {
+  claim Drill.true_event never called
+  claim Drill.scoreboard never called
+
   desk.header(app.drill, app.drill.latest().time())
   ui.panel(
     "Play by play",
@@ -38,7 +41,7 @@ pub fn show(edit app: App) {
 fn narration(drill: Drill, rows: Size) {
   ui.spacer()
   for at in max(drill.now + 1 - rows, 0)..=drill.now {
-    play = drill.narrated()[at]
+    play = drill.line(at)
     (marker, style) = match drill.now - at {
       0 => ("▶", look.strong)
       age if age <= credit.grace => ("│", look.plain)

@@ -26,7 +26,7 @@ pub fn show(edit app: App, review: Review) {
 
 fn summary(drill: Drill, findings: Review) {
   ui.panel("Game {drill.number()}", padding: (1, 0), () => {
-    line([run("Final score  ")] + look.score(team => review.true_score(drill.narrated(), team)))
+    line([run("Final score  ")] + look.score(team => drill.scoreboard(team)))
     line([run("Your book    ")] + look.score(team => drill.book.score(team)))
     ui.label(findings.verdict(), style: look.strong)
     ui.label(
@@ -101,7 +101,7 @@ fn heading(drill: Drill, difference: Difference) {
 }
 
 fn cause_lines(drill: Drill, difference: Difference, slip: Slip) {
-  (play, effect) = (drill.narrated()[slip.play], slip.effect(difference.cell))
+  (play, effect) = (drill.line(slip.play), slip.effect(difference.cell))
   signed = if effect > 0 { "+{effect}" } else { "{effect}" }
   line([run(" {signed} ", look.bad), run("{play.time()} ", look.muted), run(play.sentence)])
   ui.label("            {explain(drill, slip)}", style: look.muted)
@@ -110,7 +110,7 @@ fn cause_lines(drill: Drill, difference: Difference, slip: Slip) {
 fn every_play(edit app: App, review: Review) {
   ui.panel(review.slips.size.with_noun("slip", "slips"), height: :fill, () => {
     app.selected_play = ui.list("plays", review.marks.size, app.selected_play, at => {
-      play = app.drill.narrated()[at]
+      play = app.drill.line(at)
       slips = review.slips.filter(slip => slip.play == at)
       line([sign(review.marks[at], slips), run(" {play.time()} ", look.muted), run(play.sentence)])
       for slip in slips {
@@ -155,7 +155,7 @@ fn explain(drill: Drill, slip: Slip) -> Text {
     some(missed) if missed == entry.event =>
       "You logged {typed} {entry.at - slip.play} lines later, too late for credit."
     some(missed) => "You logged {typed}, and it was {code.write(teams, missed)}."
-    none if drill.narrated()[slip.play].event == entry.event => "You logged {typed} an extra time."
+    none if drill.true_event(slip.play) == entry.event => "You logged {typed} an extra time."
     none => "You logged {typed} here, and no recent play matches it."
   }
 }
