@@ -1,54 +1,8 @@
-// A Session runs the view with no terminal.
 import ./code
+import ./driver { Rig, delete, down, escape, playing, right, up }
 import ./event { Event }
 import ./game { Game }
 import ./helpers { game_of }
-
-const escape = "\x1b"
-const up = "\x1b[A"
-const down = "\x1b[B"
-const right = "\x1b[C"
-const delete = "\x1b[3~"
-
-type Rig { app: App, session: ui.Session }
-
-fn Rig.new(take game: Game) -> Rig {
-  var rig = Rig { app: App.new(game), session: ui.Session.new((80, 24)) }
-  _ = rig.screen()
-  rig
-}
-
-fn Rig.frame(edit self) -> tui.Frame {
-  @session.render((edit provider) => with ui.View = edit provider { show(edit @app) })
-}
-
-fn Rig.screen(edit self) -> Text { @frame().text() }
-
-fn Rig.highlighted(edit self) -> Text { ui.highlighted_text(@frame()) }
-
-// Returns the screen after these keys.
-fn Rig.press(edit self, keys: Str) -> Text {
-  @session.send_keys(keys, uses_alt: false)
-  @screen()
-}
-
-fn Rig.wait(edit self, time: Duration) {
-  for _ in 0..time.ms() / 100 {
-    @session.advance(100ms)
-    _ = @screen()
-  }
-}
-
-fn Rig.log(self) -> Text {
-  @app.drill.book.events().map(event => code.write(@app.drill.teams(), event)).join(" ")
-}
-
-// Just after the tip, at the steady pace.
-fn playing(quarters: [Str]) -> Rig {
-  var rig = Rig.new(game_of(quarters))
-  _ = rig.press("\r")
-  rig
-}
 
 test "the first screen teaches the codes and sets the pace" {
   var rig = Rig.new(game_of(["h10+2"]))

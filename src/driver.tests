@@ -1,0 +1,54 @@
+// For tests: runs the screens with no terminal, and presses their keys.
+import extra/term_ui as ui
+import extra/tui
+import ./app { App }
+import ./code
+import ./game { Game }
+import ./helpers { game_of }
+import ./view
+
+pub const escape = "\x1b"
+pub const up = "\x1b[A"
+pub const down = "\x1b[B"
+pub const right = "\x1b[C"
+pub const delete = "\x1b[3~"
+
+pub data Rig { app: App, session: ui.Session }
+
+pub fn Rig.new(take game: Game) -> Rig {
+  var rig = Rig { app: App.new(game), session: ui.Session.new((80, 24)) }
+  _ = rig.screen()
+  rig
+}
+
+pub fn Rig.frame(edit self) -> tui.Frame {
+  @session.render((edit provider) => with ui.View = edit provider { view.show(edit @app) })
+}
+
+pub fn Rig.screen(edit self) -> Text { @frame().text() }
+
+pub fn Rig.highlighted(edit self) -> Text { ui.highlighted_text(@frame()) }
+
+// Returns the screen after these keys.
+pub fn Rig.press(edit self, keys: Str) -> Text {
+  @session.send_keys(keys, uses_alt: false)
+  @screen()
+}
+
+pub fn Rig.wait(edit self, time: Duration) {
+  for _ in 0..time.ms() / 100 {
+    @session.advance(100ms)
+    _ = @screen()
+  }
+}
+
+pub fn Rig.log(self) -> Text {
+  @app.drill.book.events().map(event => code.write(@app.drill.teams(), event)).join(" ")
+}
+
+// Just after the tip, at the steady pace.
+pub fn playing(quarters: [Str]) -> Rig {
+  var rig = Rig.new(game_of(quarters))
+  _ = rig.press("\r")
+  rig
+}
