@@ -38,7 +38,17 @@ fn team_table(drill: Drill, team: Team) {
     marker = if is_playing { "•" } else { " " }
     number = "{member.number}".pad_start(2)
     var runs: List<Run> = [run("{marker}{number} {member.name}".pad_end(name_width), style)]
-    for column in Column.all { runs += figures(drill, player, column, style) }
+
+    // Figures that outgrow their column take room from the next ones, so the fouls stay in sight.
+    var overhang = 0
+    for column in Column.all {
+      shown = figures(drill, player, column, style)
+      room = column.width - overhang - shown.sum(each => each.text.size)
+      padding = max(room, 1)
+      overhang = padding - room
+      runs += [run(" ".repeat(padding))] + shown
+    }
+
     line(runs)
   }
 }
@@ -49,9 +59,7 @@ fn figures(drill: Drill, player: Player, column: Column, style: Style) -> List<R
     runs += [run("-", style), figure(drill, Cell { player, stat }, style)]
   }
 
-  // A figure that outgrows its column pushes the others along, and never runs into them.
-  padding = max(column.width - runs.sum(each => each.text.size), 1)
-  [run(" ".repeat(padding))] + runs
+  runs
 }
 
 fn figure(drill: Drill, cell: Cell, style: Style) -> Run {
