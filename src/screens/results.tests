@@ -1,0 +1,89 @@
+import ../driver { Rig, down, escape, playing, right }
+
+// The rows inside the panels, without their borders.
+fn panel_rows(screen: Str) -> List<Text> {
+  screen.lines()
+    .filter_map(row => row.strip_prefix("│"))
+    .map(row => Text(row.trim_suffix("│").trim_suffix("┃").trim_end()))
+    .filter(row => not row.is_empty())
+}
+
+// She has three plays on time, two late and one corrected, and has made each kind of slip.
+fn mixed_game() -> Rig {
+  var rig = playing(["h10f h11f h12f h13f h14f v10f v11+3 v12f ."])
+  _ = rig.press("\th11f\r\th12f\r\th13f\rh13f\r\t\th14f\r\tv10f\rv11+2\r\t\th10r\r\t\t")
+  _ = rig.press("h10f\ro")
+  rig
+}
+
+test "the summary counts each kind of credit apart" {
+  expect panel_rows(mixed_game().screen())[..4] == [
+    " Final score  Otters 0 - 3 Falcons",
+    " Your book    Otters 0 - 2 Falcons",
+    " 6 of 8 plays credited, 8 differences in the totals",
+    " 3 on time, 2 late, 1 corrected in a break",
+  ]
+}
+
+test "every play is listed with its mark and its slips" {
+  screen = mixed_game().press("{right}{right}")
+  expect screen.contains("✓ on time  ~ late  + corrected  ✗ slip")
+  expect panel_rows(screen) == [
+    "+ Q1 0:01 h10f",
+    "✓ Q1 0:01 h11f",
+    "✓ Q1 0:01 h12f",
+    "✓ Q1 0:01 h13f",
+    "          You logged h13f an extra time.",
+    "~ Q1 0:01 h14f",
+    "~ Q1 0:01 v10f",
+    "✗ Q1 0:01 v11+3",
+    "          You logged v11+2, and it was v11+3.",
+    "✗ Q1 0:01 v12f",
+    "          You didn't log v12f.",
+    "✗ Q1 0:01 .",
+    "          You logged h10r here, and no recent play matches it.",
+    "  Q1 0:01 .",
+  ]
+}
+
+test "n goes round the slips" {
+  var rig = mixed_game()
+  _ = rig.press("{right}{right}")
+  for play in [3, 6, 7, 8, 3] {
+    _ = rig.press("n")
+    expect rig.app.selected_play == play
+  }
+}
+
+test "each difference lists all of its causes, and each cause leads to its own play" {
+  var rig = playing(["v10f h11r . . . . h11r"])
+  screen = rig.press("h11r\r\t\t\t\t\t\th12r\r\t\to{right}")
+  expect panel_rows(screen) == [
+    "Player1 (home 11), rebounds: you have 1, and it was 2",
+    " +1 Q1 0:01 v10f",
+    "            You logged h11r here, and no recent play matches it.",
+    " -1 Q1 0:01 h11r",
+    "            You didn't log h11r.",
+    " -1 Q1 0:01 h11r",
+    "            You logged h12r, and it was h11r.",
+    "Player2 (home 12), rebounds: you have 1, and it was 0",
+    " +1 Q1 0:01 h11r",
+    "            You logged h12r, and it was h11r.",
+    "Player8 (visitor 10), fouls: you have 0, and it was 1",
+    " -1 Q1 0:01 v10f",
+    "            You didn't log v10f.",
+  ]
+
+  for play in [0, 1, 6, 6, 0] {
+    _ = rig.press("\r")
+    expect rig.app.page is :plays and rig.app.selected_play == play
+    _ = rig.press(escape)
+    _ = rig.press(down)
+  }
+}
+
+test "the drift chart rises at a slip, and falls when another cancels it" {
+  // There are six lines, so each gets 13 of the 78 columns.
+  screen = playing([". . . . h10f"]).press("\th10f\r\t\t\t\t\to")
+  expect panel_rows(screen)[4..] == List.filled(5, " ".repeat(13) + "█".repeat(3 * 13))
+}
