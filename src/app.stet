@@ -75,6 +75,9 @@ fn App.take_draft(edit self) -> Event? {
 }
 
 fn App.report(edit self, verb: Str, index: Size) {
+  claim @notice is some(notice)
+    and (notice.tone is :warning) == (court.warning(@drill.book, index) is not none)
+
   (teams, event) = (@drill.teams(), @drill.book.entries[index].event)
   done = "{verb} {code.write(teams, event)}"
   @notice = match court.warning(@drill.book, index) {

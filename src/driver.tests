@@ -52,3 +52,11 @@ pub fn playing(quarters: [Str]) -> Rig {
   _ = rig.press("\r")
   rig
 }
+
+// The rows inside the panels, without their borders.
+pub fn panel_rows(screen: Str) -> List<Text> {
+  screen.lines()
+    .filter_map(row => row.strip_prefix("│"))
+    .map(row => Text(row.trim_suffix("│").trim_suffix("┃").trim_end()))
+    .filter(row => not row.is_empty())
+}

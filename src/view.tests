@@ -25,6 +25,12 @@ test "Backspace, Esc, capitals, spaces and = do what she'd expect" {
   expect rig.log() == "h10f v11+2"
 }
 
+test "_ stands for -, and pasted text is ignored" {
+  var rig = playing(["h10+2"])
+  _ = rig.press("\x1b[200~h10+2\r\x1b[201~\rh11_3\r")
+  expect rig.log() == "h11-3"
+}
+
 test "a text that isn't a code is refused, and doesn't spoil the next one" {
   var rig = playing(["h10+2"])
   expect rig.press("h99+2\r").contains("! Not logged: h99+2 (the Otters have no number 99)")

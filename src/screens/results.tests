@@ -1,12 +1,4 @@
-import ../driver { Rig, down, escape, playing, right }
-
-// The rows inside the panels, without their borders.
-fn panel_rows(screen: Str) -> List<Text> {
-  screen.lines()
-    .filter_map(row => row.strip_prefix("│"))
-    .map(row => Text(row.trim_suffix("│").trim_suffix("┃").trim_end()))
-    .filter(row => not row.is_empty())
-}
+import ../driver { Rig, down, escape, panel_rows, playing, right }
 
 // She has three plays on time, two late and one corrected, and has made each kind of slip.
 fn mixed_game() -> Rig {

@@ -1,0 +1,129 @@
+import ../driver { Rig, down, playing, up }
+
+table Step           | keys: Str {
+  basket             | "h10+2\r"
+  from_bench         | "h15+3\r"
+  substitution       | "h10s15\r"
+  other_substitution | "h11s16\r"
+  not_a_code         | "h99f\r"
+  tab                | "\t"
+  up                 | "\x1b[A"
+  down               | "\x1b[B"
+  delete             | "\x1b[3~"
+  onward             | "o\x7f"  // During play, Backspace takes the letter out of her code again.
+}
+
+// A row of the break's list. It has no code if it's a narrated line.
+data PlainRow { at: Size, code: Text? = none, is_correction: Bool = false }
+
+// A plain version of the drill, for a game whose quarters have two lines each.
+type Model {
+  rows: List<PlainRow> = [PlainRow { at: 0 }],
+  now: Size = 0,
+  is_break: Bool = false,
+  selected: Size = 0,
+}
+
+fn Model.take_step(edit self, step: Step) {
+  match step {
+    :basket | :from_bench | :substitution | :other_substitution => @type_code(step.keys.trim_end())
+    :not_a_code => {}
+    :tab => if not @is_break { @tab() }
+    :up => @selected = max(@selected - 1, 0)
+    :down => @selected = min(@selected + 1, @rows.size - 1)
+    :delete => if @is_break and @rows[@selected].code is not none {
+      _ = @rows.remove(@selected)
+      @selected -= 1
+    }
+    :onward => if @is_break { @narrate() }
+  }
+}
+
+fn Model.tab(edit self) {
+  if @now % 2 == 0 { return @narrate() }
+  @is_break = true
+  @selected = @rows.count(each => each.at < @now - 1)
+}
+
+fn Model.narrate(edit self) {
+  (@now, @is_break) = (@now + 1, false)
+  @rows.push(PlainRow { at: @now })
+}
+
+fn Model.type_code(edit self, typed: Str) {
+  if not @is_break { return @rows.push(PlainRow { at: @now, code: typed }) }
+
+  correction = PlainRow { at: @rows[@selected].at, code: typed, is_correction: true }
+  if @rows[@selected].code is none {
+    @selected = @rows.count(each => each.at <= correction.at)
+    @rows.insert(@selected, correction)
+  } else if @rows[@selected].code != correction.code {
+    @rows[@selected] = correction
+  }
+}
+
+fn plain_rows(app: App) -> List<PlainRow> {
+  app.rows().map(item => match item {
+    :play(at) => PlainRow { at }
+    :entry(index) => {
+      entry = app.drill.book.entries[index]
+      PlainRow {
+        at: entry.at,
+        code: code.write(app.drill.teams(), entry.event),
+        is_correction: entry.is_correction,
+      }
+    }
+  })
+}
+
+test "her keys change the log just as they change a plain list" (
+  first: [Step; 15],
+  second: [Step; 15],
+) {
+  var rig = playing(["h10s15", "h15+3", "v10f"]), model = Model {}
+  quarter = [Step.substitution, :basket, :tab, :other_substitution, :substitution, :tab, :down]
+  for step in quarter[..] + first + [Step.onward] + quarter + second {
+    _ = rig.press(step.keys)
+    if rig.app.drill.phase is :finished(_) { break }
+    model.take_step(step)
+    expect plain_rows(rig.app) == model.rows
+    expect (rig.app.drill.phase is :on_break) == model.is_break
+    expect not model.is_break or rig.app.selected == model.selected
+  }
+
+  expect plain_rows(rig.app) == model.rows
+}
+
+test "a break shows each entry under its line, with its meaning or its warning" {
+  var rig = playing(["h10+2 v11f"])
+  screen = rig.press("h11+3\r\tv11f\rh15f\r\t\t")
+  expect driver.panel_rows(screen) == [
+    "Q1 0:01 h10+2",
+    "        └ h11+3   Player1 (home 11) makes a three",
+    "Q1 0:01 v11f",
+    "        └ v11f    Player9 (visitor 11) fouls",
+    "        └ h15f    ! you have Player5 (home 15) on the bench",
+    "Q1 0:01 .",
+  ]
+}
+
+test "a basket from the bench is pointed out when it's added or changed in a break" {
+  var rig = playing(["h10+2"])
+  _ = rig.press("h10+2\r\t\t")
+  expect rig.press("h15+2\r").contains("! Added h15+2, but you have Player5 (home 15) on the bench")
+  expect rig.press("{up}h16+2\r")
+    .contains("! Changed to h16+2, but you have Player6 (home 16) on the bench")
+}
+
+test "deleting a substitution flags the later basket that relied on it" {
+  var rig = playing(["h10s15 h15+2"])
+  expect rig.press("h10s15\r\th15+2\r\t\t").contains("(0 warnings)")
+  expect rig.press("{down}x").contains("h15+2   ! you have Player5 (home 15) on the bench")
+}
+
+test "nothing is deleted while a code is half typed, or behind the pause dialog" {
+  var rig = playing(["h10+2"])
+  _ = rig.press("h10+2\r\t\t{down}{each("h1", "p")}")
+  _ = rig.press("x{driver.delete}o")
+  expect rig.log() == "h10+2" and rig.app.drill.phase is :on_break
+}
