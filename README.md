@@ -3,7 +3,9 @@ A drill for basketball statisticians. It narrates an invented game, and you type
 
     stet build -o courtside
     ./courtside                          # a new game of four quarters, in about 12 minutes
-    ./courtside --game 7 --quarters 1    # the first quarter of game 7, the same every time
+    ./courtside --game 7 --quarters 1    # a game of one quarter, the same every time
+
+The same `--game` and `--quarters` always give the same game. A number keeps its teams at any length, but not always its plays: a game that would end level is invented again, so a short game may not be the start of a longer one.
 
 It needs a terminal of at least 80 by 22. You choose a pace on the first screen, from untimed to 3.5 seconds a play.
 

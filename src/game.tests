@@ -141,6 +141,17 @@ test "a number always gives the same game" {
   expect Game.invent(7, 4).plays != Game.invent(8, 4).plays
 }
 
+test "a number gives the same teams at any length" (number: u32, quarters: Quarter) {
+  game = Game.invent(number, quarters)
+  expect game == Game.invent(number, quarters) and game.teams == Game.invent(number, 4).teams
+}
+
+test "a short game needn't be the start of the long one, since a level game is played again" {
+  number: u32 = each(4, 17, 47, 48, 53)
+  short = Game.invent(number, 1).plays
+  expect short != Game.invent(number, 4).plays[..short.size]
+}
+
 test "some games have a player foul out, but not most" {
   var games = 0
   for number in 0..40 {
