@@ -31,8 +31,7 @@ fn claim_oldest(plays: [Play], entries: [Entry]) -> Credits {
 
   var credits: Credits = []
   for index, entry in entries {
-    invariant is_sound(plays, entries[..index], credits)
-    invariant is_uncrossed(entries[..index], credits)
+    // No entry so far has passed over an older play that's still free.
     invariant every done in 0..index {
       every play in 0..plays.size {
         if credits[done] is some(claimed) and play < claimed and fits(plays, entries[done], play) {
@@ -62,9 +61,9 @@ fn prefer_newest(plays: [Play], entries: [Entry], edit credits: Credits) {
   }
 
   for index, entry in reverse entries {
-    invariant is_sound(plays, entries, credits)
+    // An entry only ever frees a play that's older than those of the like entries after it.
+    invariant is_sound(plays, entries, credits) and is_uncrossed(entries, credits)
     invariant is_first_come(plays, entries, credits)
-    invariant is_uncrossed(entries, credits)
     invariant every done in index..entries.size { has_newest(plays, entries, credits, done) }
 
     claimed = credits[index] else continue

@@ -32,12 +32,7 @@ pub fn Game.invent(number: u32, quarters: Quarter) -> Game {
   // There's no overtime, so a game that ends level is played again.
   loop {
     var script = Script { rng: random.new(rng.next()), teams }
-    for quarter in 1..=quarters {
-      invariant is_ready(script.events)
-
-      script.play_quarter(quarter)
-    }
-
+    for quarter in 1..=quarters { script.play_quarter(quarter) }
     if script.score(:home) != script.score(:visitors) {
       return Game { number, teams, plays: script.plays }
     }
@@ -84,8 +79,6 @@ fn Script.play_quarter(edit self, quarter: Quarter) {
   if quarter > 1 { @dead_ball() }
 
   loop {
-    invariant is_ready(@events)
-
     seconds = @rng.between(20, 45)
     if seconds >= @seconds_left { break }
     @seconds_left -= seconds
@@ -190,8 +183,6 @@ fn Script.dead_ball(edit self) {
   claim is_ready(@events)
 
   for team in Team.all {
-    invariant is_ready(@events)
-
     bench = @bench(team)
     if not bench.is_empty() and @rng.chance(0.35) {
       @record(@pick(@lineup(team)), :leaves(@pick(bench).seat))

@@ -160,16 +160,6 @@ proof fn none_is_recent(plays: [Play], entries: [Entry], credits: [Size?], found
   claim every slip in found {
     if slip.entry is some(entry) and slip.missed == entry.event { entry.at - slip.play > 3 }
   }
-
-  prove every slip in found {
-    if slip.entry is some(entry) { slips.times_blamed(found, entry) > 0 }
-  }
-
-  prove every slip in found {
-    if slip.entry is some(entry) {
-      any at in 0..entries.size { entries[at] == entry and credits[at] is none }
-    }
-  }
 }
 
 pub fn true_total(plays: [Play], cell: Cell) -> Int {
@@ -256,13 +246,10 @@ fn drift(play_count: Size, found: [Slip]) -> List<Size> {
   cells = Cell.all()
   var gaps = List.filled(cells.size, 0), series = List<Size>()
   for play in 0..play_count {
-    invariant is_drift_of(series, play, found, cells)
-    invariant gaps.size == cells.size
     invariant every at in 0..cells.size { gaps[at] == gap_before(found, play, cells[at]) }
 
     here = found.filter(each => each.play == play)
     for done, slip in here {
-      invariant gaps.size == cells.size
       invariant every at in 0..cells.size {
         gaps[at]
           == gap_before(found, play, cells[at]) + here[..done].sum(each => each.effect(cells[at]))
@@ -271,9 +258,7 @@ fn drift(play_count: Size, found: [Slip]) -> List<Size> {
       for index, cell in cells { gaps[index] += slip.effect(cell) }
     }
 
-    prove every at in 0..cells.size { gaps[at] == gap_before(found, play + 1, cells[at]) } by {
-      gap_grows(found, play, cells[at])
-    }
+    prove every at in 0..cells.size { gaps[at] == gap_before(found, play + 1, cells[at]) }
 
     series.push(gaps.sum(gap => gap.abs()))
   }
@@ -290,12 +275,6 @@ spec fn is_drift_of(series: [Size], play_count: Int, found: [Slip], cells: [Cell
 
 spec fn gap_before(found: [Slip], play: Int, cell: Cell) -> Int {
   found.sum(slip => if slip.play < play { slip.effect(cell) } else { 0 })
-}
-
-proof fn gap_grows(found: [Slip], play: Int, cell: Cell) {
-  claim gap_before(found, play + 1, cell)
-    == gap_before(found, play, cell)
-      + found.filter(each => each.play == play).sum(each => each.effect(cell))
 }
 
 pub fn Review.count(self, mark: Mark) -> Int { @marks.count(each => each == mark) }

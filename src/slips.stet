@@ -167,13 +167,6 @@ fn pair_up(edit slips: List<Slip>, strays: [Entry], wanted: Likeness) -> List<En
       drift(slips, others, cell) == drift(old slips, strays[..index], cell)
     }
 
-    invariant every play: Int { times_missed(slips, play) == times_missed(old slips, play) }
-    invariant every stray: Entry {
-      copies(slips, others, stray) == copies(old slips, strays[..index], stray)
-    }
-
-    invariant plays_missed(slips) == plays_missed(old slips)
-
     found = slips.find_last_where(slip => {
       slip.entry is none
         and 0 <= entry.at - slip.play <= reach
@@ -205,13 +198,6 @@ fn add_unpaired(edit slips: List<Slip>, strays: [Entry], plays: [Play]) {
     invariant every cell: Cell {
       drift(slips, [], cell) == drift(old slips, strays[..index], cell)
     }
-
-    invariant every play: Int { times_missed(slips, play) == times_missed(old slips, play) }
-    invariant every stray: Entry {
-      times_blamed(slips, stray) == copies(old slips, strays[..index], stray)
-    }
-
-    invariant plays_missed(slips) == plays_missed(old slips)
 
     first = max(entry.at - memory, 0)
     repeated = plays[first..entry.at + 1].find_last_where(play => play.event == entry.event)
