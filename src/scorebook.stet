@@ -22,7 +22,12 @@ pub spec fn is_in_order(entries: [Entry]) -> Bool {
 
 pub fn Scorebook.new() -> Scorebook { Scorebook {} }
 
-pub fn Scorebook.events(self) -> List<Event> { @entries.map(entry => entry.event) }
+pub fn Scorebook.events(self) -> List<Event> {
+  claim result.size == @entries.size
+  claim every index in 0..result.size { result[index] == @entries[index].event }
+
+  @entries.map(entry => entry.event)
+}
 
 pub fn Scorebook.total(self, cell: Cell) -> Int { @entries.sum(entry => cell.amount(entry.event)) }
 
