@@ -20,7 +20,7 @@
 - A flagged entry counts in her totals, and can earn credit. Warnings follow the order of the log, and are worked out again after each correction.
 - A player is on court or not by the last substitution that names them, even a flagged one.
 - An entry's time is the line that's showing when she presses Enter. Lines with nothing to record count toward the three. A changed entry keeps its time, so one that was too late has to be deleted and added under its play.
-- If a play is entered twice, the first entry has the credit. If two recent plays are alike and only one is entered, the later play has it.
+- If a play is entered twice, the entry that's first in the log has the credit, even if it was added in a break. If two recent plays are alike and only one is entered, the later play has it.
 - The clock stops at each buzzer until she presses Tab, and a break doesn't begin or end while a code is half typed.
 - Every quarter has a break after it, even the last. A break shows all the narration so far and the true score, but not which entries are right.
 - An entry with no credit is blamed on the same event if she missed that in the last 12 lines, or else on a similar play that she missed in the last three. Failing that, it's blamed on the play that it repeats, or the line that was showing.

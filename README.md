@@ -28,18 +28,24 @@ An entry earns credit if it's up to three lines late, and a bar marks the lines 
 - **In the review,** Left and Right change the page. Enter on a difference goes to its play, Esc comes back, and `n` finds the next slip.
 
 ## What's proved
-- Adding, changing or deleting an entry moves each of your totals by exactly what that entry is worth. Outside a break, the log can only grow at its end.
-- An entry gets the bench warning if, and only if, the entries before it have that player on the bench. The function that warns is given your log and nothing else.
-- An entry is credited only with the very same event, from up to three lines earlier. No play is credited twice, and an entry goes without credit only if every play that it could match is claimed.
-- The review is of your final log. It lists every total that's wrong and no other, and the slips under each one add up to exactly the gap. A play that it says you missed did happen, and has no credit.
+Each point ends with where its proof stops. The proofs cover the calls that return, so that the program doesn't crash or hang is only tested.
 
-## What's only tested
-- What each event is worth in the box score, reading codes, and the other warnings (fouled out, already on court, and no miss to rebound).
-- That the invented game keeps the rules, and that you get full credit if you're never more than three lines behind.
-- Which play a wrong entry was meant for. That's a best guess, from how alike and how close together they are.
-- The clock, the keys and all that's drawn, including the counts of credit and the drift chart.
+- **Your totals.** Each event is worth just what its column says, and a team's score is its baskets. Adding, changing or deleting an entry moves each total by exactly what that entry is worth. Reading your code and drawing the box score are only tested.
+- **Your log.** A correction adds, changes or deletes just one entry, even a substitution, and a changed entry keeps its time. Outside a break, the log can only grow at its end, and neither the clock nor moving on touches it. Play never passes a buzzer without a break. Which entry your keys pick is only tested.
+- **Warnings.** An entry is flagged if, and only if, your entries before it make it impossible, and the reason is true of them. If they have its player on the bench, that's the reason given. Wording and drawing a warning are only tested.
+- **No hints.** During play and in a break, the screen never asks the drill for a play's true event, and during play it never asks for the true score. That nothing else gives them away is only tested, by comparing all that's drawn in two games that are narrated alike.
+- **Credit.** An entry is credited only with the very same event, from up to three lines earlier. No play is credited twice. An entry goes without credit only if earlier entries in the log have every play that it could match, and none has one play while a later one that it could match goes unclaimed. That you get full credit if you're never more than three lines behind is only tested.
+- **Marks and counts.** The review is of your final log. A play is marked on time, late or corrected as the entry that has its credit was. The counts are those of the credits, out of all the plays that had something to record. Printing them is only tested.
+- **Differences.** Each play and each entry that has no credit is in exactly one slip, and nothing else is. The review lists every total that's wrong and no other, with every slip that moved it, and those add up to exactly the gap. The drift after a play is how far the slips so far have put your totals off. A wrong entry leads to a play at most three lines before it, or 12 for the very same event. Which of those it was meant for is a best guess, and is only tested.
+- **The game.** Every invented game has a winner, and no event that would draw a warning. A log of just its events, in order, has no warning and no wrong total. That each sentence says what its event is, is only tested, by working out the code from the words alone.
 
-That a correction happens during a break is checked at run time.
+## What else is only tested
+- The game's other rules: who has the ball, when free throws are taken, the game clock and the score that each buzzer announces. Also that a number always gives the same game, and that teammates wear different shirts.
+- The paces, the keys and all that's drawn, including the bar of open lines, the highlighted figures and the drift chart.
+
+## What's checked at run time
+- A correction is made during a break, and any other entry during play.
+- No line is read before it's narrated, the true score isn't read during play, and no true event is read before the review.
 
 ## The code
 | In src/ | What it's for |
@@ -50,3 +56,5 @@ That a correction happens during a break is checked at run time.
 | credit, slips, review | Comparing the log with the game |
 | drill | The clock, the quarters and the breaks |
 | app, view, screens/, main | The interface |
+
+The tests are beside what they test. They share helpers.tests, driver.tests, which presses keys with no terminal, and listener.tests, which turns a sentence into its code.
