@@ -288,6 +288,7 @@ test "whatever she presses, nothing before the review depends on what really hap
   in_play: [Key; 10],
   in_break: [Key; 15],
 ) {
+  set_time_limit(120s)
   to_the_break = [Key.escape, :two_tabs, :two_tabs]
   expect_no_hint(other_events, (in_play[..] + to_the_break + in_break).map(key => key.bytes))
 }

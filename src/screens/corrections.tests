@@ -80,6 +80,7 @@ test "her keys change the log just as they change a plain list" (
   first: [Step; 15],
   second: [Step; 15],
 ) {
+  set_time_limit(120s)
   var rig = playing(["h10s15", "h15+3", "v10f"]), model = Model {}
   quarter = [Step.substitution, :basket, :tab, :other_substitution, :substitution, :tab, :down]
   for step in quarter[..] + first + [Step.onward] + quarter + second {

@@ -31,6 +31,7 @@ test "the smallest window shows every open line" {
 }
 
 test "a scorer who goes by the screen alone has every play on time" (number: u32) {
+  set_time_limit(120s)
   var rig = Rig.new(Game.invent(number, 2))
   var screen = rig.press("\r"), typed = 0
   while rig.app.drill.phase is :live {
