@@ -71,6 +71,14 @@ test "a pause stops the clock and the typing" {
   expect rig.app.drill.now == 0 and rig.log() == "" and not rig.app.is_paused
 }
 
+test "p pauses in the middle of a code, and she can finish the code afterward" {
+  var rig = playing(["h10+2 v11f"])
+  expect rig.press("h1p").contains("Paused")
+  rig.wait(10s)
+  _ = rig.press("\r0+2\r")
+  expect rig.app.drill.now == 0 and rig.log() == "h10+2"
+}
+
 test "one stray q doesn't end the game" {
   var rig = playing(["h10+2"])
   _ = rig.press("q")
