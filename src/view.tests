@@ -255,6 +255,29 @@ test "whatever she presses, the score on the screen is her log's" (
   }
 }
 
+test "whatever she has pressed, a pause holds everything as it is, and q twice quits" (
+  keys: [Key; 8],
+  is_break: Bool,
+  is_by_q: Bool,
+) {
+  set_time_limit(120s)
+
+  // Eight keys can't get through this many quarters, so she never reaches the review.
+  var rig = playing(["h10+2 v11r", "h15+3 v10f", "v11f v12f", "h11f h12f"])
+  if is_break { _ = rig.press("h10+2\r\t\t\t") }
+  for key in keys { _ = rig.press(key.bytes) }
+  if rig.app.is_paused { _ = rig.press("\r") }
+
+  before = copy rig.app
+  expect rig.press(if is_by_q { "q" } else { "p" }).contains("Paused")
+  rig.wait(500ms)
+  _ = rig.press("\r")
+  expect rig.app == before
+
+  _ = rig.press("qq")
+  expect rig.session.has_quit()
+}
+
 // All that's drawn, with its colors, but for the true score that a break shows.
 fn Rig.seen(edit self) -> List<List<tui.Run>> {
   var rows = @frame().runs()
