@@ -46,16 +46,14 @@ pub fn codes() {
   ])
 }
 
-// Every code starts with h or v, so a letter typed before one can be a command. `command` returns
-// whether it knows the letter.
+// No code has a p or a q, so those pause at any time. Every code starts with h or v, so any other
+// letter typed before one can be a command. `command` returns whether it knows the letter.
 pub fn read_keys(edit app: App, command: fn(edit App, Char) -> Bool) {
   ui.on_event(event => {
     match event {
-      :key(:char(char), :plain) => if not app.draft.is_empty() {
-        app.type_char(char)
-      } else if char.lower_ascii() is 'p' | 'q' {
+      :key(:char(char), :plain) => if char.lower_ascii() is 'p' | 'q' {
         app.is_paused = true
-      } else if not command(edit app, char.lower_ascii()) {
+      } else if not app.draft.is_empty() or not command(edit app, char.lower_ascii()) {
         app.type_char(char)
       }
       :key(:backspace, _) => _ = app.draft.pop()
