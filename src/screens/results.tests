@@ -47,6 +47,12 @@ test "n goes round the slips" {
   }
 }
 
+test "n finds the next slip with Caps Lock on" {
+  var rig = mixed_game()
+  _ = rig.press("{right}{right}N")
+  expect rig.app.selected_play == 3
+}
+
 test "each difference lists all of its causes, and each cause leads to its own play" {
   var rig = playing(["v10f h11r . . . . h11r"])
   screen = rig.press("h11r\r\t\t\t\t\t\th12r\r\t\to{right}")
