@@ -25,6 +25,26 @@ test "Backspace, Esc, capitals, spaces and = do what she'd expect" {
   expect rig.log() == "h10f v11+2"
 }
 
+table Screen  | keys: Str {
+  welcome     | ""
+  in_play     | "\r"
+  in_a_code   | "\rh10"
+  paused      | "\rp"
+  on_an_entry | "\rh15f\r\t\t\t\x1b[B"
+  on_a_line   | "\rh15f\r\t\t\t"
+  summary     | "\r\t\t\to"
+  differences | "\r\t\t\to\t"
+  every_play  | "\r\t\t\to\t\t"
+}
+
+test "on every screen, a capital does just what its small letter does" {
+  (screen, letter) = (each(Screen.all), Char(u8('a' + each(0..26))))
+  var small = Rig.new(game_of(["h10+2 v11f"])), capital = Rig.new(game_of(["h10+2 v11f"]))
+  _ = small.press("{screen.keys}{letter}")
+  _ = capital.press("{screen.keys}{letter.upper_ascii()}")
+  expect capital.app == small.app and capital.session.has_quit() == small.session.has_quit()
+}
+
 test "_ stands for -, and pasted text is ignored" {
   var rig = playing(["h10+2"])
   _ = rig.press("\x1b[200~h10+2\r\x1b[201~\rh11_3\r")
