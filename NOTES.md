@@ -16,7 +16,7 @@
 ## Other rules
 - She keeps the book for both teams. Each has eight players, and five fouls put a player out.
 - A text that isn't a code, or has a number that nobody wears, is refused and cleared.
-- Capitals and spaces in a code don't matter, and `=` and `_` stand for `+` and `-`. Pasted text is ignored.
+- Capitals don't matter in a code or a command, nor do spaces in a code, and `=` and `_` stand for `+` and `-`. Pasted text is ignored.
 - A flagged entry counts in her totals, and can earn credit. Warnings follow the order of the log, and are worked out again after each correction.
 - A player is on court or not by the last substitution that names them, even a flagged one.
 - An entry's time is the line that's showing when she presses Enter. Lines with nothing to record count toward the three. A changed entry keeps its time, so one that was too late has to be deleted and added under its play.

@@ -1,7 +1,6 @@
 // Chooses the screen. This runs again after every key and tick, so the screens change the state
 // only inside a handler.
 import extra/term_ui as ui
-import extra/tui
 import ./app { App }
 import ./screens/corrections
 import ./screens/live
@@ -37,10 +36,10 @@ fn pause_dialog(edit app: App) {
   ui.dialog("pause", "Paused", () => {
     ui.text("The game isn't saved if you quit.")
     look.legend([("Enter", "carry on"), ("q", "quit")])
-    for key in [tui.Key.enter, :escape, :char('p'), :char('P')] {
-      if ui.is_pressed(key) { app.is_paused = false }
+    if ui.is_pressed(:enter) or ui.is_pressed(:escape) or look.is_letter_pressed('p') {
+      app.is_paused = false
     }
 
-    if ui.is_pressed(:char('q')) or ui.is_pressed(:char('Q')) { ui.quit() }
+    if look.is_letter_pressed('q') { ui.quit() }
   })
 }

@@ -1,3 +1,4 @@
+import extra/tui
 import ./code
 import ./driver { Rig, delete, down, escape, playing, right, up }
 import ./event { Event }

@@ -28,6 +28,11 @@ pub fn score(points: fn(Team) -> Int) -> List<Run> {
   ]
 }
 
+// Caps Lock doesn't matter.
+pub fn is_letter_pressed(letter: Char) -> Bool {
+  ui.is_pressed(:char(letter)) or ui.is_pressed(:char(letter.upper_ascii()))
+}
+
 // A row of keys, each with what it does.
 pub fn legend(items: [(Str, Str)]) {
   line(items.flat_map(((key, meaning)) => [run(key, strong), run(" {meaning}  ", muted)]))

@@ -21,7 +21,7 @@ pub fn show(edit app: App, review: Review) {
     :plays => every_play(edit app, review)
   }
 
-  if ui.is_pressed(:char('q')) or ui.is_pressed(:char('Q')) { ui.quit() }
+  if look.is_letter_pressed('q') { ui.quit() }
 }
 
 fn summary(drill: Drill, findings: Review) {
@@ -130,7 +130,7 @@ fn every_play(edit app: App, review: Review) {
   ])
 
   if ui.is_pressed(:escape) { app.page = :differences }
-  if ui.is_pressed(:char('n')) and review.slips.first() is some(first) {
+  if look.is_letter_pressed('n') and review.slips.first() is some(first) {
     app.selected_play =
       (review.slips.first_where(slip => slip.play > app.selected_play) else first).play
   }

@@ -33,7 +33,7 @@ pub fn show(edit app: App) {
   look.legend([("↑↓", "choose a pace"), ("Enter", "tip off"), ("q", "quit")])
 
   if ui.is_pressed(:enter) { app.drill.start(Pace.all[app.selected]) }
-  if ui.is_pressed(:char('q')) { ui.quit() }
+  if look.is_letter_pressed('q') { ui.quit() }
 }
 
 const example_actions: List<(Team, Action)> = [
