@@ -85,3 +85,10 @@ test "the drift chart rises at a slip, and falls when another cancels it" {
   screen = playing([". . . . h10f"]).press("\th10f\r\t\t\t\t\to")
   expect panel_rows(screen)[4..] == List.filled(5, " ".repeat(13) + "█".repeat(3 * 13))
 }
+
+test "the drift chart of a full game shows a drift that lasted just one play" {
+  // There are 101 lines for the 78 columns, and she has two free throws the wrong way round.
+  var rig = playing([". ".repeat(30) + "h10+1 h10-1" + " .".repeat(68)])
+  screen = rig.press("\t".repeat(30) + "h10-1\r\th10+1\r" + "\t".repeat(70) + "o")
+  expect screen.contains("1 of 2 plays credited, 0 differences") and screen.contains("█")
+}
