@@ -50,10 +50,29 @@ fn drift_chart(drift: [Size]) {
   }
 
   ui.with_size((columns, rows) => {
-    // The last column is always the last play.
-    bars = List.filled_by(columns, column => drift[((column + 1) * drift.size - 1) / columns])
-    ui.sparkline(bars, style: look.bad, height: :fixed(rows))
+    ui.sparkline(bars(drift, columns), style: look.bad, height: :fixed(rows))
   })
+}
+
+// A full game has more plays than the chart has columns.
+fn bars(drift: [Size], columns: Size) -> List<Size> {
+  require not drift.is_empty()
+  claim result.size == columns
+
+  // No play's drift is hidden, and no bar shows a drift that she didn't have at that time.
+  claim every play in 0..drift.size {
+    columns == 0 or result[play * columns / drift.size] >= drift[play]
+  }
+
+  claim every column in 0..columns {
+    any play in 0..drift.size {
+      result[column] == drift[play]
+        and play * columns < (column + 1) * drift.size
+        and column * drift.size < (play + 1) * columns
+    }
+  }
+
+  List.filled_by(columns, column => drift[((column + 1) * drift.size - 1) / columns])
 }
 
 // Each cause is an item of its own, so that Enter can lead to its play.
