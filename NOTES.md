@@ -26,4 +26,5 @@
 - An entry with no credit is blamed on the same event if she missed that in the last 12 lines, or else on a similar play that she missed in the last three. Failing that, it's blamed on the play that it repeats, or the line that was showing.
 - Substitutions earn credit, but aren't a total. Their slips, and those that cancel out, appear only under "Every play".
 - A game never ends level, and there's no overtime. Nothing is saved, and quitting from the review prints a one-line result.
-- The game waits while it's paused or suspended, or the window is too small.
+- Where a bar of the drift chart covers several plays, it shows the worst of them.
+- The game waits while it's paused or suspended, or the window is too small. A half-typed code is kept.

@@ -36,12 +36,12 @@ Each point ends with where its proof stops. The proofs cover the calls that retu
 - **No hints.** During play and in a break, the screen never asks the drill for a play's true event, and during play it never asks for the true score. That nothing else gives them away is only tested, by comparing all that's drawn in two games that are narrated alike.
 - **Credit.** An entry is credited only with the very same event, from up to three lines earlier. No play is credited twice. An entry goes without credit only if earlier entries in the log have every play that it could match, and none has one play while a later one that it could match goes unclaimed. That you get full credit if you're never more than three lines behind is only tested.
 - **Marks and counts.** The review is of your final log. A play is marked on time, late or corrected as the entry that has its credit was. The counts are those of the credits, out of all the plays that had something to record. Printing them is only tested.
-- **Differences.** Each play and each entry that has no credit is in exactly one slip, and nothing else is. The review lists every total that's wrong and no other, with every slip that moved it, and those add up to exactly the gap. The drift after a play is how far the slips so far have put your totals off. A wrong entry leads to a play at most three lines before it, or 12 for the very same event. Which of those it was meant for is a best guess, and is only tested.
+- **Differences.** Each play and each entry that has no credit is in exactly one slip, and nothing else is. The review lists every total that's wrong and no other, with every slip that moved it, and those add up to exactly the gap. The drift after a play is how far the slips so far have put your totals off, and the chart's bars leave out no play. A wrong entry leads to a play at most three lines before it, or 12 for the very same event. Which of those it was meant for is a best guess, and is only tested.
 - **The game.** Every invented game has a winner, and no event that would draw a warning. A log of just its events, in order, has no warning and no wrong total. That each sentence says what its event is, is only tested, by working out the code from the words alone.
 
 ## What else is only tested
 - The game's other rules: who has the ball, when free throws are taken, the game clock and the score that each buzzer announces. Also that a number always gives the same game, and that teammates wear different shirts.
-- The paces, the keys and all that's drawn, including the bar of open lines, the highlighted figures and the drift chart.
+- The paces, the keys and all that's drawn, including the bar of open lines, the highlighted figures and the drawing of the drift chart.
 
 ## What's checked at run time
 - A correction is made during a break, and any other entry during play.

@@ -54,7 +54,7 @@ fn drift_chart(drift: [Size]) {
   })
 }
 
-// A full game has more plays than the chart has columns.
+// A full game has more plays than the chart has columns, so each bar shows the worst of its plays.
 fn bars(drift: [Size], columns: Size) -> List<Size> {
   require not drift.is_empty()
   claim result.size == columns
@@ -72,7 +72,10 @@ fn bars(drift: [Size], columns: Size) -> List<Size> {
     }
   }
 
-  List.filled_by(columns, column => drift[((column + 1) * drift.size - 1) / columns])
+  List.filled_by(columns, column => {
+    (first, last) = (column * drift.size / columns, ((column + 1) * drift.size - 1) / columns)
+    drift[first..last + 1].max() else panic("every column has a play")
+  })
 }
 
 // Each cause is an item of its own, so that Enter can lead to its play.
