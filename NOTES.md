@@ -4,6 +4,10 @@
 - **How recent is "recent"?** SPEC.md doesn't say. An entry may be up to three narrated lines late, at any pace.
 - **Is an impossible entry refused?** It's flagged and kept, since the real mistake may be an earlier one, such as a missed substitution.
 - **Does a correction earn credit?** It does, but the review counts it apart from what was typed live.
+- **Should a right correction ever draw a warning?** It can, which strains rule 6. If she was two or three lines behind, a play that she adds under its own line goes ahead of her entries for the plays before it, so a rebound may come before its miss. Her totals and credit are right. The program could instead place the entry where it draws no warning, but that could hide a real mistake.
+- **What else is impossible?** A free throw with no foul isn't flagged, nor is a rebound of last quarter's miss. After a flagged substitution she may have six players on court, and none of their baskets is flagged. More checks would also mean more warnings after each play that she misses.
+- **Should the selection move to another entry after a delete?** It moves up one row. If that's another entry, the next code replaces it and a second `x` deletes it, with no undo. It could go to the narrated line instead, where a code adds an entry.
+- **Should an entry that's added in a break take the credit from one that she typed late?** It does, if it's first in the log. The play then counts as corrected, and her live entry as the slip. The live one could keep the credit instead.
 
 ## Rules that must always hold
 1. My totals are what my log adds up to right now, whatever I've corrected.
