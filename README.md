@@ -31,9 +31,9 @@ An entry earns credit if it's up to three lines late, and a bar marks the lines 
 Each point ends with where its proof stops. The proofs cover the calls that return, so that the program doesn't crash or hang is only tested.
 
 - **Your totals.** Each event is worth just what its column says, and a team's score is its baskets. Adding, changing or deleting an entry moves each total by exactly what that entry is worth. Reading your code and drawing the box score are only tested.
-- **Your log.** A correction adds, changes or deletes just one entry, even a substitution, and a changed entry keeps its time. Outside a break, the log can only grow at its end, and neither the clock nor moving on touches it. Play never passes a buzzer without a break. Which entry your keys pick is only tested.
-- **Warnings.** An entry is flagged if, and only if, your entries before it make it impossible, and the reason is true of them. If they have its player on the bench, that's the reason given. Wording and drawing a warning are only tested.
-- **No hints.** During play and in a break, the screen never asks the drill for a play's true event, and during play it never asks for the true score. That nothing else gives them away is only tested, by comparing all that's drawn in two games that are narrated alike.
+- **Your log.** A correction adds, changes or deletes just one entry, even a substitution, and a changed entry keeps its time. Outside a break, the log can only grow at its end, and neither the clock nor moving on touches it. Play never passes a buzzer without a break. Which line is the buzzer, that play moves on at all, and which entry your keys pick are only tested.
+- **Warnings.** An entry is flagged if, by the entries before it in your log, its player is on the bench or plays on after five fouls, its substitute is on court or has five fouls, or it's a rebound with no miss. Nothing else is flagged, not even a free throw with no foul. The reason given is true of your log, and the bench comes before any other. Wording and drawing a warning are only tested.
+- **No hints.** During play and in a break, the screen never asks the drill for a play's true event, and during play it never asks for the true score. You do get the score at each buzzer. That nothing else gives a hint is only tested, by comparing all that's drawn in two games that are narrated alike.
 - **Credit.** An entry is credited only with the very same event, from up to three lines earlier. No play is credited twice. An entry goes without credit only if earlier entries in the log have every play that it could match, and none has one play while a later one that it could match goes unclaimed. That you get full credit if you're never more than three lines behind is only tested.
 - **Marks and counts.** The review is of your final log. A play is marked on time, late or corrected as the entry that has its credit was. The counts are those of the credits, out of all the plays that had something to record. Printing them is only tested.
 - **Differences.** Each play and each entry that has no credit is in exactly one slip, and nothing else is. The review lists every total that's wrong and no other, with every slip that moved it, and those add up to exactly the gap. The drift after a play is how far the slips so far have put your totals off, and the chart's bars leave out no play. A wrong entry leads to a play at most three lines before it, or 12 for the very same event. Which of those it was meant for is a best guess, and is only tested.
