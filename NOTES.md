@@ -1,13 +1,8 @@
 # Notes
 
 ## Open questions
-- **How recent is "recent"?** SPEC.md doesn't say. An entry may be up to three narrated lines late, at any pace.
-- **Is an impossible entry refused?** It's flagged and kept, since the real mistake may be an earlier one, such as a missed substitution.
-- **Does a correction earn credit?** It does, but the review counts it apart from what was typed live.
 - **Should a right correction ever draw a warning?** It can, which strains rule 6. If she was two or three lines behind, a play that she adds under its own line goes ahead of her entries for the plays before it, so a rebound may come before its miss. Her totals and credit are right. The program could instead place the entry where it draws no warning, but that could hide a real mistake.
-- **What else is impossible?** A free throw with no foul isn't flagged, nor is a rebound of last quarter's miss. After a flagged substitution she may have six players on court, and none of their baskets is flagged. More checks would also mean more warnings after each play that she misses.
 - **Should the selection move to another entry after a delete?** It moves up one row. If that's another entry, the next code replaces it and a second `x` deletes it, with no undo. It could go to the narrated line instead, where a code adds an entry.
-- **Should an entry that's added in a break take the credit from one that she typed late?** It does, if it's first in the log. The play then counts as corrected, and her live entry as the slip. The live one could keep the credit instead.
 
 ## Rules that must always hold
 1. My totals are what my log adds up to right now, whatever I've corrected.
@@ -15,15 +10,17 @@
 3. A late entry earns credit if it matches a recent play that no other entry has claimed. No play is credited twice.
 4. Every difference in the player totals leads back to the plays responsible, and they account for all of it.
 5. Nothing that I've logged changes, unless I correct it during a break.
-6. The invented game is a possible one. If I type what I'm told, I get no warnings and no differences.
+6. The invented game is a possible one. If I type what I'm told as I'm told it, I get no warnings and no differences.
 
 ## Other rules
 - She keeps the book for both teams. Each has eight players, and five fouls put a player out.
 - A text that isn't a code, or has a number that nobody wears, is refused and cleared.
 - Capitals don't matter in a code or a command, nor do spaces in a code, and `=` and `_` stand for `+` and `-`. Pasted text is ignored.
-- A flagged entry counts in her totals, and can earn credit. Warnings follow the order of the log, and are worked out again after each correction.
+- An impossible entry is flagged and kept. It counts in her totals, and can earn credit. Warnings follow the order of the log, and are worked out again after each correction.
+- A free throw, made or missed, is flagged "you have no foul for this free throw" unless the entry before it, passing over substitutions, is a foul by the other team or a free throw by the same player. That entry counts even if it's flagged, so a pair draws one warning. On the bench and fouled out come first.
+- A correction earns credit, but the review counts it apart from what was typed live.
 - A player is on court or not by the last substitution that names them, even a flagged one.
-- An entry's time is the line that's showing when she presses Enter. Lines with nothing to record count toward the three. A changed entry keeps its time, so one that was too late has to be deleted and added under its play.
+- An entry's time is the line that's showing when she presses Enter. A play is recent for three more narrated lines, at any pace, and lines with nothing to record count toward the three. A changed entry keeps its time, so one that was too late has to be deleted and added under its play.
 - If a play is entered twice, the entry that's first in the log has the credit, even if it was added in a break. If two recent plays are alike and only one is entered, the later play has it.
 - The clock stops at each buzzer until she presses Tab, and a break doesn't begin or end while a code is half typed.
 - Every quarter has a break after it, even the last. A break shows all the narration so far and the true score, but not which entries are right.
