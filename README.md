@@ -22,6 +22,15 @@ Type `h` for home or `v` for visitor, the shirt number, what happened, and Enter
 
 An entry earns credit if it's up to three lines late, and a bar marks the lines that are still open. In the box score, a dot marks the players that your log has on court.
 
+## Warnings
+An entry is flagged, and kept, if by the entries before it in your log:
+- its player is on the bench, or plays on after five fouls
+- its substitute is on court, or has five fouls
+- it's a rebound with no miss
+- it's a free throw, and the entry before it, passing over substitutions, is neither a foul by the other team nor a free throw by the same player
+
+A rebound of last quarter's miss, too many free throws in a row, and baskets with six on court aren't flagged.
+
 ## Keys
 - **During play,** Backspace and Esc edit the code, Tab brings the next play or starts the break, and `p` pauses. To quit, press `q` twice.
 - **In a break,** the arrows select a row. A code typed on an entry replaces it, and one typed on a narrated line adds an entry there. `x` deletes an entry, `w` finds the next warning, and `o` plays on. If you were running behind, an entry that you add may land ahead of one that should come first, and draw a warning. Add it under a later line instead, up to three lines on.
@@ -32,7 +41,7 @@ Each point ends with where its proof stops. The proofs cover the calls that retu
 
 - **Your totals.** Each event is worth just what its column says, and a team's score is its baskets. Adding, changing or deleting an entry moves each total by exactly what that entry is worth. Reading your code and drawing the box score are only tested.
 - **Your log.** A correction adds, changes or deletes just one entry, even a substitution, and a changed entry keeps its time. Outside a break, the log can only grow at its end, and neither the clock nor moving on touches it. Play never passes a buzzer without a break. Which line is the buzzer, that play moves on at all, and which entry your keys pick are only tested.
-- **Warnings.** An entry is flagged if, by the entries before it in your log, its player is on the bench or plays on after five fouls, its substitute is on court or has five fouls, or it's a rebound with no miss. Nothing else is flagged, not even a free throw with no foul. The reason given is true of your log, and the bench comes before any other. Wording and drawing a warning are only tested.
+- **Warnings.** An entry is flagged in each case that's listed under Warnings, and in no other. The reason given is true of your log. The bench comes before any other, and five fouls before a free throw's missing foul. Wording and drawing a warning are only tested.
 - **No hints.** During play and in a break, the screen never asks the drill for a play's true event, and during play it never asks for the true score. You do get the score at each buzzer. That nothing else gives a hint is only tested, by comparing all that's drawn in two games that are narrated alike.
 - **Credit.** An entry is credited only with the very same event, from up to three lines earlier. No play is credited twice. An entry goes without credit only if earlier entries in the log have every play that it could match, and none has one play while a later one that it could match goes unclaimed. That you get full credit if you're never more than three lines behind is only tested.
 - **Marks and counts.** The review is of your final log. A play is marked on time, late or corrected as the entry that has its credit was. The counts are those of the credits, out of all the plays that had something to record. Printing them is only tested.

@@ -6,7 +6,12 @@ import ./scorebook { Scorebook }
 
 pub const foul_limit = 5
 
-pub type Warning = on_bench(Player) | fouled_out(Player) | already_on(Player) | no_miss_to_rebound
+pub type Warning =
+  | on_bench(Player)
+  | fouled_out(Player)
+  | already_on(Player)
+  | no_miss_to_rebound
+  | no_foul_for_free_throw
 
 pub fn Warning.message(self, teams: Roster) -> Text {
   match self {
@@ -14,6 +19,7 @@ pub fn Warning.message(self, teams: Roster) -> Text {
     :fouled_out(player) => "you have {teams.mention(player)} fouled out"
     :already_on(player) => "you have {teams.mention(player)} on court already"
     :no_miss_to_rebound => "you have no missed shot to rebound"
+    :no_foul_for_free_throw => "you have no foul for this free throw"
   }
 }
 
@@ -43,6 +49,14 @@ fn can_be_rebounded(events: [Event]) -> Bool {
   last.action is :misses(_)
 }
 
+fn can_take_free_throw(events: [Event], shooter: Player) -> Bool {
+  claim result == is_at_foul_line(events, shooter)
+
+  last = events.last_where(event => event.action is not :leaves(_)) else return false
+  if last.action is :fouls { return last.player.team != shooter.team }
+  last.is_free_throw() and last.player == shooter
+}
+
 // Says why `event` can't follow `earlier`, if it can't.
 pub fn check(earlier: [Event], event: Event) -> Warning? {
   claim (result is none) == is_possible(earlier, event)
@@ -58,6 +72,10 @@ pub fn check(earlier: [Event], event: Event) -> Warning? {
 
   if has_fouled_out(earlier, player) { return :fouled_out(player) }
   if event.action is :rebounds and not can_be_rebounded(earlier) { return :no_miss_to_rebound }
+  if event.is_free_throw() and not can_take_free_throw(earlier, player) {
+    return :no_foul_for_free_throw
+  }
+
   none
 }
 
@@ -81,12 +99,14 @@ pub fn warning(book: Scorebook, index: Size) -> Warning? uses nothing {
 }
 
 // Only a player on court can act, and after five fouls can only go off. A substitute comes from the
-// bench with fewer than five, and a rebound needs a miss.
+// bench with fewer than five, a rebound needs a miss, and a free throw needs a foul.
 pub spec fn is_possible(earlier: [Event], event: Event) -> Bool {
   player = event.player
   not is_benched(earlier, player) and match event.action {
     :leaves(seat) => may_come_on(earlier, Player { team: player.team, seat })
     :rebounds => not has_five_fouls(earlier, player) and has_loose_miss(earlier)
+    :makes(:free_throw) | :misses(:free_throw) =>
+      not has_five_fouls(earlier, player) and is_at_foul_line(earlier, player)
     :makes(_) | :misses(_) | :fouls => not has_five_fouls(earlier, player)
   }
 }
@@ -102,6 +122,9 @@ spec fn is_true_of(reason: Warning, earlier: [Event], event: Event) -> Bool {
       player == (event.substitute() else event.player) and has_five_fouls(earlier, player)
     :already_on(player) => player == event.substitute() and not is_benched(earlier, player)
     :no_miss_to_rebound => event.action is :rebounds and not has_loose_miss(earlier)
+    :no_foul_for_free_throw => event.action is :makes(:free_throw) | :misses(:free_throw)
+      and not is_at_foul_line(earlier, event.player)
+      and not has_five_fouls(earlier, event.player)
   }
 }
 
@@ -118,6 +141,22 @@ pub spec fn has_loose_miss(events: [Event]) -> Bool {
   any at in 0..events.size {
     events[at].action is :misses(_)
       and every later in at..events.size { events[later].action is not :makes(_) | :rebounds }
+  }
+}
+
+// The other team fouled, or this player took a free throw, with only substitutions since.
+pub spec fn is_at_foul_line(events: [Event], shooter: Player) -> Bool {
+  any at in 0..events.size {
+    leads_to_free_throw(events[at], shooter)
+      and every later in at + 1..events.size { events[later].action is :leaves(_) }
+  }
+}
+
+spec fn leads_to_free_throw(event: Event, shooter: Player) -> Bool {
+  match event.action {
+    :fouls => event.player.team != shooter.team
+    :makes(:free_throw) | :misses(:free_throw) => event.player == shooter
+    else => false
   }
 }
 

@@ -7,11 +7,12 @@ fn last_warning(words: Str) -> Warning? {
 
 test "nothing can be done from the bench" {
   action = each("+2", "-3", "+1", "r", "f", "s16")
+  on_court: Warning? = if action == "+1" { :no_foul_for_free_throw } else { none }
   expect last_warning("v10-2 h15{action}") == :on_bench(home(5))
   expect last_warning("h10s15 v10-2 h10{action}") == :on_bench(home(0))
-  expect last_warning("h10s15 v10-2 h15{action}") is none
-  expect last_warning("h10s15 h15s10 v10-2 h10{action}") is none
-  expect last_warning("h10s15 v10-2 v10{action}") is none
+  expect last_warning("h10s15 v10-2 h15{action}") == on_court
+  expect last_warning("h10s15 h15s10 v10-2 h10{action}") == on_court
+  expect last_warning("h10s15 v10-2 v10{action}") == on_court
 }
 
 test "a substitute has to come from the bench" {
@@ -34,6 +35,27 @@ test "each miss has one rebound" {
   expect last_warning(each("v10-2 h10r", "h10-1 h10r", "v10-3 h11s15 h10r")) is none
 }
 
+test "a free throw follows the other team's foul, or the same player's free throw" {
+  shot = "{each("", "v10s15", "v10s15 h11s16")} h10{each("+1", "-1")}"
+  expect last_warning("{each("v10f", "v17f", "h10+2 v10f", "h10+1", "h10-1")} {shot}") is none
+}
+
+test "a free throw after anything else has no foul" {
+  shot = "{each("", "v10s15")} h10{each("+1", "-1")}"
+  earlier = each("", "h11f", "v10f h11f", "v10f h10+2", "v10f h11+1", "v10+1", "v10f h10-1 h10r")
+  expect last_warning("{earlier} {shot}") == :no_foul_for_free_throw
+}
+
+test "the bench and five fouls come before a missing foul" {
+  expect last_warning("h15+1") == :on_bench(home(5))
+  expect last_warning("h10f ".repeat(5) + "h10+1") == :fouled_out(home(0))
+}
+
+test "too many free throws, and a basket with six on court, aren't flagged" {
+  expect last_warning("v10f h10+1 h10+1 h10+1 h10+1") is none
+  expect last_warning("h15s16 h{each(10, 11, 12, 13, 14, 16)}+2") is none
+}
+
 test "a missed substitution stops causing warnings at the player's next one" {
   expect last_warning("h15s16") == :on_bench(home(5))
   expect last_warning("h15s16 h16+2") is none
@@ -53,4 +75,5 @@ test "each warning says what's wrong, and with whom" {
   expect Warning.already_on(visitor(1)).message(teams)
     == "you have Player9 (visitor 11) on court already"
   expect Warning.no_miss_to_rebound.message(teams) == "you have no missed shot to rebound"
+  expect Warning.no_foul_for_free_throw.message(teams) == "you have no foul for this free throw"
 }

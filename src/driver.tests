@@ -1,7 +1,7 @@
 // For tests: runs the screens with no terminal, and presses their keys.
 import extra/term_ui as ui
 import extra/tui
-import ./app { App }
+import ./app { App, Row }
 import ./code
 import ./game { Game }
 import ./helpers { game_of }
@@ -33,6 +33,13 @@ pub fn Rig.highlighted(edit self) -> Text { ui.highlighted_text(@frame()) }
 pub fn Rig.press(edit self, keys: Str) -> Text {
   @session.send_keys(keys, uses_alt: false)
   @screen()
+}
+
+// Goes to a row of the break's list by the arrows.
+pub fn Rig.go_to(edit self, row: Row) {
+  distance = (@app.rows().find(row) else panic("there's no such row")) - @app.selected
+  arrow = if distance < 0 { up } else { down }
+  _ = @press(arrow.repeat(distance.abs()))
 }
 
 pub fn Rig.wait(edit self, time: Duration) {

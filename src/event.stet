@@ -17,6 +17,8 @@ pub fn Event.substitute(self) -> Player? {
   if @action is :leaves(seat) { Player { team: @player.team, seat } } else { none }
 }
 
+pub fn Event.is_free_throw(self) -> Bool { @action is :makes(:free_throw) | :misses(:free_throw) }
+
 pub fn Event.involves(self, player: Player) -> Bool { @player == player or @substitute() == player }
 
 pub fn Event.describe(self, teams: Roster) -> Text {

@@ -1,0 +1,98 @@
+// Whole runs through `--game 7 --quarters 1`, untimed. Here line 1 is the tip, and 27 the buzzer.
+import ./code
+import ./court
+import ./driver { Rig, up }
+import ./game { Game }
+
+const buzzer = 27
+const no_foul = "you have no foul for this free throw"
+
+fn at_tip() -> Rig {
+  var rig = Rig.new(Game.invent(7, 1))
+  _ = rig.press("{up}{up}\r")
+  rig
+}
+
+// She types each play `lag` lines late, and what's left at the buzzer. For a line that's in
+// `instead`, she types those codes in place of its play.
+fn at_break(instead: [(Int, Str)], lag: Size = 0) -> Rig {
+  game = Game.invent(7, 1)
+  var codes = game.plays.map(play => play.event.map(event => code.write(game.teams, event)) else "")
+  for (line, typed) in instead { codes[line - 1] = typed }
+
+  var keys = List.filled(buzzer, Text(""))
+  for at, typed in codes {
+    for word in typed.words() { keys[min(at + lag, buzzer - 1)] += "{word}\r" }
+  }
+
+  var rig = at_tip()
+  _ = rig.press(keys.join("\t") + "\t")
+  rig
+}
+
+fn Rig.type_on(edit self, line: Int, typed: Str) -> Text {
+  @go_to(:play(line - 1))
+  @press("{typed}\r")
+}
+
+fn Rig.codes_under(self, line: Int) -> Text {
+  entries = @app.drill.book.entries.filter(entry => entry.at == line - 1)
+  entries.map(entry => code.write(@app.drill.teams(), entry.event)).join(" ")
+}
+
+// As in "11: you have no missed shot to rebound".
+fn Rig.warnings(self) -> List<Text> {
+  var found = List<Text>()
+  for index, entry in @app.drill.book.entries {
+    warning = court.warning(@app.drill.book, index) else continue
+    found.push("{entry.at + 1}: {warning.message(@app.drill.teams())}")
+  }
+
+  found
+}
+
+fn Rig.expect_full_credit(edit self, counts: Str) {
+  expect @screen().contains("(0 warnings)")
+  expect @press("o").contains("25 of 25 plays credited, 0 differences")
+  expect @screen().contains(counts)
+}
+
+test "a missed foul flags the first of two free throws, until she adds it" {
+  var rig = at_break([(10, "")])
+  expect rig.warnings() == ["11: {no_foul}"]
+  screen = rig.press("w")
+  expect screen.contains("(1 warning)") and screen.contains("h12-1   ! {no_foul}")
+  expect screen.contains("•12 Walsh      0   0-0  0-1  0-2")
+
+  _ = rig.type_on(10, "v43f")
+  expect rig.codes_under(10) == "v43f"
+  rig.expect_full_credit("24 on time, 0 late, 1 corrected")
+}
+
+test "a free throw that has no foul still earns credit" {
+  expect at_break([(10, "")]).press("o").contains("24 of 25 plays credited")
+}
+
+test "a foul by the shooter's team, or a change of shooter, flags just one free throw" {
+  expect at_break([(10, "h3f")]).warnings() == ["11: {no_foul}"]
+  expect at_break([(12, "h14-1")]).warnings() == ["12: {no_foul}"]
+}
+
+test "a substitution or a basket before the foul doesn't flag a free throw" {
+  var rig = at_tip()
+  expect not rig.press(each("v43f\rv43s13\rh12+1\r", "h13+2\rv43f\rh13+1\r")).contains("!")
+  expect rig.app.drill.book.entries.size == 3 and rig.warnings().is_empty()
+}
+
+test "a free throw with no foul is pointed out during play" {
+  (earlier, last, reason) = each(
+    ("v43f\rh13+2\r", "h13+1", no_foul),
+    ("", "h12+1", no_foul),
+    ("", "h41+1", "you have Xiong (home 41) on the bench"),
+  )
+
+  var rig = at_tip()
+  screen = rig.press("{earlier}{last}\r")
+  expect screen.contains("! Logged {last}, but {reason}") and screen.contains(" !{last}\n")
+  expect rig.warnings() == ["1: {reason}"]
+}
