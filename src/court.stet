@@ -183,8 +183,10 @@ pub spec fn follows(earlier: [Event], event: Event, events: [Event]) -> Bool {
     goes_off = event.player == player and event.action is :leaves(_)
     comes_on = event.player.team == player.team and event.action == :leaves(player.seat)
     has_fouled = event.player == player and event.action is :fouls
+    stays_at_line = event.action is :leaves(_) and is_at_foul_line(earlier, player)
     is_benched(events, player) == (not comes_on and (goes_off or is_benched(earlier, player)))
       and (has_fouled or has_five_fouls(events, player) == has_five_fouls(earlier, player))
+      and is_at_foul_line(events, player) == (leads_to_free_throw(event, player) or stays_at_line)
   }
 }
 

@@ -1,6 +1,6 @@
 // Invents a whole game from its number, before the drill begins.
 import random
-import ./court { are_possible, has_five_fouls, is_benched }
+import ./court { are_possible, has_five_fouls, is_at_foul_line, is_benched }
 import ./event { Action, Event, Shot }
 import ./narration { Quarter }
 import ./roster { Player, Roster, Team }
@@ -130,7 +130,9 @@ table accuracy(shot: Shot) -> F64 {
 
 fn Script.shoot(edit self, shooter: Player, shot: Shot, attempt: Str = "") -> Bool {
   proved require is_ready(@events), not is_benched(@events, shooter)
+  proved require shot is not :free_throw or is_at_foul_line(@events, shooter)
   claim is_ready(@events) and not is_benched(@events, shooter)
+  claim shot is not :free_throw or is_at_foul_line(@events, shooter)
   claim result or court.has_loose_miss(@events)
 
   is_good = @rng.chance(accuracy(shot))
@@ -140,6 +142,7 @@ fn Script.shoot(edit self, shooter: Player, shot: Shot, attempt: Str = "") -> Bo
 
 fn Script.free_throws(edit self, shooter: Player, is_pair: Bool) -> Team {
   proved require is_ready(@events), not is_benched(@events, shooter)
+  proved require is_at_foul_line(@events, shooter)
   claim is_ready(@events)
 
   if is_pair { _ = @shoot(shooter, :free_throw, "first") }
@@ -167,6 +170,8 @@ fn Script.foul(edit self, team: Team) {
   claim every other: Player {
     other.team == team or is_benched(@events, other) == is_benched(old @events, other)
   }
+
+  claim every other: Player { other.team == team or is_at_foul_line(@events, other) }
 
   lineup = @lineup(team)
   var player = @pick(lineup)
