@@ -96,3 +96,17 @@ test "a free throw with no foul is pointed out during play" {
   expect screen.contains("! Logged {last}, but {reason}") and screen.contains(" !{last}\n")
   expect rig.warnings() == ["1: {reason}"]
 }
+
+test "deleting an entry and typing it again keeps the one before it" {
+  key = each("x", driver.delete)
+  var rig = at_break([(2, ""), (3, "v34-3 v34r")])
+  rig.go_to(:entry(1))
+  _ = rig.press(key.repeat(each(1, 2)))
+  selected = rig.app.rows()[rig.app.selected]
+  expect rig.codes_under(3) == "v34-3"
+
+  _ = rig.press("v34r\r")
+  expect rig.codes_under(3) == "v34-3 v34r"
+  expect selected == :play(2)
+  rig.expect_full_credit("23 on time, 1 late, 1 corrected")
+}
