@@ -121,6 +121,13 @@ fn App.select(edit self, row: Row) {
 }
 
 pub fn App.delete_selected(edit self) {
+  // She's left on the entry's line, where neither a code nor a delete can cost her another entry.
+  claim if (old self).rows()[old @selected] is :entry(index) {
+    @rows()[@selected] == :play((old @drill.book.entries)[index].at)
+  } else {
+    @drill.book == old @drill.book and @selected == old @selected
+  }
+
   :entry(index) = @rows()[@selected] else return @warn("Select one of your entries to delete")
   text = "Deleted {code.write(@drill.teams(), @drill.book.entries[index].event)}"
   @drill.remove(index)
