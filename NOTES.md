@@ -2,7 +2,6 @@
 
 ## Open questions
 - **Should a right correction ever draw a warning?** It can, which strains rule 6. If she was two or three lines behind, a play that she adds under its own line goes ahead of her entries for the plays before it, so a rebound may come before its miss. Her totals and credit are right. The program could instead place the entry where it draws no warning, but that could hide a real mistake.
-- **Should the selection move to another entry after a delete?** It moves up one row. If that's another entry, the next code replaces it and a second `x` deletes it, with no undo. It could go to the narrated line instead, where a code adds an entry.
 
 ## Rules that must always hold
 1. My totals are what my log adds up to right now, whatever I've corrected.
@@ -22,6 +21,7 @@
 - A player is on court or not by the last substitution that names them, even a flagged one.
 - An entry's time is the line that's showing when she presses Enter. A play is recent for three more narrated lines, at any pace, and lines with nothing to record count toward the three. A changed entry keeps its time, so one that was too late has to be deleted and added under its play.
 - If a play is entered twice, the entry that's first in the log has the credit, even if it was added in a break. If two recent plays are alike and only one is entered, the later play has it.
+- After a delete, by `x` or Delete, the narrated line that the entry was under is selected. So a second delete changes nothing, and the next code adds an entry.
 - The clock stops at each buzzer until she presses Tab, and a break doesn't begin or end while a code is half typed.
 - Every quarter has a break after it, even the last. A break shows all the narration so far and the true score, but not which entries are right.
 - An entry with no credit is blamed on the same event if she missed that in the last 12 lines, or else on a similar play that she missed in the last three. Failing that, it's blamed on the play that it repeats, or the line that was showing.

@@ -33,7 +33,7 @@ A rebound of last quarter's miss, too many free throws in a row, and baskets wit
 
 ## Keys
 - **During play,** Backspace and Esc edit the code, Tab brings the next play or starts the break, and `p` pauses. To quit, press `q` twice.
-- **In a break,** the arrows select a row. A code typed on an entry replaces it, and one typed on a narrated line adds an entry there. `x` deletes an entry, `w` finds the next warning, and `o` plays on. If you were running behind, an entry that you add may land ahead of one that should come first, and draw a warning. Add it under a later line instead, up to three lines on.
+- **In a break,** the arrows select a row. A code typed on an entry replaces it, and one typed on a narrated line adds an entry there. `x` or Delete deletes an entry and selects its line, `w` finds the next warning, and `o` plays on. If you were running behind, an entry that you add may land ahead of one that should come first, and draw a warning. Add it under a later line instead, up to three lines on.
 - **In the review,** Left and Right change the page. Enter on a difference goes to its play, Esc comes back, and `n` finds the next slip.
 
 ## What's proved

@@ -129,12 +129,10 @@ pub fn App.delete_selected(edit self) {
   }
 
   :entry(index) = @rows()[@selected] else return @warn("Select one of your entries to delete")
-  text = "Deleted {code.write(@drill.teams(), @drill.book.entries[index].event)}"
+  entry = @drill.book.entries[index]
   @drill.remove(index)
-  @notice = Notice { tone: :plain, text }
-
-  // This is its line, ready for a new code, or the entry before it.
-  @selected -= 1
+  @notice = Notice { tone: :plain, text: "Deleted {code.write(@drill.teams(), entry.event)}" }
+  @select(:play(entry.at))
 }
 
 // The positions of the rows whose entries are impossible.

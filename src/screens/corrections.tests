@@ -32,8 +32,8 @@ fn Model.take_step(edit self, step: Step) {
     :up => @selected = max(@selected - 1, 0)
     :down => @selected = min(@selected + 1, @rows.size - 1)
     :delete => if @is_break and @rows[@selected].code is not none {
-      _ = @rows.remove(@selected)
-      @selected -= 1
+      deleted = @rows.remove(@selected)
+      @selected = @rows.count(each => each.at < deleted.at)
     }
     :onward => if @is_break { @narrate() }
   }
