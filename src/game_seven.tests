@@ -110,3 +110,12 @@ test "deleting an entry and typing it again keeps the one before it" {
   expect selected == :play(2)
   rig.expect_full_credit("23 on time, 1 late, 1 corrected")
 }
+
+test "two lines behind, a rebound that she adds on its own line follows her entry for the miss" {
+  var rig = at_break([(15, "")], lag: 2)
+  screen = rig.type_on(15, "v43r")
+  expect rig.warnings() == []
+  expect rig.codes_under(16) == "h14-2 v43r" and rig.highlighted().contains("└ v43r")
+  expect screen.contains("Added under a later line: v43r")
+  rig.expect_full_credit("0 on time, 24 late, 1 corrected")
+}
