@@ -1,4 +1,5 @@
 // One run through a game: what has been narrated, and when the log may change.
+import ./court
 import ./event { Event }
 import ./game { Game, Line }
 import ./review { Review }
@@ -140,7 +141,21 @@ pub fn Drill.add_missed(edit self, play: Size, event: Event) -> Size {
       + [Entry { event, at: play, is_correction: true }]
       + (old @book.entries)[result..]
 
+  // If this is all that her log lacked, and she was at most three lines behind, no warning is left.
+  claim every gap in 0..=(old @book.entries).size {
+    if lacks_only(old @book, gap, play, event) { court.are_possible(@book.events()) }
+  }
+
   @book.add(Entry { event, at: play, is_correction: true })
+}
+
+// The log would be a possible game with this event in the gap. The entries before the gap are in
+// time for earlier plays, and those after it came with later ones.
+spec fn lacks_only(book: Scorebook, gap: Int, play: Int, event: Event) -> Bool {
+  0 <= gap <= book.entries.size
+    and (every entry in book.entries[..gap] { entry.at - 3 < play })
+    and (every entry in book.entries[gap..] { entry.at > play })
+    and court.are_possible(book.events()[..gap] + [event] + book.events()[gap..])
 }
 
 pub fn Drill.correct(edit self, index: Size, event: Event) {

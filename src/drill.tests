@@ -1,3 +1,4 @@
+import ./credit
 import ./helpers { coded, game_of }
 
 fn started(pace: Pace) -> Drill {
@@ -46,4 +47,40 @@ test "the last break can still correct the first quarter" {
 
   :finished(review) = drill.phase else panic("it didn't finish")
   expect review.slips.is_empty() and review.marks == [:corrected, :corrected, none, :late, none]
+}
+
+type Lag = Int where 0 <= it <= 3
+
+// The last break, after she has typed every play but one, in order. The lags are taken in turn.
+fn running_behind(game: Game, lags: [Lag], missed: Size) -> Drill {
+  var drill = Drill.new(game)
+  drill.start(:untimed)
+  for at, play in game.plays {
+    event = play.event else continue
+    if at == missed { continue }
+    while drill.now < at + lags[at % lags.size] and not drill.is_at_end() { drill.move_on() }
+    _ = drill.enter(event)
+  }
+
+  while not drill.is_at_end() { drill.move_on() }
+  drill.move_on()
+  drill
+}
+
+test "the one play that she missed, added on its own line, leaves no warning and full credit" (
+  number: u32,
+  lags: [Lag; 7],
+) {
+  set_time_limit(120s)
+  game = Game.invent(number, 2)
+  for missed, play in game.plays {
+    event = play.event else continue
+    var drill = running_behind(game, lags, missed)
+    _ = drill.add_missed(missed, event)
+
+    entries = drill.book.entries
+    for index in 0..entries.size { expect court.warning(drill.book, index) is none }
+    expect credit.match_up(game.plays, entries).count(earned => earned is not none)
+      == game.plays.count(each => each.event is not none)
+  }
 }
