@@ -1,15 +1,16 @@
 # Notes
 
 ## Open questions
-- **Should a right correction ever draw a warning?** It can, which strains rule 6. If she was two or three lines behind, a play that she adds under its own line goes ahead of her entries for the plays before it, so a rebound may come before its miss. Her totals and credit are right. The program could instead place the entry where it draws no warning, but that could hide a real mistake.
+None.
 
 ## Rules that must always hold
 1. My totals are what my log adds up to right now, whatever I've corrected.
-2. A warning comes only from what I've entered, and never gives away what really happened. A basket by someone I have on the bench is always pointed out.
+2. A warning, and where an added entry lands, come only from what I've entered, and never give away what really happened. A basket by someone I have on the bench is always pointed out.
 3. A late entry earns credit if it matches a recent play that no other entry has claimed. No play is credited twice.
 4. Every difference in the player totals leads back to the plays responsible, and they account for all of it.
 5. Nothing that I've logged changes, unless I correct it during a break.
 6. The invented game is a possible one. If I type what I'm told as I'm told it, I get no warnings and no differences.
+7. If my log has just the plays so far, in order and at most three lines late, but lacks one, then typing that one on its own line leaves me no warning and full credit.
 
 ## Other rules
 - She keeps the book for both teams. Each has eight players, and five fouls put a player out.
@@ -21,6 +22,8 @@
 - A player is on court or not by the last substitution that names them, even a flagged one.
 - An entry's time is the line that's showing when she presses Enter. A play is recent for three more narrated lines, at any pace, and lines with nothing to record count toward the three. A changed entry keeps its time, so one that was too late has to be deleted and added under its play.
 - If a play is entered twice, the entry that's first in the log has the credit, even if it was added in a break. If two recent plays are alike and only one is entered, the later play has it.
+- A code typed on a narrated line in a break goes under that line, after any entries there, or just after any one entry that's under either of the next two lines. It takes the place that leaves her whole log with the fewest warnings, and the earliest wins a tie. It's still flagged if it's impossible there. No other entry moves, and it's never placed again.
+- The added entry is selected, and counts as a correction. If it went under a later line, the notice says so, and that line is its time.
 - After a delete, by `x` or Delete, the narrated line that the entry was under is selected. So a second delete changes nothing, and the next code adds an entry.
 - The clock stops at each buzzer until she presses Tab, and a break doesn't begin or end while a code is half typed.
 - Every quarter has a break after it, even the last. A break shows all the narration so far and the true score, but not which entries are right.

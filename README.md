@@ -33,8 +33,13 @@ A rebound of last quarter's miss, too many free throws in a row, and baskets wit
 
 ## Keys
 - **During play,** Backspace and Esc edit the code, Tab brings the next play or starts the break, and `p` pauses. To quit, press `q` twice.
-- **In a break,** the arrows select a row. A code typed on an entry replaces it, and one typed on a narrated line adds an entry there. `x` or Delete deletes an entry and selects its line, `w` finds the next warning, and `o` plays on. If you were running behind, an entry that you add may land ahead of one that should come first, and draw a warning. Add it under a later line instead, up to three lines on.
+- **In a break,** the arrows select a row. A code typed on an entry replaces it, and one typed on a narrated line adds an entry. `x` or Delete deletes an entry and selects its line, `w` finds the next warning, and `o` plays on.
 - **In the review,** Left and Right change the page. Enter on a difference goes to its play, Esc comes back, and `n` finds the next slip.
+
+## Adding a play that you missed
+Type it on its own line, even if you were running behind. It goes under that line, or just after one of your entries under the next two, wherever your log is left with the fewest warnings. The earliest place wins a tie, and the line that it goes under is its time.
+
+That's decided from your log alone. So with several plays missing close together a warning may remain, and a wrong code may settle where it draws none.
 
 ## What's proved
 Each point ends with where its proof stops. The proofs cover the calls that return, so that the program doesn't crash or hang is only tested.
@@ -60,7 +65,7 @@ Each point ends with where its proof stops. The proofs cover the calls that retu
 | In src/ | What it's for |
 |-|-|
 | roster, event, stats, code | Players, events, what they add to the box score, and their codes |
-| scorebook, court | The log, and the warnings that follow from it |
+| scorebook, court, placement | The log, the warnings that follow from it, and where an added entry goes |
 | game, narration | The invented game |
 | credit, slips, review | Comparing the log with the game |
 | drill | The clock, the quarters and the breaks |

@@ -54,7 +54,7 @@ pub fn App.submit(edit self) {
   match @rows()[@selected] {
     :play(at) => {
       index = @drill.add_missed(at, event)
-      @report("Added", index)
+      @report("Added", index, is_moved: @drill.book.entries[index].at > at)
       @select(:entry(index))
     }
     :entry(index) => {
@@ -74,15 +74,19 @@ fn App.take_draft(edit self) -> Event? {
   }
 }
 
-fn App.report(edit self, verb: Str, index: Size) {
+fn App.report(edit self, verb: Str, index: Size, is_moved: Bool = false) {
   claim @notice is some(notice)
     and (notice.tone is :warning) == (court.warning(@drill.book, index) is not none)
 
   (teams, event) = (@drill.teams(), @drill.book.entries[index].event)
-  done = "{verb} {code.write(teams, event)}"
+  written = code.write(teams, event)
+
+  // To say where an entry went in 80 columns, the notice says less of what it is.
+  done = if is_moved { "{verb} under a later line" } else { "{verb} {written}" }
+  detail = if is_moved { written } else { event.describe(teams) }
   @notice = match court.warning(@drill.book, index) {
     some(warning) => Notice { tone: :warning, text: "{done}, but {warning.message(teams)}" }
-    none => Notice { tone: :plain, text: "{done}: {event.describe(teams)}" }
+    none => Notice { tone: :plain, text: "{done}: {detail}" }
   }
 }
 

@@ -98,6 +98,17 @@ pub fn warning(book: Scorebook, index: Size) -> Warning? uses nothing {
   check(events[..index], events[index])
 }
 
+pub fn count_warnings(events: [Event]) -> Size {
+  claim result == count_impossible(events)
+
+  var count = 0
+  for at, event in events {
+    if check(events[..at], event) is not none { count += 1 }
+  }
+
+  count
+}
+
 // Only a player on court can act, and after five fouls can only go off. A substitute comes from the
 // bench with fewer than five, a rebound needs a miss, and a free throw needs a foul.
 pub spec fn is_possible(earlier: [Event], event: Event) -> Bool {
@@ -113,6 +124,12 @@ pub spec fn is_possible(earlier: [Event], event: Event) -> Bool {
 
 pub spec fn are_possible(events: [Event]) -> Bool {
   every at in 0..events.size { is_possible(events[..at], events[at]) }
+}
+
+pub spec fn count_impossible(events: [Event]) -> Int {
+  claim result >= 0 and (result == 0) == are_possible(events)
+
+  range_list(0, events.size).count(at => not is_possible(events[..at], events[at]))
 }
 
 spec fn is_true_of(reason: Warning, earlier: [Event], event: Event) -> Bool {

@@ -2,6 +2,7 @@
 import ./court
 import ./event { Event }
 import ./game { Game, Line }
+import ./placement
 import ./review { Review }
 import ./roster { Roster, Team }
 import ./scorebook { Entry, Scorebook }
@@ -132,13 +133,14 @@ pub fn Drill.enter(edit self, event: Event) -> Size {
   @book.add(Entry { event, at: @now })
 }
 
-// Adds an entry beside an earlier play, and returns its position.
+// Adds an entry for an earlier play, and returns its position. It may go under a later line.
 pub fn Drill.add_missed(edit self, play: Size, event: Event) -> Size {
   require @phase is :on_break, play <= @now
-  claim result <= (old @book.entries).size
+  spec chosen = placement.choose(old @book, play, event)
+  claim result == chosen.index and result <= (old @book.entries).size
   claim @book.entries
     == (old @book.entries)[..result]
-      + [Entry { event, at: play, is_correction: true }]
+      + [Entry { event, at: chosen.at, is_correction: true }]
       + (old @book.entries)[result..]
 
   // If this is all that her log lacked, and she was at most three lines behind, no warning is left.
@@ -146,7 +148,9 @@ pub fn Drill.add_missed(edit self, play: Size, event: Event) -> Size {
     if lacks_only(old @book, gap, play, event) { court.are_possible(@book.events()) }
   }
 
-  @book.add(Entry { event, at: play, is_correction: true })
+  place = placement.choose(@book, play, event)
+  @book.insert(place.index, Entry { event, at: place.at, is_correction: true })
+  place.index
 }
 
 // The log would be a possible game with this event in the gap. The entries before the gap are in
@@ -155,7 +159,7 @@ spec fn lacks_only(book: Scorebook, gap: Int, play: Int, event: Event) -> Bool {
   0 <= gap <= book.entries.size
     and (every entry in book.entries[..gap] { entry.at - 3 < play })
     and (every entry in book.entries[gap..] { entry.at > play })
-    and court.are_possible(book.events()[..gap] + [event] + book.events()[gap..])
+    and court.are_possible(placement.inserted(book.events(), gap, event))
 }
 
 pub fn Drill.correct(edit self, index: Size, event: Event) {

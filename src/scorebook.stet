@@ -37,6 +37,14 @@ pub fn Scorebook.score(self, team: Team) -> Int {
   team.players().sum(player => @total(Cell { player, stat: :points }))
 }
 
+// The position just after all the entries up to this time.
+pub fn Scorebook.end_of(self, at: Int) -> Size {
+  claim result <= @entries.size
+  claim every index in 0..@entries.size { (index < result) == (@entries[index].at <= at) }
+
+  @entries.find_where(entry => entry.at > at) else @entries.size
+}
+
 // Adds an entry after all the others of its time, and returns its position.
 pub fn Scorebook.add(edit self, entry: Entry) -> Size {
   claim result <= (old @entries).size
@@ -47,9 +55,21 @@ pub fn Scorebook.add(edit self, entry: Entry) -> Size {
     @total(cell) == (old self).total(cell) + cell.amount(entry.event)
   }
 
-  index = @entries.find_where(other => other.at > entry.at) else @entries.size
-  @entries.insert(index, entry)
+  index = @end_of(entry.at)
+  @insert(index, entry)
   index
+}
+
+pub fn Scorebook.insert(edit self, index: Size, entry: Entry) {
+  proved require index <= @entries.size
+  proved require every earlier in @entries[..index] { earlier.at <= entry.at }
+  proved require every later in @entries[index..] { entry.at <= later.at }
+  claim @entries == (old @entries)[..index] + [entry] + (old @entries)[index..]
+  claim every cell: Cell {
+    @total(cell) == (old self).total(cell) + cell.amount(entry.event)
+  }
+
+  @entries.insert(index, entry)
 }
 
 pub fn Scorebook.correct(edit self, index: Size, event: Event) {

@@ -335,6 +335,11 @@ test "nothing in a break shows which entries are true, or which plays she missed
   expect_no_hint([other; 6], first_quarter[..] + corrections + second_quarter)
 }
 
+test "where an added entry lands doesn't show what really happened" {
+  other: Event? = each(none, helpers.coded("h10-2"), helpers.coded("v11r"))
+  expect_no_hint([other; 6], ["\t\t", "h10-2\r", "\t\t", down, each("v11r\r", "v12r\r"), "x"])
+}
+
 test "whatever she presses, nothing before the review depends on what really happened" (
   other_events: [Event?; 6],
   in_play: [Key; 10],

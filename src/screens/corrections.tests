@@ -55,11 +55,41 @@ fn Model.type_code(edit self, typed: Str) {
 
   correction = PlainRow { at: @rows[@selected].at, code: typed, is_correction: true }
   if @rows[@selected].code is none {
-    @selected = @rows.count(each => each.at <= correction.at)
-    @rows.insert(@selected, correction)
+    @add(correction)
   } else if @rows[@selected].code != correction.code {
     @rows[@selected] = correction
   }
+}
+
+// Tries each place that the entry may go, from the earliest.
+fn Model.add(edit self, added: PlainRow) {
+  var places: List<Size> = [@rows.count(each => each.at <= added.at)]
+  for position, other in @rows {
+    if other.code is not none and (other.at - added.at) is 1 | 2 { places.push(position + 1) }
+  }
+
+  counts = places.map(place => plain_warnings(with_row(@rows, place, added)))
+  @selected = places[counts.find_where(count => count == counts.min()) else panic("no place")]
+  @rows = with_row(@rows, @selected, added)
+}
+
+fn with_row(rows: [PlainRow], place: Size, added: PlainRow) -> List<PlainRow> {
+  rows[..place] + [PlainRow { ..added, at: rows[place - 1].at }] + rows[place..]
+}
+
+// With these steps, an entry is impossible just if its player is on the bench.
+fn plain_warnings(rows: [PlainRow]) -> Int {
+  var playing: List<Text> = ["10", "11"], count = 0
+  for typed in rows.filter_map(each => each.code) {
+    number = typed[1..3]
+    if not playing.has(number) { count += 1 }
+    if typed.cut('s').1 is some(substitute) {
+      playing.retain(each => each != number)
+      playing.push(substitute)
+    }
+  }
+
+  count
 }
 
 fn plain_rows(app: App) -> List<PlainRow> {
@@ -114,6 +144,21 @@ test "a basket from the bench is pointed out when it's added or changed in a bre
   expect rig.press("h15+2\r").contains("! Added h15+2, but you have Player5 (home 15) on the bench")
   expect rig.press("{up}h16+2\r")
     .contains("! Changed to h16+2, but you have Player6 (home 16) on the bench")
+}
+
+test "an entry that goes under a later line is still flagged if it's impossible there" {
+  var rig = playing(["h10+2 v10f h10+1"])
+  _ = rig.press("\t\th10+2\r\th10+1\r\t")
+  expect rig.press("{down}v17f\r")
+    .contains("! Added under a later line, but you have Player15 (visitor 17) on the bench")
+  expect rig.log() == "h10+2 v17f h10+1"
+}
+
+test "an added entry isn't placed again after a later correction, nor when it's replaced" {
+  var rig = playing(["h10-2 v11r ."])
+  _ = rig.press("\t\th10+2\r\t\t{down}v11r\r")
+  expect rig.press("{down}{down}h10-2\r").contains("(1 warning)") and rig.log() == "v11r h10-2"
+  expect rig.press("{up}{up}v12r\r").contains("(1 warning)") and rig.log() == "v12r h10-2"
 }
 
 test "deleting a substitution flags the later basket that relied on it" {
