@@ -45,8 +45,9 @@ That's decided from your log alone. So with several plays missing close together
 Each point ends with where its proof stops. The proofs cover the calls that return, so that the program doesn't crash or hang is only tested.
 
 - **Your totals.** Each event is worth just what its column says, and a team's score is its baskets. Adding, changing or deleting an entry moves each total by exactly what that entry is worth. Reading your code and drawing the box score are only tested.
-- **Your log.** A correction adds, changes or deletes just one entry, even a substitution, and a changed entry keeps its time. Outside a break, the log can only grow at its end, and neither the clock nor moving on touches it. Play never passes a buzzer without a break. Which line is the buzzer, that play moves on at all, and which entry your keys pick are only tested.
+- **Your log.** A correction adds, changes or deletes just one entry, even a substitution, and a changed entry keeps its time. A delete leaves the entry's line selected. Outside a break, the log can only grow at its end, and neither the clock nor moving on touches it. Play never passes a buzzer without a break. Which line is the buzzer, that play moves on at all, and which entry your keys pick are only tested.
 - **Warnings.** An entry is flagged in each case that's listed under Warnings, and in no other. The reason given is true of your log. The bench comes before any other, and five fouls before a free throw's missing foul. Wording and drawing a warning are only tested.
+- **Where an added entry goes.** It takes the earliest of the allowed places that leave the fewest warnings, going only by your log, the line and the code. If your log is in order, at most three lines late, and would be a possible game with that play, no warning is left. That you then have full credit, that the entry is selected, and what the notice says are only tested.
 - **No hints.** During play and in a break, the screen never asks the drill for a play's true event, and during play it never asks for the true score. You do get the score at each buzzer. That nothing else gives a hint is only tested, by comparing all that's drawn in two games that are narrated alike.
 - **Credit.** An entry is credited only with the very same event, from up to three lines earlier. No play is credited twice. An entry goes without credit only if earlier entries in the log have every play that it could match, and none has one play while a later one that it could match goes unclaimed. That you get full credit if you're never more than three lines behind is only tested.
 - **Marks and counts.** The review is of your final log. A play is marked on time, late or corrected as the entry that has its credit was. The counts are those of the credits, out of all the plays that had something to record. Printing them is only tested.
@@ -54,7 +55,7 @@ Each point ends with where its proof stops. The proofs cover the calls that retu
 - **The game.** Every invented game has a winner, and no event that would draw a warning. A log of just its events, in order, has no warning and no wrong total. That each sentence says what its event is, is only tested, by working out the code from the words alone.
 
 ## What else is only tested
-- The game's other rules: who has the ball, when free throws are taken, the game clock and the score that each buzzer announces. Also that a number always gives the same game, and that teammates wear different shirts.
+- The game's other rules: who has the ball, which fouls bring free throws and how many, the game clock and the score that each buzzer announces. Also that a number always gives the same game, and that teammates wear different shirts.
 - The paces, the keys and all that's drawn, including the bar of open lines, the highlighted figures and the drawing of the drift chart.
 
 ## What's checked at run time

@@ -145,21 +145,13 @@ pub fn Drill.add_missed(edit self, play: Size, event: Event) -> Size {
 
   // If this is all that her log lacked, and she was at most three lines behind, no warning is left.
   claim every gap in 0..=(old @book.entries).size {
-    if lacks_only(old @book, gap, play, event) { court.are_possible(@book.events()) }
+    if placement.lacks_only(old @book, gap, play, event) { court.are_possible(@book.events()) }
   }
 
   place = placement.choose(@book, play, event)
   @book.insert(place.index, Entry { event, at: place.at, is_correction: true })
+  prove @book.events() == placement.inserted((old @book).events(), place.index, event)
   place.index
-}
-
-// The log would be a possible game with this event in the gap. The entries before the gap are in
-// time for earlier plays, and those after it came with later ones.
-spec fn lacks_only(book: Scorebook, gap: Int, play: Int, event: Event) -> Bool {
-  0 <= gap <= book.entries.size
-    and (every entry in book.entries[..gap] { entry.at - 3 < play })
-    and (every entry in book.entries[gap..] { entry.at > play })
-    and court.are_possible(placement.inserted(book.events(), gap, event))
 }
 
 pub fn Drill.correct(edit self, index: Size, event: Event) {

@@ -15,15 +15,24 @@ pub fn choose(book: Scorebook, line: Size, event: Event) -> Place uses nothing {
   claim is_allowed(book.entries, line, result)
   claim every other: Place {
     if is_allowed(book.entries, line, other) {
-      chosen = court.count_impossible(inserted(book.events(), result.index, event))
-      rival = court.count_impossible(inserted(book.events(), other.index, event))
-      chosen < rival or (chosen == rival and result.index <= other.index)
+      wins(book.events(), event, result.index, other.index)
+    }
+  }
+
+  // Two lines are enough for a scorer who is three behind.
+  claim every gap in 0..=book.entries.size {
+    if lacks_only(book, gap, line, event) {
+      court.are_possible(inserted(book.events(), result.index, event))
     }
   }
 
   (events, first) = (book.events(), book.end_of(line))
   var best = first, fewest = warnings_with(events, first, event)
   for index in first + 1..book.end_of(line + reach) + 1 {
+    invariant first <= best < index
+    invariant fewest == court.count_impossible(inserted(events, best, event))
+    invariant every tried in first..index { wins(events, event, best, tried) }
+
     warnings = warnings_with(events, index, event)
     if warnings < fewest { (best, fewest) = (index, warnings) }
   }
@@ -48,6 +57,22 @@ pub spec fn is_allowed(entries: [Entry], line: Int, place: Place) -> Bool {
   }
 }
 
+// The event leaves fewer warnings at `index` than at `rival`, or as many and comes no later.
+pub spec fn wins(events: [Event], event: Event, index: Int, rival: Int) -> Bool {
+  here = court.count_impossible(inserted(events, index, event))
+  there = court.count_impossible(inserted(events, rival, event))
+  here < there or (here == there and index <= rival)
+}
+
 pub spec fn inserted(events: [Event], index: Int, event: Event) -> [Event] {
   events[..index] + [event] + events[index..]
+}
+
+// The log would be a possible game with this event in the gap. The entries before the gap are in
+// time for earlier plays, and those after it came with later ones.
+pub spec fn lacks_only(book: Scorebook, gap: Int, play: Int, event: Event) -> Bool {
+  0 <= gap <= book.entries.size
+    and (every entry in book.entries[..gap] { entry.at - 3 < play })
+    and (every entry in book.entries[gap..] { entry.at > play })
+    and court.are_possible(inserted(book.events(), gap, event))
 }
