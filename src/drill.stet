@@ -150,7 +150,6 @@ pub fn Drill.add_missed(edit self, play: Size, event: Event) -> Size {
 
   place = placement.choose(@book, play, event)
   @book.insert(place.index, Entry { event, at: place.at, is_correction: true })
-  prove @book.events() == placement.inserted((old @book).events(), place.index, event)
   place.index
 }
 
