@@ -48,6 +48,10 @@ try:
         expect("h13+2\r" * 100 + REDRAW, f"Otters {2 + 200 * batch} - 0")
 
     expect("\t" * 30, "(1 warning)")
+
+    # An entry that's added on the tip is tried after each entry of the next two lines.
+    expect("v4+2\r", "Added v4+2")
+    expect("x", "Deleted v4+2")
     expect("wx", "Otters 2000 - 0")
     expect("o", "Final score Otters 4 - 8 Falcons")
     expect("\t", "You didn't log")

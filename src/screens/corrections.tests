@@ -167,6 +167,15 @@ test "deleting a substitution flags the later basket that relied on it" {
   expect rig.press("{down}x").contains("h15+2   ! you have Player5 (home 15) on the bench")
 }
 
+test "a delete shows the entry's line selected, even if it had scrolled away" {
+  var rig = playing(["v10f"])
+  _ = rig.press("h10+2\r".repeat(15) + "\t\t")
+  rig.go_to(:entry(14))
+  expect not rig.screen().contains("v10f")
+  _ = rig.press(each("x", driver.delete))
+  expect rig.highlighted().contains("Q1 0:01 v10f")
+}
+
 test "nothing is deleted while a code is half typed, or behind the pause dialog" {
   var rig = playing(["h10+2"])
   _ = rig.press("h10+2\r\t\t{down}{each("h1", "p")}")
