@@ -4,13 +4,16 @@
 None.
 
 ## Rules that must always hold
+Each holds in both the basic book and the full one.
+
 1. My totals are what my log adds up to right now, whatever I've corrected.
 2. A warning, and where an added entry lands, come only from what I've entered, and never give away what really happened. A basket by someone I have on the bench is always pointed out.
 3. A late entry earns credit if it matches a recent play that no other entry has claimed. No play is credited twice.
 4. Every difference in the player totals leads back to the plays responsible, and they account for all of it.
 5. Nothing that I've logged changes, unless I correct it during a break.
-6. The invented game is a possible one. If I type what I'm told as I'm told it, I get no warnings and no differences.
+6. The invented game is a possible one. If I type what I'm told as I'm told it, I get full credit, no warnings and no differences.
 7. If my log has just the plays so far, in order and at most three lines late, but lacks one, then typing that one on its own line leaves me no warning and full credit.
+8. The two books tell the same game. For any number and length, the full game without its assists, blocks and steals has the basic game's plays, in the same order and at the same times, with the same score.
 
 ## Other rules
 - She keeps the book for both teams. Each has eight players, and five fouls put a player out.
@@ -32,3 +35,11 @@ None.
 - A game never ends level, and there's no overtime. Nothing is saved, and quitting from the review prints a one-line result.
 - Where a bar of the drift chart covers several plays, it shows the worst of them.
 - The game waits while it's paused or suspended, or the window is too small. A half-typed code is kept.
+
+### In the full book
+- An assist, a block or a steal goes by the entry before it, passing over substitutions, even if that's flagged. The warnings are "you have no teammate's basket for this assist", "you have no opponent's miss for this block" and "you have no opponent's turnover for this steal". On the bench and fouled out come first.
+- An assist is told before the basket's foul, and a block before the rebound. Only twos are blocked in the game, though she may log a block of a three.
+- A turnover is stolen unless the very next line is a substitution, so one just before a buzzer is stolen. One that isn't stolen keeps the basic game's whistle, such as traveling. A stolen one is never told as a whistle, or as out of bounds.
+- Left and Right each change to the other book, whatever `--book` said. It can't be changed after the tip.
+- The review and the one-line result say "Game 7, full book".
+- `/` is never typed into a code. It does nothing at 120 columns or more, in a pause, or on a page with no box score. Her choice of columns is kept while the window is wide.
