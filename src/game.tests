@@ -1,3 +1,5 @@
+import codec
+import sha256
 import ./code
 import ./listener
 
@@ -139,6 +141,21 @@ test "each quarter ends at a buzzer, with nothing to record" (number: u32, quart
 test "a number always gives the same game" {
   expect Game.invent(7, 4) == Game.invent(7, 4)
   expect Game.invent(7, 4).plays != Game.invent(8, 4).plays
+}
+
+// The digest was taken before there was a full book.
+test "games 0 to 99 keep their times and their words" {
+  var told = ""
+  for number in 0..100 {
+    for quarters in 1..=4 {
+      for play in Game.invent(u32(number), quarters).plays {
+        told.add("{play.line.time()} {play.line.sentence}\n")
+      }
+    }
+  }
+
+  expect codec.hex(sha256.sha256(told))
+    == "9a54521e33181f1ae0d6c3ab5bb83115bc7a766965e788fde33b21140a9bd465"
 }
 
 test "a number gives the same teams at any length" (number: u32, quarters: Quarter) {
