@@ -1,5 +1,5 @@
 // The compact codes that the scorer types: a team, a shirt number and an action, as in h12+2.
-import ./event { Action, Event, Shot }
+import ./event { Action, BookKind, Event, Shot }
 import ./roster { Player, Roster, Team }
 
 // Why a text isn't a code. Most are worded as what to type next, so they also serve as prompts.
@@ -11,12 +11,16 @@ pub type Problem =
   | needs_substitute
   | nobody_wears(Team, Text)
 
-pub fn Problem.message(self, teams: Roster) -> Text {
+pub fn Problem.message(self, teams: Roster, kind: BookKind) -> Text {
   match self {
     :needs_team => "start with h for home or v for visitor"
+    :needs_number if kind is :full => "type the shirt number, then + - r f s a b t or st"
     :needs_number => "type the shirt number, then + - r f or s"
+    :needs_action(player) if kind is :full =>
+      "{teams.mention(player)} needs one of + - r f s a b t st"
     :needs_action(player) => "{teams.mention(player)} needs one of + - r f s"
     :needs_points => "end with the shot's points: 1, 2 or 3"
+    :needs_substitute if kind is :full => "end with the number coming on, or t for a steal"
     :needs_substitute => "end with the number of the player coming on"
     :nobody_wears(team, number) => "the {team.title} have no number {number}"
   }
@@ -30,6 +34,10 @@ pub fn write(teams: Roster, event: Event) -> Text {
     :rebounds => "r"
     :fouls => "f"
     :leaves(seat) => "s{teams.member(Player { team, seat }).number}"
+    :assists => "a"
+    :blocks => "b"
+    :turns_over => "t"
+    :steals => "st"
   }
 
   "{team.letter}{teams.member(event.player).number}{action}"
@@ -37,7 +45,7 @@ pub fn write(teams: Roster, event: Event) -> Text {
 
 const digits = ascii_set("0123456789")
 
-pub fn parse(teams: Roster, text: Str) -> Event {
+pub fn parse(teams: Roster, kind: BookKind, text: Str) -> Event {
   first = text.get(0) else fail Problem.needs_team
   team = Team.all.first_where(each => each.letter == Char(first)) else fail Problem.needs_team
 
@@ -45,10 +53,17 @@ pub fn parse(teams: Roster, text: Str) -> Event {
   end = text.bytes.skip(1, digits)
   if end == 1 or end == text.size { fail Problem.needs_number }
   player = wearer(teams, team, text[1..end])
-  Event { player, action: parse_action(teams, player, text[end..]) }
+  Event { player, action: parse_action(teams, kind, player, text[end..]) }
 }
 
-fn parse_action(teams: Roster, player: Player, text: Str) -> Action {
+fn parse_action(teams: Roster, kind: BookKind, player: Player, text: Str) -> Action {
+  if kind is :full {
+    if text == "a" { return :assists }
+    if text == "b" { return :blocks }
+    if text == "t" { return :turns_over }
+    if text == "st" { return :steals }
+  }
+
   if text == "r" { return :rebounds }
   if text == "f" { return :fouls }
   if text.strip_prefix("+") is some(points) { return :makes(parse_shot(points)) }

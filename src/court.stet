@@ -118,7 +118,8 @@ pub spec fn is_possible(earlier: [Event], event: Event) -> Bool {
     :rebounds => not has_five_fouls(earlier, player) and has_loose_miss(earlier)
     :makes(:free_throw) | :misses(:free_throw) =>
       not has_five_fouls(earlier, player) and is_at_foul_line(earlier, player)
-    :makes(_) | :misses(_) | :fouls => not has_five_fouls(earlier, player)
+    :makes(_) | :misses(_) | :fouls | :assists | :blocks | :turns_over | :steals =>
+      not has_five_fouls(earlier, player)
   }
 }
 

@@ -8,7 +8,19 @@ pub table Shot | points: Int | noun: Str {
 }
 
 // `leaves` is a substitution, and holds the teammate who comes on.
-pub type Action = makes(Shot) | misses(Shot) | rebounds | fouls | leaves(roster.Seat)
+pub type Action =
+  | makes(Shot)
+  | misses(Shot)
+  | rebounds
+  | fouls
+  | leaves(roster.Seat)
+  | assists
+  | blocks
+  | turns_over
+  | steals
+
+// Only the full book has assists, blocks, turnovers and steals.
+pub type BookKind = basic | full
 
 pub data Event { player: Player, action: Action }
 
@@ -29,5 +41,9 @@ pub fn Event.describe(self, teams: Roster) -> Text {
     :rebounds => "{who} rebounds"
     :fouls => "{who} fouls"
     :leaves(seat) => "{who} goes off for {teams.mention(Player { team: @player.team, seat })}"
+    :assists => "{who} assists"
+    :blocks => "{who} blocks a shot"
+    :turns_over => "{who} turns the ball over"
+    :steals => "{who} steals the ball"
   }
 }

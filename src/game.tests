@@ -25,6 +25,7 @@ test "an invented game keeps the rules of basketball" (number: u32) {
         _ = playing.swap_remove(player)
         playing.add(substitute)
       }
+      :assists | :blocks | :turns_over | :steals => panic("the basic game has none of these")
     }
 
     previous = event.action

@@ -27,7 +27,7 @@ pub fn sample_teams() -> Roster {
 }
 
 pub fn coded(text: Str) -> Event {
-  code.parse(sample_teams(), text) catch _ { panic("a bad code") }
+  code.parse(sample_teams(), :full, text) catch _ { panic("a bad code") }
 }
 
 // Each word is a code and its time, as in "h10+2@0 v11r@3".

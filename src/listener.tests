@@ -12,6 +12,8 @@ const missed_cues: List<Text> = [
   " misses", "rolls out", "bounces out", "in and out", "back rim", "up short", "no good", " not ",
 ]
 
+const turnover_cues: List<Text> = ["turnover", "turns the ball over"]
+
 // The code that a sentence calls for, or none if it names no player.
 pub fn code_for(sentence: Str) -> Text? {
   words = sentence.lower_ascii()
@@ -65,6 +67,10 @@ fn actions_in(words: Str) -> List<Text> {
 
   if says_any(words, ["rebound", "grabs the miss"]) { actions.push("r") }
   if words.contains(" foul") { actions.push("f") }
+  if words.contains(" assist") { actions.push("a") }
+  if words.contains(" block") { actions.push("b") }
+  if says_any(words, turnover_cues) { actions.push("t") }
+  if says_any(words, [" steal", " stolen"]) { actions.push("st") }
   actions
 }
 

@@ -63,6 +63,18 @@ pub fn of_event(edit rng: random.Rng, teams: Roster, event: Event, attempt: Str)
       substitute = teams.mention(roster.Player { team: event.player.team, seat })
       ["{who} goes off for {substitute}.", "{substitute} comes on for {who}."]
     }
+    :assists => [
+      "{who} gets the assist.",
+      "The assist goes to {who}.",
+      "That was set up by {who}, for an assist.",
+    ]
+    :blocks => ["The shot was blocked by {who}.", "{who} got a hand on it, for a block."]
+    :turns_over => [
+      "{who} throws a careless pass, for a turnover.",
+      "{who} loses the dribble, and it's a turnover.",
+      "{who} is trapped, and turns the ball over.",
+    ]
+    :steals => ["{who} comes away with the steal.", "The ball is stolen by {who}."]
   })
 }
 

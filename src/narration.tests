@@ -2,7 +2,9 @@ import ./code
 import ./helpers { coded, sample_teams }
 import ./listener
 
-const every_action: List<Text> = ["+1", "+2", "+3", "-1", "-2", "-3", "r", "f", "s16"]
+const every_action: List<Text> = [
+  "+1", "+2", "+3", "-1", "-2", "-3", "r", "f", "s16", "a", "b", "t", "st",
+]
 
 test "however an event is worded, the words give its code" {
   typed = "{each("h12", "v10")}{each(every_action)}"

@@ -8,9 +8,22 @@ fn line_of(book: Scorebook, player: roster.Player) -> List<Int> {
 test "each kind of entry reaches its own columns" {
   book =
     book_of("h10+2 h10-2 h10-2 h10+3 h10+3 h10-3 h10-3 h10+1 h10-1 h10r h10f h10f h10s15 v10+2")
-  expect line_of(book, home(0)) == [9, 1, 3, 2, 4, 1, 2, 1, 2]
-  expect line_of(book, home(5)) == [0, 0, 0, 0, 0, 0, 0, 0, 0]
+  expect line_of(book, home(0)) == [9, 1, 3, 2, 4, 1, 2, 1, 2, 0, 0, 0, 0]
+  expect line_of(book, home(5)) == List.filled(13, 0)
   expect book.score(:home) == 9 and book.score(:visitors) == 2
+}
+
+test "each of the full book's codes adds one to its own total, and moves no other" {
+  (typed, stat) = each(
+    ("h10a", Stat.assists),
+    ("h10st", Stat.steals),
+    ("h10b", Stat.blocks),
+    ("h10t", Stat.turnovers),
+  )
+  book = book_of(typed)
+  for cell in Cell.all() {
+    expect book.total(cell) == if cell.player == home(0) and cell.stat == stat { 1 } else { 0 }
+  }
 }
 
 test "the totals follow each correction to an earlier play" {

@@ -12,6 +12,10 @@ pub table Stat      | title: Str {
   free_throws_tried | "free throws attempted"
   rebounds          | "rebounds"
   fouls             | "fouls"
+  assists           | "assists"
+  steals            | "steals"
+  blocks            | "blocks"
+  turnovers         | "turnovers"
 }
 
 // One number in the box score.
@@ -40,6 +44,10 @@ table worth(stat: Stat, action: Action) -> Amount {
   :free_throws_tried | :makes(:free_throw) or :misses(:free_throw) => 1
   :rebounds          | :rebounds                         => 1
   :fouls             | :fouls                            => 1
+  :assists           | :assists                          => 1
+  :steals            | :steals                           => 1
+  :blocks            | :blocks                           => 1
+  :turnovers         | :turns_over                       => 1
   _                  | _                                 => 0
 }
 
@@ -68,6 +76,10 @@ spec fn counted(stat: Stat, action: Action) -> Int {
     :free_throws_tried => tried == 1
     :rebounds => action is :rebounds
     :fouls => action is :fouls
+    :assists => action is :assists
+    :steals => action is :steals
+    :blocks => action is :blocks
+    :turnovers => action is :turns_over
   }
 
   if counts { 1 } else { 0 }

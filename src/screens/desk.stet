@@ -32,7 +32,9 @@ pub fn prompt(app: App, idle_hint: Str) {
 
 fn meaning(app: App) -> Text {
   teams = app.drill.teams()
-  code.parse(teams, app.draft).describe(teams) catch problem { problem.message(teams) }
+  code.parse(teams, :basic, app.draft).describe(teams) catch problem {
+    problem.message(teams, :basic)
+  }
 }
 
 pub fn codes() {
