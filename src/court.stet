@@ -12,6 +12,9 @@ pub type Warning =
   | already_on(Player)
   | no_miss_to_rebound
   | no_foul_for_free_throw
+  | no_basket_for_assist
+  | no_miss_for_block
+  | no_turnover_for_steal
 
 pub fn Warning.message(self, teams: Roster) -> Text {
   match self {
@@ -20,6 +23,9 @@ pub fn Warning.message(self, teams: Roster) -> Text {
     :already_on(player) => "you have {teams.mention(player)} on court already"
     :no_miss_to_rebound => "you have no missed shot to rebound"
     :no_foul_for_free_throw => "you have no foul for this free throw"
+    :no_basket_for_assist => "you have no teammate's basket for this assist"
+    :no_miss_for_block => "you have no opponent's miss for this block"
+    :no_turnover_for_steal => "you have no opponent's turnover for this steal"
   }
 }
 
@@ -44,17 +50,44 @@ pub fn has_fouled_out(events: [Event], player: Player) -> Bool {
 fn can_be_rebounded(events: [Event]) -> Bool {
   claim result == has_loose_miss(events)
 
-  last =
-    events.last_where(event => event.action is :makes(_) | :misses(_) | :rebounds) else return false
+  last = events.last_where(
+    event => event.action is :makes(_) | :misses(_) | :rebounds | :turns_over
+  ) else return false
   last.action is :misses(_)
+}
+
+// The latest event, passing over substitutions.
+fn last_play(events: [Event]) -> Event? {
+  events.last_where(event => event.action is not :leaves(_))
 }
 
 fn can_take_free_throw(events: [Event], shooter: Player) -> Bool {
   claim result == is_at_foul_line(events, shooter)
 
-  last = events.last_where(event => event.action is not :leaves(_)) else return false
+  last = last_play(events) else return false
   if last.action is :fouls { return last.player.team != shooter.team }
   last.is_free_throw() and last.player == shooter
+}
+
+fn can_assist(events: [Event], player: Player) -> Bool {
+  claim result == has_basket_to_assist(events, player)
+
+  last = last_play(events) else return false
+  last.action is :makes(:two | :three) and last.player.team == player.team and last.player != player
+}
+
+fn can_block(events: [Event], player: Player) -> Bool {
+  claim result == has_miss_to_block(events, player)
+
+  last = last_play(events) else return false
+  last.action is :misses(:two | :three) and last.player.team != player.team
+}
+
+fn can_steal(events: [Event], player: Player) -> Bool {
+  claim result == has_turnover_to_steal(events, player)
+
+  last = last_play(events) else return false
+  last.action is :turns_over and last.player.team != player.team
 }
 
 // Says why `event` can't follow `earlier`, if it can't.
@@ -76,6 +109,9 @@ pub fn check(earlier: [Event], event: Event) -> Warning? {
     return :no_foul_for_free_throw
   }
 
+  if event.action is :assists and not can_assist(earlier, player) { return :no_basket_for_assist }
+  if event.action is :blocks and not can_block(earlier, player) { return :no_miss_for_block }
+  if event.action is :steals and not can_steal(earlier, player) { return :no_turnover_for_steal }
   none
 }
 
@@ -110,7 +146,8 @@ pub fn count_warnings(events: [Event]) -> Size {
 }
 
 // Only a player on court can act, and after five fouls can only go off. A substitute comes from the
-// bench with fewer than five, a rebound needs a miss, and a free throw needs a foul.
+// bench with fewer than five, a rebound needs a miss, and a free throw needs a foul. An assist, a
+// block and a steal each need the play that they belong to.
 pub spec fn is_possible(earlier: [Event], event: Event) -> Bool {
   player = event.player
   not is_benched(earlier, player) and match event.action {
@@ -118,8 +155,10 @@ pub spec fn is_possible(earlier: [Event], event: Event) -> Bool {
     :rebounds => not has_five_fouls(earlier, player) and has_loose_miss(earlier)
     :makes(:free_throw) | :misses(:free_throw) =>
       not has_five_fouls(earlier, player) and is_at_foul_line(earlier, player)
-    :makes(_) | :misses(_) | :fouls | :assists | :blocks | :turns_over | :steals =>
-      not has_five_fouls(earlier, player)
+    :assists => not has_five_fouls(earlier, player) and has_basket_to_assist(earlier, player)
+    :blocks => not has_five_fouls(earlier, player) and has_miss_to_block(earlier, player)
+    :steals => not has_five_fouls(earlier, player) and has_turnover_to_steal(earlier, player)
+    :makes(_) | :misses(_) | :fouls | :turns_over => not has_five_fouls(earlier, player)
   }
 }
 
@@ -143,6 +182,15 @@ spec fn is_true_of(reason: Warning, earlier: [Event], event: Event) -> Bool {
     :no_foul_for_free_throw => event.action is :makes(:free_throw) | :misses(:free_throw)
       and not is_at_foul_line(earlier, event.player)
       and not has_five_fouls(earlier, event.player)
+    :no_basket_for_assist => event.action is :assists
+      and not has_basket_to_assist(earlier, event.player)
+      and not has_five_fouls(earlier, event.player)
+    :no_miss_for_block => event.action is :blocks
+      and not has_miss_to_block(earlier, event.player)
+      and not has_five_fouls(earlier, event.player)
+    :no_turnover_for_steal => event.action is :steals
+      and not has_turnover_to_steal(earlier, event.player)
+      and not has_five_fouls(earlier, event.player)
   }
 }
 
@@ -154,19 +202,19 @@ pub spec fn has_five_fouls(events: [Event], player: Player) -> Bool {
   events.count(event => event.player == player and event.action is :fouls) >= 5
 }
 
-// A shot was missed, and nobody has rebounded or scored since.
+// A shot was missed, and nobody has rebounded, scored or turned the ball over since.
 pub spec fn has_loose_miss(events: [Event]) -> Bool {
   any at in 0..events.size {
-    events[at].action is :misses(_)
-      and every later in at..events.size { events[later].action is not :makes(_) | :rebounds }
+    events[at].action is :misses(_) and every later in at..events.size {
+      events[later].action is not :makes(_) | :rebounds | :turns_over
+    }
   }
 }
 
 // The other team fouled, or this player took a free throw, with only substitutions since.
 pub spec fn is_at_foul_line(events: [Event], shooter: Player) -> Bool {
   any at in 0..events.size {
-    leads_to_free_throw(events[at], shooter)
-      and every later in at + 1..events.size { events[later].action is :leaves(_) }
+    leads_to_free_throw(events[at], shooter) and has_only_substitutions_after(events, at)
   }
 }
 
@@ -176,6 +224,40 @@ spec fn leads_to_free_throw(event: Event, shooter: Player) -> Bool {
     :makes(:free_throw) | :misses(:free_throw) => event.player == shooter
     else => false
   }
+}
+
+// A teammate made a two or a three, with only substitutions since.
+pub spec fn has_basket_to_assist(events: [Event], player: Player) -> Bool {
+  any at in 0..events.size {
+    events[at].action is :makes(shot)
+      and shot.points > 1
+      and events[at].player.team == player.team
+      and events[at].player.seat != player.seat
+      and has_only_substitutions_after(events, at)
+  }
+}
+
+// An opponent missed a two or a three, with only substitutions since.
+pub spec fn has_miss_to_block(events: [Event], player: Player) -> Bool {
+  any at in 0..events.size {
+    events[at].action is :misses(shot)
+      and shot.points > 1
+      and events[at].player.team == player.team.opponent()
+      and has_only_substitutions_after(events, at)
+  }
+}
+
+// An opponent turned the ball over, with only substitutions since.
+pub spec fn has_turnover_to_steal(events: [Event], player: Player) -> Bool {
+  any at in 0..events.size {
+    events[at].action is :turns_over
+      and events[at].player.team == player.team.opponent()
+      and has_only_substitutions_after(events, at)
+  }
+}
+
+spec fn has_only_substitutions_after(events: [Event], at: Int) -> Bool {
+  every later in at + 1..events.size { events[later].action is :leaves(_) }
 }
 
 // A player is on the bench if they didn't start, or went off, and haven't come on since.

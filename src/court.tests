@@ -51,6 +51,49 @@ test "the bench and five fouls come before a missing foul" {
   expect last_warning("h10f ".repeat(5) + "h10+1") == :fouled_out(home(0))
 }
 
+test "an assist follows a teammate's two or three, even a flagged one" {
+  assist = "{each("", "v10s15", "v10s15 h12s16")} h10a"
+  expect last_warning("{each("h11+2", "h11+3", "h17+2")} {assist}") is none
+}
+
+test "an assist after anything else has no basket" {
+  earlier = each("", "h10+2", "v11+2", "h11-2", "v11f h11+1", "h11+3 h12a", "h11+2 v11f")
+  expect last_warning("{earlier} {each("", "v10s15")} h10a") == :no_basket_for_assist
+}
+
+test "a block follows an opponent's missed two or three, even a flagged one" {
+  expect last_warning("{each("v11-2", "v11-3", "v17-2")} {each("", "v10s15")} h10b") is none
+}
+
+test "a block after anything else has no miss" {
+  earlier = each("", "h11-2", "v11+2", "h11f v11-1", "v11-2 h11r", "v11-2 h11b")
+  expect last_warning("{earlier} {each("", "v10s15")} h10b") == :no_miss_for_block
+}
+
+test "a steal follows an opponent's turnover, even a flagged one" {
+  expect last_warning("{each("v11t", "v17t")} {each("", "v10s15")} h10st") is none
+}
+
+test "a steal after anything else has no turnover" {
+  earlier = each("", "h11t", "v11-2", "v11t h11st", "v11t v11f")
+  expect last_warning("{earlier} {each("", "v10s15")} h10st") == :no_turnover_for_steal
+}
+
+test "the bench and five fouls come first for each of the full book's codes" {
+  action = each("a", "b", "t", "st")
+  expect last_warning("h15{action}") == :on_bench(home(5))
+  expect last_warning("h10f ".repeat(5) + "h10{action}") == :fouled_out(home(0))
+}
+
+test "a turnover ends a miss, and the other three don't" {
+  expect last_warning("h10-2 {each("h11t", "v11t")} v10r") == :no_miss_to_rebound
+  expect last_warning("h10-2 {each("h11a", "v11b", "v11st")} v10r") is none
+}
+
+test "any of the four parts a free throw from its foul" {
+  expect last_warning("v10f h11{each("a", "b", "t", "st")} h10+1") == :no_foul_for_free_throw
+}
+
 test "too many free throws, and a basket with six on court, aren't flagged" {
   expect last_warning("v10f h10+1 h10+1 h10+1 h10+1") is none
   expect last_warning("h15s16 h{each(10, 11, 12, 13, 14, 16)}+2") is none
@@ -76,4 +119,9 @@ test "each warning says what's wrong, and with whom" {
     == "you have Player9 (visitor 11) on court already"
   expect Warning.no_miss_to_rebound.message(teams) == "you have no missed shot to rebound"
   expect Warning.no_foul_for_free_throw.message(teams) == "you have no foul for this free throw"
+  expect Warning.no_basket_for_assist.message(teams)
+    == "you have no teammate's basket for this assist"
+  expect Warning.no_miss_for_block.message(teams) == "you have no opponent's miss for this block"
+  expect Warning.no_turnover_for_steal.message(teams)
+    == "you have no opponent's turnover for this steal"
 }
