@@ -1,4 +1,5 @@
 import ./credit
+import ./event { BookKind }
 import ./helpers { coded, game_of }
 
 fn started(pace: Pace) -> Drill {
@@ -72,7 +73,7 @@ test "the one play that she missed, added on its own line, leaves no warning and
   lags: [Lag; 7],
 ) {
   set_time_limit(120s)
-  game = Game.invent(number, 2)
+  game = Game.invent(number, 2, each(BookKind.all))
   for missed, play in game.plays {
     event = play.event else continue
     var drill = running_behind(game, lags, missed)

@@ -1,8 +1,8 @@
 // Invents a whole game from its number, before the drill begins.
 import random
 import ./court { are_possible, has_five_fouls, is_at_foul_line, is_benched }
-import ./event { Action, Event, Shot }
-import ./narration { Quarter }
+import ./event { Action, BookKind, Event, Shot }
+import ./narration { Quarter, Whistle }
 import ./roster { Player, Roster, Team }
 import ./stats { Cell }
 
@@ -16,27 +16,19 @@ pub fn Line.time(self) -> Text {
   "Q{@quarter} {@seconds_left / 60}:{(@seconds_left % 60).zero_pad(2)}"
 }
 
-// A play has no event if there's nothing to record, as for a turnover.
+// A play has no event if there's nothing to record, as for a turnover in the basic book.
 pub data Play { line: Line, event: Event? }
 
-pub data Game { number: u32, teams: Roster, plays: List<Play> }
+pub data Game { number: u32, book_kind: BookKind, teams: Roster, plays: List<Play> }
 
-pub fn Game.invent(number: u32, quarters: Quarter) -> Game {
+pub fn Game.invent(number: u32, quarters: Quarter, book_kind: BookKind = :basic) -> Game {
   // Each event can follow those before it, and one team wins.
   claim are_possible(events_of(result.plays))
   claim points(events_of(result.plays), :home) != points(events_of(result.plays), :visitors)
 
-  var rng = random.new(number)
-  teams = Roster.invent(edit rng)
-
-  // There's no overtime, so a game that ends level is played again.
-  loop {
-    var script = Script { rng: random.new(rng.next()), teams }
-    for quarter in 1..=quarters { script.play_quarter(quarter) }
-    if script.score(:home) != script.score(:visitors) {
-      return Game { number, teams, plays: script.plays }
-    }
-  }
+  script = Script.invent(number, quarters)
+  plays = if book_kind is :full { script.full_plays } else { script.basic_plays }
+  Game { number, book_kind, teams: script.teams, plays }
 }
 
 // Whether the play at this position is the buzzer.
@@ -44,16 +36,19 @@ pub fn Game.ends_quarter(self, at: Size) -> Bool {
   at + 1 == @plays.size or @plays[at + 1].line.quarter != @plays[at].line.quarter
 }
 
-// A game while it's being made up.
+// A game while it's being made up, as each book tells it.
 type Script {
   rng: random.Rng,
+  // What only the full book has is drawn from this, so that each number keeps its basic game.
+  extra_rng: random.Rng,
   teams: Roster,
-  plays: List<Play> = [],
+  basic_plays: List<Play> = [],
+  full_plays: List<Play> = [],
   events: List<Event> = [],
   quarter: Quarter = 1,
   seconds_left: Size = quarter_seconds,
 }
-  claim @events == events_of(@plays)
+  claim @events == events_of(@full_plays)
   claim are_possible(@events)
 
 pub spec fn events_of(plays: [Play]) -> [Event] { plays.filter_map(play => play.event) }
@@ -66,6 +61,19 @@ spec fn points(events: [Event], team: Team) -> Int {
 spec fn is_ready(events: [Event]) -> Bool {
   every player: Player {
     is_benched(events, player) or not has_five_fouls(events, player)
+  }
+}
+
+fn Script.invent(number: u32, quarters: Quarter) -> Script {
+  var rng = random.new(number)
+  teams = Roster.invent(edit rng)
+
+  // There's no overtime, so a game that ends level is played again.
+  loop {
+    seed = rng.next()
+    var script = Script { rng: random.new(seed), extra_rng: random.stream(seed, 1), teams }
+    for quarter in 1..=quarters { script.play_quarter(quarter) }
+    if script.score(:home) != script.score(:visitors) { return script }
   }
 }
 
@@ -97,7 +105,7 @@ fn Script.possession(edit self, offense: Team) -> Team {
   defense = offense.opponent()
   roll = @rng.below(100)
   if roll < 8 {
-    @announce(narration.of_turnover(edit @rng, offense))
+    @turnover(offense)
     @dead_ball()
     return defense
   }
@@ -113,13 +121,38 @@ fn Script.possession(edit self, offense: Team) -> Team {
   }
 
   shot: Shot = if @rng.chance(0.3) { :three } else { :two }
-  if not @shoot(shooter, shot) { return @rebound(offense) }
+  if not @shoot(shooter, shot) {
+    if shot is :two and @extra_rng.chance(0.2) { @record_extra(@lineup(defense), :blocks) }
+    return @rebound(offense)
+  }
+
+  if @extra_rng.chance(0.5) {
+    @record_extra(@lineup(offense).filter(each => each != shooter), :assists)
+  }
+
   if can_foul and shot is :two and @rng.chance(0.1) {
     @foul(defense)
     return @free_throws(shooter, is_pair: false)
   }
 
   defense
+}
+
+fn Script.turnover(edit self, offense: Team) {
+  proved require is_ready(@events)
+  claim is_ready(@events)
+
+  whistle = Whistle.all[@rng.below(Whistle.all.size)]
+  event = Event { player: @pick_extra(@lineup(offense)), action: :turns_over }
+  is_stolen = not @would_substitute()
+  sentence = if is_stolen {
+    narration.of_event(edit @extra_rng, @teams, event, "")
+  } else {
+    narration.of_whistled_turnover(@teams, event.player, whistle)
+  }
+
+  @tell(@play(sentence, event), basic: @play(narration.of_team_turnover(offense, whistle), none))
+  if is_stolen { @record_extra(@lineup(offense.opponent()), :steals) }
 }
 
 table accuracy(shot: Shot) -> F64 {
@@ -189,10 +222,18 @@ fn Script.dead_ball(edit self) {
 
   for team in Team.all {
     bench = @bench(team)
-    if not bench.is_empty() and @rng.chance(0.35) {
-      @record(@pick(@lineup(team)), :leaves(@pick(bench).seat))
-    }
+    if substitutes(edit @rng, bench) { @record(@pick(@lineup(team)), :leaves(@pick(bench).seat)) }
   }
+}
+
+fn substitutes(edit rng: random.Rng, bench: [Player]) -> Bool {
+  not bench.is_empty() and rng.chance(0.35)
+}
+
+// Whether `dead_ball` would now make a substitution. This makes the same first draws, on a copy.
+fn Script.would_substitute(self) -> Bool {
+  var rng = copy @rng
+  Team.all.any(team => substitutes(edit rng, @bench(team)))
 }
 
 fn Script.lineup(self, team: Team) -> List<Player> {
@@ -212,6 +253,10 @@ fn Script.bench(self, team: Team) -> List<Player> {
 
 fn Script.pick(edit self, players: [Player]) -> Player { players[@rng.below(players.size)] }
 
+fn Script.pick_extra(edit self, players: [Player]) -> Player {
+  players[@extra_rng.below(players.size)]
+}
+
 fn Script.score(self, team: Team) -> Int {
   claim result == points(@events, team)
 
@@ -228,10 +273,27 @@ fn Script.record(edit self, player: Player, action: Action, attempt: Str = "") {
   @announce(narration.of_event(edit @rng, @teams, event, attempt), event)
 }
 
+// Adds a line that only the full book has, about one of these players.
+fn Script.record_extra(edit self, players: [Player], action: Action) {
+  event = Event { player: @pick_extra(players), action }
+  sentence = narration.of_event(edit @extra_rng, @teams, event, "")
+  @tell(@play(sentence, event), basic: none)
+}
+
+// Adds a line that's the same in both books.
 fn Script.announce(edit self, take sentence: Text, event: Event? = none) {
   proved require if event is some(happened) { are_possible(@events + [happened]) }
 
-  if event is some(happened) { @events.push(happened) }
-  line = Line { quarter: @quarter, seconds_left: @seconds_left, sentence }
-  @plays.push(Play { line, event })
+  play = @play(sentence, event)
+  @tell(play, basic: play)
+}
+
+fn Script.play(self, take sentence: Text, event: Event?) -> Play {
+  Play { line: Line { quarter: @quarter, seconds_left: @seconds_left, sentence }, event }
+}
+
+fn Script.tell(edit self, take full: Play, take basic: Play?) {
+  if full.event is some(happened) { @events.push(happened) }
+  @full_plays.push(full)
+  if basic is some(play) { @basic_plays.push(play) }
 }

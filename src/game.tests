@@ -5,7 +5,7 @@ import ./listener
 
 // Referees the game with a lineup of its own, and calls nothing that the warnings use.
 test "an invented game keeps the rules of basketball" (number: u32) {
-  game = Game.invent(number, 4)
+  game = Game.invent(number, 4, each(BookKind.all))
   var playing =
     Set.of((Team.home.players() + Team.visitors.players()).filter(each => each.seat < 5))
   var fouls = Map<Player, Int>(), points = [0, 0], previous: Action = :rebounds
@@ -13,11 +13,12 @@ test "an invented game keeps the rules of basketball" (number: u32) {
     player = event.player
     expect playing.has(player)
     expect (fouls.get(player) else 0) < 5 or event.action is :leaves(_)
-    expect event.action is :rebounds or previous is not :misses(:two | :three)
+    expect event.action is :rebounds | :blocks or previous is not :misses(:two | :three) | :blocks
+    expect game.book_kind is :full or event.action is not :assists | :blocks | :turns_over | :steals
     match event.action {
       :makes(shot) => points[Int(player.team)] += shot.points
-      :misses(_) => {}
-      :rebounds => expect previous is :misses(_)
+      :misses(_) | :turns_over => {}
+      :rebounds => expect previous is :misses(_) | :blocks
       :fouls => fouls.increment(player)
       :leaves(seat) => {
         substitute = Player { team: player.team, seat }
@@ -25,7 +26,9 @@ test "an invented game keeps the rules of basketball" (number: u32) {
         _ = playing.swap_remove(player)
         playing.add(substitute)
       }
-      :assists | :blocks | :turns_over | :steals => panic("the basic game has none of these")
+      :assists => expect previous is :makes(:two | :three)
+      :blocks => expect previous is :misses(:two)
+      :steals => expect previous is :turns_over
     }
 
     previous = event.action
@@ -38,12 +41,12 @@ test "an invented game keeps the rules of basketball" (number: u32) {
 }
 
 test "the true events draw no warning" (number: u32) {
-  events = Game.invent(number, 4).plays.filter_map(play => play.event)
+  events = Game.invent(number, 4, each(BookKind.all)).plays.filter_map(play => play.event)
   for at, event in events { expect court.check(events[..at], event) is none }
 }
 
 test "a sentence names its players, and fits on one row" (number: u32) {
-  game = Game.invent(number, 4)
+  game = Game.invent(number, 4, each(BookKind.all))
   for play in game.plays {
     expect play.line.sentence.size <= 66
     event = play.event else continue
@@ -55,7 +58,7 @@ test "a sentence names its players, and fits on one row" (number: u32) {
 }
 
 test "a sentence says just what its play has to record" (number: u32) {
-  game = Game.invent(number, 4)
+  game = Game.invent(number, 4, each(BookKind.all))
   for play in game.plays {
     expect listener.code_for(play.line.sentence)
       == play.event.map(event => code.write(game.teams, event))
@@ -126,7 +129,7 @@ test "the game clock runs down from eight minutes in each quarter" (number: u32)
 }
 
 test "each quarter ends at a buzzer, with nothing to record" (number: u32, quarters: Quarter) {
-  game = Game.invent(number, quarters)
+  game = Game.invent(number, quarters, each(BookKind.all))
   var buzzers = 0
   for at, play in game.plays {
     expect game.ends_quarter(at) == (play.line.seconds_left == 0)
@@ -178,4 +181,62 @@ test "some games have a player foul out, but not most" {
   }
 
   expect 4 <= games <= 20
+}
+
+fn Play.is_extra(self) -> Bool { @event?.action is some(:assists | :blocks | :steals) }
+
+test "the full game is the basic one, with more lines and a player for each turnover" (
+  number: u32,
+  quarters: Quarter,
+) {
+  (basic, full) = (Game.invent(number, quarters, :basic), Game.invent(number, quarters, :full))
+  kept = full.plays.filter(play => not play.is_extra())
+  expect full.teams == basic.teams and kept.size == basic.plays.size
+  for at, play in basic.plays {
+    if kept[at].event is some(event) and event.action is :turns_over {
+      expect play.event is none and play.line.time() == kept[at].line.time()
+      expect play.line.sentence.starts_with("The {event.player.team.title} ")
+    } else {
+      expect play == kept[at]
+      expect play.event is not none or play.line.seconds_left is 0 | 480
+    }
+  }
+}
+
+test "an assist is by a teammate, and a block or a steal by an opponent, at their play's time" (
+  number: u32,
+) {
+  plays = Game.invent(number, 4, :full).plays
+  for at, play in plays {
+    if not play.is_extra() { continue }
+    (some(extra), some(before)) = (play.event, plays[at - 1].event) else panic("it has no play")
+    expect play.line.time() == plays[at - 1].line.time() and extra.player != before.player
+    expect (extra.player.team == before.player.team) == (extra.action is :assists)
+  }
+}
+
+test "a turnover is stolen unless a substitution comes next, and only then has a whistle" (
+  number: u32,
+) {
+  plays = Game.invent(number, 4, :full).plays
+  for at, play in plays {
+    if play.event?.action is not some(:turns_over) { continue }
+    next = plays[at + 1].event?.action
+    has_whistle =
+      ["bounds", "travel", "call", "whistle"].any(cue => play.line.sentence.contains(cue))
+    expect next is some(:steals | :leaves(_))
+    expect has_whistle == (next is some(:leaves(_)))
+  }
+}
+
+test "about half of the baskets have an assist, and a fifth of the missed twos are blocked" {
+  var actions = List<Action>()
+  for number in 0..100 {
+    actions += Game.invent(u32(number), 4, :full).plays.filter_map(play => play.event?.action)
+  }
+
+  baskets = actions.count(action => action is :makes(:two | :three))
+  misses = actions.count(action => action is :misses(:two))
+  expect 40 * baskets <= 100 * actions.count(action => action is :assists) <= 60 * baskets
+  expect 15 * misses <= 100 * actions.count(action => action is :blocks) <= 25 * misses
 }

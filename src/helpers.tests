@@ -1,7 +1,7 @@
 // What the tests of several modules share.
 import random
 import ./code
-import ./event { Event }
+import ./event { BookKind, Event }
 import ./game { Game, Line, Play }
 import ./roster { Member, Player, Roster, Seat, Team }
 import ./scorebook { Entry, Scorebook }
@@ -71,7 +71,7 @@ pub fn sample_book(typed: [(Sample, Time)]) -> Scorebook {
 }
 
 // Each text is a quarter's plays, and gets a buzzer at its end.
-pub fn game_of(quarters: [Str]) -> Game {
+pub fn game_of(quarters: [Str], book_kind: BookKind = :basic) -> Game {
   var plays = List<Play>()
   for index, words in quarters {
     for play in plays_of("{words} .") {
@@ -79,5 +79,5 @@ pub fn game_of(quarters: [Str]) -> Game {
     }
   }
 
-  Game { number: 0, teams: sample_teams(), plays }
+  Game { number: 0, book_kind, teams: sample_teams(), plays }
 }

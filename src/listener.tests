@@ -12,7 +12,13 @@ const missed_cues: List<Text> = [
   " misses", "rolls out", "bounces out", "in and out", "back rim", "up short", "no good", " not ",
 ]
 
-const turnover_cues: List<Text> = ["turnover", "turns the ball over"]
+const turnover_cues: List<Text> = [
+  "turnover",
+  "turns the ball over",
+  "out of bounds",
+  "traveling",
+  "three-second call",
+]
 
 // The code that a sentence calls for, or none if it names no player.
 pub fn code_for(sentence: Str) -> Text? {

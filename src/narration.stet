@@ -1,7 +1,7 @@
 // The announcer's words. Each sentence about an event has all that its code needs.
 import random
 import ./event { Event }
-import ./roster { Roster, Team }
+import ./roster { Player, Roster, Team }
 
 pub type Quarter = Int where 1 <= it <= 4
 
@@ -60,7 +60,7 @@ pub fn of_event(edit rng: random.Rng, teams: Roster, event: Event, attempt: Str)
       "{who} reaches in, and that's a foul.",
     ]
     :leaves(seat) => {
-      substitute = teams.mention(roster.Player { team: event.player.team, seat })
+      substitute = teams.mention(Player { team: event.player.team, seat })
       ["{who} goes off for {substitute}.", "{substitute} comes on for {who}."]
     }
     :assists => [
@@ -69,6 +69,7 @@ pub fn of_event(edit rng: random.Rng, teams: Roster, event: Event, attempt: Str)
       "That was set up by {who}, for an assist.",
     ]
     :blocks => ["The shot was blocked by {who}.", "{who} got a hand on it, for a block."]
+    // These leave the ball in play, for a steal.
     :turns_over => [
       "{who} throws a careless pass, for a turnover.",
       "{who} loses the dribble, and it's a turnover.",
@@ -78,12 +79,19 @@ pub fn of_event(edit rng: random.Rng, teams: Roster, event: Event, attempt: Str)
   })
 }
 
-pub fn of_turnover(edit rng: random.Rng, team: Team) -> Text {
-  one_of(edit rng, [
-    "The {team.title} throw the ball out of bounds.",
-    "The {team.title} are called for traveling.",
-    "The {team.title} lose the ball on a three-second call.",
-  ])
+// The ways to lose the ball that stop play.
+pub table Whistle | of_team: Str                           | of_player: Str {
+  out_of_bounds   | "throw the ball out of bounds"         | "throws the ball out of bounds"
+  traveling       | "are called for traveling"             | "is called for traveling"
+  three_seconds   | "lose the ball on a three-second call" | "loses the ball on a three-second call"
+}
+
+pub fn of_team_turnover(team: Team, whistle: Whistle) -> Text {
+  "The {team.title} {whistle.of_team}."
+}
+
+pub fn of_whistled_turnover(teams: Roster, player: Player, whistle: Whistle) -> Text {
+  "{teams.mention(player)} {whistle.of_player}."
 }
 
 pub fn of_start(quarter: Quarter, offense: Team) -> Text {

@@ -17,6 +17,16 @@ test "however an event is worded, the words give its code" {
   }
 }
 
+test "each event has at least two wordings" {
+  event = coded("h12{each(every_action)}")
+  var rng = random.new(1), wordings = Set<Text>()
+  for _ in 0..100 {
+    wordings.add(of_event(edit rng, sample_teams(), event, "first"))
+  }
+
+  expect wordings.size >= 2
+}
+
 test "an entry is described as what its code says" (seed: u32, event: Event) {
   teams = helpers.teams_for(seed)
   expect listener.code_for(event.describe(teams)) == code.write(teams, event)

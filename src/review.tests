@@ -1,3 +1,4 @@
+import ./event { BookKind }
 import ./helpers { Sample, Time, book_of, home, plays_of }
 import ./scorebook { Entry }
 
@@ -52,7 +53,7 @@ test "the drift ends at the size of the differences" (
 }
 
 test "a scorer who is never over three lines behind gets every play" (number: u32, lags: [u8; 16]) {
-  plays = game.Game.invent(number, 4).plays
+  plays = game.Game.invent(number, 4, each(BookKind.all)).plays
   var book = Scorebook.new()
   for at, play in plays {
     event = play.event else continue
