@@ -68,8 +68,8 @@ pub fn App.submit(edit self) {
 fn App.take_draft(edit self) -> Event? {
   if @draft.is_empty() { return none }
   text = replace(edit @draft, "")
-  code.parse(@drill.teams(), :basic, text) catch problem {
-    @warn("Not logged: {text} ({problem.message(@drill.teams(), :basic)})")
+  code.parse(@drill.teams(), @drill.book_kind(), text) catch problem {
+    @warn("Not logged: {text} ({problem.message(@drill.teams(), @drill.book_kind())})")
     none
   }
 }

@@ -1,6 +1,6 @@
 // One run through a game: what has been narrated, and when the log may change.
 import ./court
-import ./event { Event }
+import ./event { BookKind, Event }
 import ./game { Game, Line }
 import ./placement
 import ./review { Review }
@@ -63,10 +63,16 @@ pub fn Drill.new(take game: Game) -> Drill {
 }
 
 pub fn Drill.number(self) -> u32 { @game.number }
+pub fn Drill.book_kind(self) -> BookKind { @game.book_kind }
 pub fn Drill.teams(self) -> read Roster { @game.teams }
 pub fn Drill.latest(self) -> read Line { @line(@now) }
 pub fn Drill.is_at_buzzer(self) -> Bool { @game.ends_quarter(@now) }
 pub fn Drill.is_at_end(self) -> Bool { @now + 1 == @game.plays.size }
+
+// As in "Game 7, full book".
+pub fn Drill.title(self) -> Text {
+  if @book_kind() is :full { "Game {@number()}, full book" } else { "Game {@number()}" }
+}
 
 pub fn Drill.line(self, at: Size) -> read Line {
   require at <= @now
@@ -91,6 +97,14 @@ pub fn Drill.true_event(self, at: Size) -> Event? {
   require @phase is :finished(_), at <= @now
 
   @game.plays[at].event
+}
+
+pub fn Drill.switch_book(edit self) {
+  require @phase is :before_game
+  claim @book == old @book
+
+  other: BookKind = if @book_kind() is :full { :basic } else { :full }
+  @game = Game.invent(@game.number, @game.quarters(), other)
 }
 
 pub fn Drill.start(edit self, pace: Pace) {

@@ -3,6 +3,7 @@ import extra/term_ui as ui
 import extra/tui
 import ./app { App, Row }
 import ./code
+import ./event { BookKind }
 import ./game { Game }
 import ./helpers { game_of }
 import ./view
@@ -11,6 +12,7 @@ pub const escape = "\x1b"
 pub const up = "\x1b[A"
 pub const down = "\x1b[B"
 pub const right = "\x1b[C"
+pub const left = "\x1b[D"
 pub const delete = "\x1b[3~"
 
 pub data Rig { app: App, session: ui.Session }
@@ -54,8 +56,8 @@ pub fn Rig.log(self) -> Text {
 }
 
 // Just after the tip, at the steady pace.
-pub fn playing(quarters: [Str]) -> Rig {
-  var rig = Rig.new(game_of(quarters))
+pub fn playing(quarters: [Str], book_kind: BookKind = :basic) -> Rig {
+  var rig = Rig.new(game_of(quarters, book_kind))
   _ = rig.press("\r")
   rig
 }

@@ -31,6 +31,8 @@ pub fn Game.invent(number: u32, quarters: Quarter, book_kind: BookKind = :basic)
   Game { number, book_kind, teams: script.teams, plays }
 }
 
+pub fn Game.quarters(self) -> Quarter { @plays[@plays.size - 1].line.quarter }
+
 // Whether the play at this position is the buzzer.
 pub fn Game.ends_quarter(self, at: Size) -> Bool {
   at + 1 == @plays.size or @plays[at + 1].line.quarter != @plays[at].line.quarter

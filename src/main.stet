@@ -7,17 +7,19 @@ import screen_io { ScreenIo }
 import terminal
 import extra/term_ui as ui
 import ./app { App }
+import ./event { BookKind }
 import ./game { Game }
 import ./narration { Quarter }
 import ./view
 
 // Narrates an invented basketball game, for you to keep its statistics.
 data Options {
-  game: u32?,             // replay the game with this number
-  quarters: Quarter = 4,  // how many quarters to play
+  game: u32?,               // replay the game with this number
+  quarters: Quarter = 4,    // how many quarters to play
+  book: BookKind = :basic,  // full adds assists, blocks, turnovers and steals
 }
 
-Options is cli.Cli { game as "--game NUMBER" }
+Options is cli.Cli { game as "--game NUMBER", book as "--book" }
 
 // A game that's picked at random has a number that's short enough to remember.
 const random_games = 100_000
@@ -43,12 +45,14 @@ fn run_on_screen(edit app: App) -> ui.Ending {
 fn main() -> u8 {
   options = cli.read<Options>("courtside") catch e { return cli.report(e) }
   number = options.game else u32(Random.below(random_games))
-  var app = App.new(Game.invent(number, options.quarters))
+  var app = App.new(Game.invent(number, options.quarters, options.book))
   ending = run_on_screen(edit app) catch e {
     return io.report(1, "courtside: can't use the terminal: {e}")
   }
 
-  if app.drill.phase is :finished(review) { Console.print("Game {number}: {review.verdict()}") }
+  if app.drill.phase is :finished(review) {
+    Console.print("{app.drill.title()}: {review.verdict()}")
+  }
 
   match ending {
     :quit => 0

@@ -50,3 +50,24 @@ test "a game has one to four quarters" {
   Env.arguments = ["--quarters", each("0", "5")]
   expect main() == 2
 }
+
+test "the book is basic or full" {
+  Env.arguments = ["--book", each("half", "", "f")]
+  expect main() == 2
+}
+
+test "the result names the full book, however she chose it" {
+  run_as_written()
+  (book, keys, printed) = each(
+    ("full", "", "Game 7, full book: 0 of 28 plays credited"),
+    ("basic", "\x1b[C", "Game 7, full book: 0 of 28 plays credited"),
+    ("basic", "", "Game 7: 0 of 25 plays credited"),
+    ("full", "\x1b[D", "Game 7: 0 of 25 plays credited"),
+  )
+
+  Env.arguments = ["--game", "7", "--quarters", "1", "--book", book]
+  Stdin.after(1s, "{keys}\r{"\t".repeat(30)}o")
+  Stdin.after(2s, "q")
+  expect main() == 0
+  expect Stdout.out.contains(printed)
+}

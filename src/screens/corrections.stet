@@ -25,7 +25,7 @@ pub fn show(edit app: App) {
   })
 
   box_score.show(app.drill)
-  desk.codes()
+  desk.codes(app.drill.book_kind())
   onward = if app.drill.is_at_end() { "on to the review" } else { "on with the game" }
   look.legend([
     ("↑↓", "select"),

@@ -4,6 +4,7 @@ import extra/tui
 import ../app { App }
 import ../code
 import ../drill { Drill }
+import ../event { BookKind }
 import ./look { line, run }
 
 pub fn header(drill: Drill, title: Str, aside: Str = "") {
@@ -31,13 +32,27 @@ pub fn prompt(app: App, idle_hint: Str) {
 }
 
 fn meaning(app: App) -> Text {
-  teams = app.drill.teams()
-  code.parse(teams, :basic, app.draft).describe(teams) catch problem {
-    problem.message(teams, :basic)
-  }
+  (teams, kind) = (app.drill.teams(), app.drill.book_kind())
+  code.parse(teams, kind, app.draft).describe(teams) catch problem { problem.message(teams, kind) }
 }
 
-pub fn codes() {
+// The smallest window has one row for these, so the full book's are packed into 80 columns.
+pub fn codes(kind: BookKind) {
+  if kind is :full {
+    return look.tight_legend([
+      ("v5+2", "made"),
+      ("-3", "miss"),
+      ("+1", "FT"),
+      ("r", "reb"),
+      ("f", "foul"),
+      ("s4", "sub"),
+      ("a", "assist"),
+      ("b", "block"),
+      ("t", "turnover"),
+      ("st", "steal"),
+    ])
+  }
+
   look.legend([
     ("h12+2", "made"),
     ("h12-3", "missed"),

@@ -26,7 +26,7 @@ pub fn show(edit app: App) {
   ui.with_size(height: :fixed(1), (columns, _) => recent_entries(app.drill, columns))
   desk.prompt(app, "type a code, then Enter")
   box_score.show(app.drill)
-  desk.codes()
+  desk.codes(app.drill.book_kind())
   tab = if app.drill.is_at_buzzer() { "take the break" } else { "next play" }
   look.legend([("Enter", "log it"), ("Esc", "clear"), ("Tab", tab), ("p", "pause"), ("q", "quit")])
 

@@ -37,3 +37,9 @@ pub fn is_letter_pressed(letter: Char) -> Bool {
 pub fn legend(items: [(Str, Str)]) {
   line(items.flat_map(((key, meaning)) => [run(key, strong), run(" {meaning}  ", muted)]))
 }
+
+// The same, with just one space between the items.
+pub fn tight_legend(items: [(Str, Str)]) {
+  runs = items.flat_map(((key, meaning)) => [run(" "), run(key, strong), run(" {meaning}", muted)])
+  line(runs[1..])
+}

@@ -25,7 +25,7 @@ pub fn show(edit app: App, review: Review) {
 }
 
 fn summary(drill: Drill, findings: Review) {
-  ui.panel("Game {drill.number()}", padding: (1, 0), () => {
+  ui.panel(drill.title(), padding: (1, 0), () => {
     line([run("Final score  ")] + look.score(team => drill.scoreboard(team)))
     line([run("Your book    ")] + look.score(team => drill.book.score(team)))
     ui.label(findings.verdict(), style: look.strong)

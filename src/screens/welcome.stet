@@ -1,14 +1,15 @@
-// The first screen, which teaches the codes and asks for a pace.
+// The first screen, which teaches the codes and asks for a book and a pace.
 import extra/term_ui as ui
 import ../app { App }
 import ../code
 import ../credit
 import ../drill { Pace }
-import ../event { Action, Event }
+import ../event { Action, BookKind, Event }
 import ../roster { Player, Roster, Team }
 import ./look { line, run }
 
 pub fn show(edit app: App) {
+  kind = app.drill.book_kind()
   ui.panel(
     "Courtside Scorer's Practice: game {app.drill.number()}",
     height: :fill,
@@ -20,18 +21,25 @@ pub fn show(edit app: App) {
       )
       ui.label("")
       examples(app.drill.teams())
-      ui.label("")
+      if kind is :full { full_book_examples(app.drill.teams()) } else { ui.label("") }
       ui.text(
-        "An entry counts if it's up to {credit.grace} lines late. Turnovers need no entry. "
+        "An entry counts if it's up to {credit.grace} lines late. {turnover_advice(kind)} "
           + "You can correct your log after each quarter."
       )
       ui.label("")
+      book_row(kind)
       app.selected =
         ui.list("pace", Pace.all.size, app.selected, index => pace_row(Pace.all[index]))
     },
   )
-  look.legend([("↑↓", "choose a pace"), ("Enter", "tip off"), ("q", "quit")])
+  look.legend([
+    ("↑↓", "choose a pace"),
+    ("←→", "change the book"),
+    ("Enter", "tip off"),
+    ("q", "quit"),
+  ])
 
+  if ui.is_pressed(:left) or ui.is_pressed(:right) { app.drill.switch_book() }
   if ui.is_pressed(:enter) { app.drill.start(Pace.all[app.selected]) }
   if look.is_letter_pressed('q') { ui.quit() }
 }
@@ -53,6 +61,34 @@ fn examples(teams: Roster) {
       run(event.describe(teams)),
     ])
   }
+}
+
+const full_book_actions: List<(Action, Text)> = [
+  (:assists, "assist"),
+  (:blocks, "block"),
+  (:turns_over, "turnover"),
+  (:steals, "steal"),
+]
+
+// These share a row, so that the screen fits the smallest window.
+fn full_book_examples(teams: Roster) {
+  line(full_book_actions.flat_map(((action, noun)) => {
+    event = Event { player: Player { team: :home, seat: 0 }, action }
+    [run("  {code.write(teams, event)}", look.team_style(:home)), run(" {noun}  ")]
+  }))
+}
+
+table turnover_advice(kind: BookKind) -> Str {
+  :basic => "Turnovers need no entry."
+  :full  => "Traveling, or any other lost ball, is a turnover."
+}
+
+fn book_row(chosen: BookKind) {
+  choices = BookKind.all.map(kind => {
+    if kind == chosen { run("  (•) {kind.name}", look.strong) } else { run("  ( ) {kind.name}") }
+  })
+
+  line([run("  Book   ")] + choices + [run(", with assists, blocks, turnovers and steals")])
 }
 
 fn pace_row(pace: Pace) {
