@@ -27,6 +27,8 @@ pub data App {
   // The selected row of whichever list is showing.
   selected: Size = 0,
   is_paused: Bool = false,
+  // Whether a narrow box score has the full book's four totals in place of the shots.
+  are_columns_swapped: Bool = false,
   page: Page = :summary,
   // The list of plays has its own selection, so that she can return to the difference that led
   // there.

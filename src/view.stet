@@ -14,19 +14,19 @@ const min_rows = 22
 // While the plays can't be read, the game isn't shown, which also stops its clock.
 pub fn show(edit app: App) {
   ui.with_size((columns, rows) => {
-    if columns >= min_columns and rows >= min_rows { return show_phase(edit app) }
+    if columns >= min_columns and rows >= min_rows { return show_phase(edit app, columns) }
     ui.text(
       "The game is waiting. Make this window at least {min_columns} by {min_rows}, or quit with Ctrl-C."
     )
   })
 }
 
-fn show_phase(edit app: App) {
+fn show_phase(edit app: App, window_width: Size) {
   match app.drill.phase {
     :before_game => welcome.show(edit app)
-    :live => live.show(edit app)
-    :on_break => corrections.show(edit app)
-    :finished(review) => results.show(edit app, review)
+    :live => live.show(edit app, window_width)
+    :on_break => corrections.show(edit app, window_width)
+    :finished(review) => results.show(edit app, review, window_width)
   }
 
   if app.is_paused { pause_dialog(edit app) }

@@ -1,12 +1,12 @@
 import ../code
 import ../driver { Rig, playing }
-import ../event { Event }
+import ../event { BookKind, Event }
 import ../helpers
 
 data Figure { value: Int, is_highlighted: Bool }
 
-// Reads a player's nine figures off the screen, from left to right.
-fn figures_of(frame: tui.Frame, player: Player) -> List<Figure> {
+// Reads a player's figures off the screen, from left to right.
+fn figures_of(frame: tui.Frame, player: Player, count: Size) -> List<Figure> {
   rows = frame.runs()
   heading = rows.find_where(row => row.any(each => each.text.contains(" PTS ")))
     else panic("there's no box score")
@@ -21,14 +21,16 @@ fn figures_of(frame: tui.Frame, player: Player) -> List<Figure> {
 
   member = helpers.sample_teams().member(player)
   rest = text.cut_text("{member.number} {member.name} ").1 else panic("the player isn't there")
-  rest.replace("-", " ").words().list()[..9].map(word => Figure {
+  rest.replace("-", " ").words().list()[..count].map(word => Figure {
     value: word.replace("*", "").to_int() else panic("it isn't a number"),
     is_highlighted: word.contains("*"),
   })
 }
 
-// Works out the same nine from the codes' text.
-fn tally(codes: [Text], player: Player) -> List<Int> {
+type Showing = shots | swapped | everything
+
+// Works out the same figures from the codes' text.
+fn tally(codes: [Text], player: Player, showing: Showing) -> List<Int> {
   who = "{player.team.letter}{10 + player.seat}"
   counts = ["+1", "-1", "+2", "-2", "+3", "-3", "r", "f"].map(
     action => codes.count(each => each == who + action)
@@ -36,17 +38,22 @@ fn tally(codes: [Text], player: Player) -> List<Int> {
   [ones, ones_missed, twos, twos_missed, threes, threes_missed, rebounds, fouls] =
     counts else panic("there are eight")
   points = ones + 2 * twos + 3 * threes
-  [
-    points,
+  shots: List<Int> = [
     twos,
     twos + twos_missed,
     threes,
     threes + threes_missed,
     ones,
     ones + ones_missed,
-    rebounds,
-    fouls,
   ]
+  others = ["a", "st", "b", "t"].map(action => Int(codes.count(each => each == who + action)))
+  middle = match showing {
+    :shots => shots
+    :swapped => others
+    :everything => shots + others
+  }
+
+  [points] + middle + [rebounds, fouls]
 }
 
 fn written(events: [Event]) -> List<Text> {
@@ -58,14 +65,26 @@ test "every figure is her log's, and just the wrong ones are highlighted, after 
   missed: [Event; 4],
   invented: [Event; 4],
 ) {
+  set_time_limit(120s)
   (happened, typed) = (written(caught[..] + missed), written(caught[..] + invented))
-  var rig = playing([happened.join(" ")])
+  (kind, showing) = each(
+    (BookKind.basic, Showing.shots),
+    (BookKind.full, Showing.shots),
+    (BookKind.full, Showing.swapped),
+    (BookKind.full, Showing.everything),
+  )
+  logged =
+    typed.filter(text => kind is :full or not ["a", "b", "t"].any(end => text.ends_with(end)))
+  var rig = playing([happened.join(" ")], kind)
+  if showing is :swapped { _ = rig.press("/") }
+  if showing is :everything { rig.session.resize((120, 22)) }
+
   for keys in [typed.join("\r") + "\r", "\t".repeat(happened.size + 1), "o"] {
     _ = rig.press(keys)
     frame = rig.frame()
     for player in Team.home.players() + Team.visitors.players() {
-      (hers, actual) = (tally(typed, player), tally(happened, player))
-      expect figures_of(frame, player) == List.filled_by(9, at => Figure {
+      (hers, actual) = (tally(logged, player, showing), tally(happened, player, showing))
+      expect figures_of(frame, player, hers.size) == List.filled_by(hers.size, at => Figure {
         value: hers[at],
         is_highlighted: keys == "o" and hers[at] != actual[at],
       })
@@ -76,7 +95,7 @@ test "every figure is her log's, and just the wrong ones are highlighted, after 
 test "a miss that she took for a basket highlights the points and the makes, but not the attempts" {
   var rig = playing(["h10-2"])
   _ = rig.press("h10+2\r\t\to")
-  highlights = figures_of(rig.frame(), helpers.home(0)).map(each => each.is_highlighted)
+  highlights = figures_of(rig.frame(), helpers.home(0), 9).map(each => each.is_highlighted)
   expect highlights == [true, true, false, false, false, false, false, false, false]
 }
 
@@ -84,4 +103,61 @@ test "ten threes or free throws don't push a player's fouls out of sight" {
   screen = playing(["."]).press("h10+1\rv10+1\rv10+3\r".repeat(10) + "h10f\rh10f\rv10f\r")
   expect screen.contains("•10 Player0   10   0-0  0-0 10-10  0  2")
   expect screen.contains("•10 Player8   40   0-0 10-10 10-10 0  1")
+}
+
+const with_shots = "Otters   PTS    2P   3P   FT REB PF"
+const swapped = "Otters   PTS AST STL BLK  TO REB PF"
+
+// These lead from the tip to play, the break and the summary.
+const to_each_screen: List<Text> = ["", "\t\t", "\t\to"]
+
+test "/ swaps the columns and back, and is listed, on each screen that has the box score" {
+  var rig = playing(["."], :full)
+  rig.session.resize((each(80, 119), 22))
+  before = rig.press(each(to_each_screen))
+  expect before.contains(with_shots) and before.contains("q quit  / more stats")
+  expect rig.press("/").contains(swapped) and rig.screen().contains("q quit  / shots")
+  expect rig.press("/") == before
+}
+
+test "the columns stay as she left them, and / does nothing in a pause or on the other pages" {
+  var rig = playing([".", "."], :full)
+  for keys in ["/", "p/\r", "\t\t", "o", "\t\to", "\t/\t\t", "\t\t/\t"] {
+    expect rig.press(keys).contains(swapped)
+  }
+}
+
+test "/ leaves a half-typed code and the selection alone" {
+  var rig = playing(["h10+2"], :full)
+  _ = rig.press("h10+2\r{each("", "\t\t{driver.down}")}h1")
+  before = copy rig.app
+  _ = rig.press("/")
+  expect rig.app == App { ..before, are_columns_swapped: true }
+}
+
+test "/ leaves the clock alone" {
+  var rig = playing(["h10f h11f"], :full)
+  for _ in 0..120 {
+    expect rig.press("/").contains("▶ h10f")
+    rig.session.advance(50ms)
+  }
+
+  expect rig.screen().contains("▶ h11f")
+}
+
+test "a wide window shows everything, and there / does nothing" {
+  var rig = playing(["."], :full)
+  _ = rig.press("{each("", "/")}{each(to_each_screen)}h1")
+  before = copy rig.app
+  rig.session.resize((120, 22))
+  screen = rig.press("/")
+  expect screen.count("PTS    2P   3P   FT AST STL BLK  TO REB PF") == 2
+  expect rig.app == before and not screen.contains("/")
+}
+
+test "the basic book has no more columns at any width, and / is typed like any other key" {
+  var rig = playing(["."], :basic)
+  rig.session.resize((each(80, 120), 22))
+  expect not rig.screen().contains("/")
+  expect rig.press("h1/").contains(with_shots) and rig.app.draft == "h1/"
 }

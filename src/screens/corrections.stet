@@ -9,7 +9,7 @@ import ./box_score
 import ./desk
 import ./look { line, run }
 
-pub fn show(edit app: App) {
+pub fn show(edit app: App, window_width: Size) {
   claim Drill.true_event never called
 
   rows = app.rows()
@@ -24,16 +24,13 @@ pub fn show(edit app: App) {
     :entry(_) => "type a code to replace this entry"
   })
 
-  box_score.show(app.drill)
+  box_score.show(edit app, window_width)
   desk.codes(app.drill.book_kind())
   onward = if app.drill.is_at_end() { "on to the review" } else { "on with the game" }
-  look.legend([
-    ("↑↓", "select"),
-    ("x", "delete"),
-    ("w", "next warning"),
-    ("o", onward),
-    ("q", "quit"),
-  ])
+  look.legend(
+    [("↑↓", "select"), ("x", "delete"), ("w", "next warning"), ("o", onward), ("q", "quit")]
+      + box_score.legend_items(app, window_width)
+  )
 
   desk.read_keys(edit app, (edit current, letter) => {
     match letter {

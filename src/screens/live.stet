@@ -12,7 +12,7 @@ import ./look { line, run }
 
 const tick = 100ms
 
-pub fn show(edit app: App) {
+pub fn show(edit app: App, window_width: Size) {
   claim Drill.true_event never called
   claim Drill.scoreboard never called
 
@@ -25,10 +25,13 @@ pub fn show(edit app: App) {
   countdown(app.drill)
   ui.with_size(height: :fixed(1), (columns, _) => recent_entries(app.drill, columns))
   desk.prompt(app, "type a code, then Enter")
-  box_score.show(app.drill)
+  box_score.show(edit app, window_width)
   desk.codes(app.drill.book_kind())
   tab = if app.drill.is_at_buzzer() { "take the break" } else { "next play" }
-  look.legend([("Enter", "log it"), ("Esc", "clear"), ("Tab", tab), ("p", "pause"), ("q", "quit")])
+  look.legend(
+    [("Enter", "log it"), ("Esc", "clear"), ("Tab", tab), ("p", "pause"), ("q", "quit")]
+      + box_score.legend_items(app, window_width)
+  )
 
   desk.read_keys(edit app, (edit _app, _) => false)
   if ui.is_pressed(:tab) { app.move_on() }

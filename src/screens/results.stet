@@ -9,14 +9,14 @@ import ../slips { Slip }
 import ./box_score
 import ./look { line, run }
 
-pub fn show(edit app: App, review: Review) {
+pub fn show(edit app: App, review: Review, window_width: Size) {
   var tab: Size = Int(app.page)
   ui.tabs("pages", Page.all.map(page => page.title), edit tab, takes_focus: false)
   if ui.is_pressed(:tab) { tab = (tab + 1) % Page.all.size }
   app.page = Page.all[tab]
 
   match app.page {
-    :summary => summary(app.drill, review)
+    :summary => summary(edit app, review, window_width)
     :differences => differences(edit app, review)
     :plays => every_play(edit app, review)
   }
@@ -24,7 +24,8 @@ pub fn show(edit app: App, review: Review) {
   if look.is_letter_pressed('q') { ui.quit() }
 }
 
-fn summary(drill: Drill, findings: Review) {
+fn summary(edit app: App, findings: Review, window_width: Size) {
+  drill = app.drill
   ui.panel(drill.title(), padding: (1, 0), () => {
     line([run("Final score  ")] + look.score(team => drill.scoreboard(team)))
     line([run("Your book    ")] + look.score(team => drill.book.score(team)))
@@ -40,8 +41,12 @@ fn summary(drill: Drill, findings: Review) {
     height: :fill,
     () => drift_chart(findings.drift),
   )
-  box_score.show(drill)
-  look.legend([("←→", "change page"), ("q", "quit"), ("", "A highlighted figure is wrong.")])
+  box_score.show(edit app, window_width)
+  look.legend(
+    [("←→", "change page"), ("q", "quit")]
+      + box_score.legend_items(app, window_width)
+      + [("", "A highlighted figure is wrong.")]
+  )
 }
 
 fn drift_chart(drift: [Size]) {
