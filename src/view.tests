@@ -1,7 +1,7 @@
 import extra/tui
 import ./code
 import ./driver { Rig, delete, down, escape, playing, right, up }
-import ./event { Event }
+import ./event { BookKind, Event }
 import ./game { Game }
 import ./helpers { game_of }
 
@@ -211,9 +211,9 @@ test "slips that leave the totals right are still shown" {
 }
 
 test "a scorer who types what she's told has no warning and no difference" (number: u32) {
-  var rig = Rig.new(Game.invent(number, 1))
+  game = Game.invent(number, 1, each(BookKind.all))
+  var rig = Rig.new(game)
   var keys = "\r"
-  game = Game.invent(number, 1)
   for play in game.plays {
     if play.event is some(event) { keys += "{code.write(game.teams, event)}\r" }
     keys += "\t"
@@ -238,6 +238,10 @@ table Key      | bytes: Str {
   from_bench   | "h15+3\r"
   rebound      | "v11r\r"
   substitution | "h10s15\r"
+  assist       | "h11a\r"
+  turnover     | "h10t\r"
+  steal        | "v11st\r"
+  swap         | "/"
   half_a_code  | "v1"
   nonsense     | "é?"
   enter        | "\r"
@@ -259,8 +263,9 @@ table Key      | bytes: Str {
 test "whatever she presses, the score on the screen is her log's" (
   keys: [Key; 60],
   breaks: [Bool; 2],
+  kind: BookKind,
 ) {
-  var rig = playing(["h10+2 v11r", "h15+3"])
+  var rig = playing(["h10+2 v11r", "h15+3"], kind)
   for is_skipped in breaks {
     if is_skipped { _ = rig.press("h10+2\r\t\t\t") }
   }
@@ -280,11 +285,12 @@ test "whatever she has pressed, a pause holds everything as it is, and q twice q
   keys: [Key; 8],
   is_break: Bool,
   is_by_q: Bool,
+  kind: BookKind,
 ) {
   set_time_limit(120s)
 
   // Eight keys can't get through this many quarters, so she never reaches the review.
-  var rig = playing(["h10+2 v11r", "h15+3 v10f", "v11f v12f", "h11f h12f"])
+  var rig = playing(["h10+2 v11r", "h15+3 v10f", "v11f v12f", "h11f h12f"], kind)
   if is_break { _ = rig.press("h10+2\r\t\t\t") }
   for key in keys { _ = rig.press(key.bytes) }
   if rig.app.is_paused { _ = rig.press("\r") }
@@ -314,7 +320,7 @@ fn Rig.seen(edit self) -> List<List<tui.Run>> {
 // Presses the same keys in two games that are narrated alike, though other things happened in the
 // second. They have to look the same until the review.
 fn expect_no_hint(other_events: [Event?], keys: [Str]) {
-  game = game_of(["h10+2 v11r h10s15", "h15+3"])
+  game = game_of(["h10+2 v11r h10s15", "h15+3"], each(BookKind.all))
   var other_game = game
   for at, event in other_events { other_game.plays[at].event = event }
 

@@ -1,9 +1,12 @@
 #!/usr/bin/env python3
 """Types into the built program, PROGRAM, on a terminal of its own, and checks what it draws.
 
-It plays one quarter through to the review, with a log far longer than anyone could type.
+It plays one quarter through to the review in each book, with a log far longer than anyone could
+type.
 """
+import contextlib
 import fcntl
+import functools
 import os
 import pty
 import re
@@ -14,18 +17,28 @@ import termios
 import time
 
 REDRAW = "\x0c"
+UP = "\x1b[A"
 DOWN = "\x1b[B"
 
-terminal, far_end = pty.openpty()
-fcntl.ioctl(far_end, termios.TIOCSWINSZ, struct.pack("HHHH", 24, 80, 0, 0))
-child = subprocess.Popen(
-    [os.environ["PROGRAM"], "--game", "7", "--quarters", "1"],
-    stdin=far_end, stdout=far_end, stderr=far_end,
-    start_new_session=True, env={**os.environ, "TERM": "xterm"},
-)
+
+@contextlib.contextmanager
+def playing(*options):
+    """Starts game 7, and gives an `expect` for its terminal. The program has to exit with 0."""
+    terminal, far_end = pty.openpty()
+    fcntl.ioctl(far_end, termios.TIOCSWINSZ, struct.pack("HHHH", 24, 80, 0, 0))
+    child = subprocess.Popen(
+        [os.environ["PROGRAM"], "--game", "7", "--quarters", "1", *options],
+        stdin=far_end, stdout=far_end, stderr=far_end,
+        start_new_session=True, env={**os.environ, "TERM": "xterm"},
+    )
+    try:
+        yield functools.partial(expect_on, terminal)
+        assert child.wait(10) == 0
+    finally:
+        child.kill()
 
 
-def expect(keys, text):
+def expect_on(terminal, keys, text):
     """Presses the keys, and waits for the text. Spaces are ignored, as they may be cursor moves."""
     os.write(terminal, keys.encode())
     output, deadline = b"", time.monotonic() + 30
@@ -38,7 +51,7 @@ def expect(keys, text):
             os.write(terminal, REDRAW.encode())
 
 
-try:
+with playing() as expect:
     expect("", "choose a pace")
 
     # At the quick pace, the first shot comes by the clock.
@@ -56,6 +69,18 @@ try:
     expect("o", "Final score Otters 4 - 8 Falcons")
     expect("\t", "You didn't log")
     expect("q", "Game 7:")
-    assert child.wait(10) == 0
-finally:
-    child.kill()
+
+with playing("--book", "full") as expect:
+    expect("", "h13st steal")
+    expect(UP + UP + "\r/", "PTS AST STL BLK TO REB PF")
+    expect("\t", "A three from Varga (visitor 34)")
+    for batch in range(1, 11):
+        expect("h3t\rv4st\rv10-2\rh25b\rh13+2\rh12a\r" * 17 + REDRAW, f"Walsh 0 {17 * batch} 0 0 0 0 0")
+
+    expect("\t" * 30, "(0 warnings)")
+    expect("h14a\r", "Added h14a, but you have no teammate's basket for this assist")
+    expect("x", "Deleted h14a")
+    expect("o", "Game 7, full book")
+    expect("/", "Silva 340 170-170")
+    expect("\t", "Zhou (home 3), turnovers: you have 170, and it was 0")
+    expect("q", "Game 7, full book:")

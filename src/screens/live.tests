@@ -1,4 +1,5 @@
 import ../driver { Rig, playing }
+import ../event { BookKind }
 import ../game { Game }
 import ../helpers
 import ../listener
@@ -32,7 +33,7 @@ test "the smallest window shows every open line" {
 
 test "a scorer who goes by the screen alone has every play on time" (number: u32) {
   set_time_limit(120s)
-  var rig = Rig.new(Game.invent(number, 2))
+  var rig = Rig.new(Game.invent(number, 2, each(BookKind.all)))
   var screen = rig.press("\r"), typed = 0
   while rig.app.drill.phase is :live {
     if listener.code_for(marked_row(screen, "▶")) is some(heard) {
