@@ -1,6 +1,6 @@
 // What a run of events implies about the court, and which events that rules out. This module never
 // sees the true game, so a warning can't give it away.
-import ./event { Event }
+import ./event { Event, is_basic }
 import ./roster { Player, Roster }
 import ./scorebook { Scorebook }
 
@@ -279,7 +279,9 @@ spec fn stays_off(events: [Event], player: Player, from: Int) -> Bool {
 
 // What one more event does to the court.
 pub spec fn follows(earlier: [Event], event: Event, events: [Event]) -> Bool {
-  (event.action is not :misses(_) or has_loose_miss(events)) and every player: Player {
+  is_loose = event.action is :misses(_)
+    or (has_loose_miss(earlier) and event.action is not :makes(_) | :rebounds | :turns_over)
+  has_loose_miss(events) == is_loose and every player: Player {
     goes_off = event.player == player and event.action is :leaves(_)
     comes_on = event.player.team == player.team and event.action == :leaves(player.seat)
     has_fouled = event.player == player and event.action is :fouls
@@ -293,4 +295,26 @@ pub spec fn follows(earlier: [Event], event: Event, events: [Event]) -> Bool {
 pub proof fn one_more(events: [Event], event: Event) {
   claim follows(events, event, events + [event])
   claim if are_possible(events) and is_possible(events, event) { are_possible(events + [event]) }
+}
+
+pub spec fn basic_part(events: [Event]) -> [Event] { events.filter(each => is_basic(each)) }
+
+// Leaving out what only the full book has never makes an event impossible.
+pub proof fn basic_part_is_possible(events: [Event]) {
+  claim if are_possible(events) { are_possible(basic_part(events)) }
+  claim if has_loose_miss(events) { has_loose_miss(basic_part(events)) }
+  claim every player: Player {
+    is_benched(basic_part(events), player) == is_benched(events, player)
+      and has_five_fouls(basic_part(events), player) == has_five_fouls(events, player)
+      and (is_at_foul_line(basic_part(events), player) or not is_at_foul_line(events, player))
+  }
+
+  last = events.last() else return
+  earlier = events[..events.size - 1]
+  basic_part_is_possible(earlier)
+  one_more(earlier, last)
+  one_more(basic_part(earlier), last)
+  prove events == earlier + [last]
+  prove basic_part(events)
+    == if is_basic(last) { basic_part(earlier) + [last] } else { basic_part(earlier) }
 }

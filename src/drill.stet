@@ -28,6 +28,7 @@ pub type Drill {
   pub readonly waited: Duration = 0s,
 }
   claim @now < @game.plays.size
+  claim if @phase is :before_game { @now == 0 }
   claim every entry in @book.entries { entry.at <= @now }
 
   // Outside a break, what she has logged stays as it is.

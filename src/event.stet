@@ -31,6 +31,11 @@ pub fn Event.substitute(self) -> Player? {
 
 pub fn Event.is_free_throw(self) -> Bool { @action is :makes(:free_throw) | :misses(:free_throw) }
 
+// Whether the basic book records this too.
+pub spec fn is_basic(event: Event) -> Bool {
+  event.action is not :assists | :blocks | :turns_over | :steals
+}
+
 pub fn Event.involves(self, player: Player) -> Bool { @player == player or @substitute() == player }
 
 pub fn Event.describe(self, teams: Roster) -> Text {

@@ -1,7 +1,7 @@
 // Invents a whole game from its number, before the drill begins.
 import random
 import ./court { are_possible, has_five_fouls, is_at_foul_line, is_benched }
-import ./event { Action, BookKind, Event, Shot }
+import ./event { Action, BookKind, Event, Shot, is_basic }
 import ./narration { Quarter, Whistle }
 import ./roster { Player, Roster, Team }
 import ./stats { Cell }
@@ -26,9 +26,40 @@ pub fn Game.invent(number: u32, quarters: Quarter, book_kind: BookKind = :basic)
   claim are_possible(events_of(result.plays))
   claim points(events_of(result.plays), :home) != points(events_of(result.plays), :visitors)
 
+  // In the basic book, she's never told a play that she has no code for.
+  claim result.book_kind == book_kind
+  claim book_kind is :full or every event in events_of(result.plays) { is_basic(event) }
+
   script = Script.invent(number, quarters)
+  proof court.basic_part_is_possible(script.events)
   plays = if book_kind is :full { script.full_plays } else { script.basic_plays }
   Game { number, book_kind, teams: script.teams, plays }
+}
+
+pub proof fn both_books_tell_the_same_game(number: u32, quarters: Quarter) {
+  claim if Game.invent(number, quarters, :full) returns full {
+    if Game.invent(number, quarters, :basic) returns basic {
+      full.teams == basic.teams and is_same_game(full.plays, basic.plays) and every team: Team {
+        points(events_of(full.plays), team) == points(events_of(basic.plays), team)
+      }
+    }
+  }
+}
+
+// Without its assists, blocks and steals, the full game has the basic one's plays, in order.
+spec fn is_same_game(full: [Play], basic: [Play]) -> Bool {
+  kept = full.filter(play => not is_extra(play))
+  kept.size == basic.size and every at in 0..kept.size { is_same_play(kept[at], basic[at]) }
+}
+
+spec fn is_extra(play: Play) -> Bool { play.event?.action is some(:assists | :blocks | :steals) }
+
+// Only a turnover is told differently, and it keeps its time.
+spec fn is_same_play(full: Play, basic: Play) -> Bool {
+  if full.event?.action is not some(:turns_over) { return full == basic }
+  basic.event is none
+    and basic.line.quarter == full.line.quarter
+    and basic.line.seconds_left == full.line.seconds_left
 }
 
 pub fn Game.quarters(self) -> Quarter { @plays[@plays.size - 1].line.quarter }
@@ -52,6 +83,11 @@ type Script {
 }
   claim @events == events_of(@full_plays)
   claim are_possible(@events)
+  claim is_same_game(@full_plays, @basic_plays)
+  claim events_of(@basic_plays) == court.basic_part(@events)
+  claim every team: Team {
+    points(events_of(@basic_plays), team) == points(@events, team)
+  }
 
 pub spec fn events_of(plays: [Play]) -> [Event] { plays.filter_map(play => play.event) }
 
@@ -67,6 +103,8 @@ spec fn is_ready(events: [Event]) -> Bool {
 }
 
 fn Script.invent(number: u32, quarters: Quarter) -> Script {
+  claim points(result.events, :home) != points(result.events, :visitors)
+
   var rng = random.new(number)
   teams = Roster.invent(edit rng)
 
@@ -169,6 +207,8 @@ fn Script.shoot(edit self, shooter: Player, shot: Shot, attempt: Str = "") -> Bo
   claim is_ready(@events) and not is_benched(@events, shooter)
   claim shot is not :free_throw or is_at_foul_line(@events, shooter)
   claim result or court.has_loose_miss(@events)
+  claim @events.last()
+    == Event { player: shooter, action: if result { :makes(shot) } else { :misses(shot) } }
 
   is_good = @rng.chance(accuracy(shot))
   @record(shooter, if is_good { :makes(shot) } else { :misses(shot) }, attempt)
@@ -267,16 +307,23 @@ fn Script.score(self, team: Team) -> Int {
 
 fn Script.record(edit self, player: Player, action: Action, attempt: Str = "") {
   proved require court.is_possible(@events, Event { player, action })
+  proved require is_basic(Event { player, action })
   claim @events == old @events + [Event { player, action }]
   claim court.follows(old @events, Event { player, action }, @events)
 
   event = Event { player, action }
-  proof court.one_more(@events, event)
   @announce(narration.of_event(edit @rng, @teams, event, attempt), event)
 }
 
 // Adds a line that only the full book has, about one of these players.
 fn Script.record_extra(edit self, players: [Player], action: Action) {
+  proved require action is :assists | :blocks | :steals, is_ready(@events)
+  proved require every player in players { court.is_possible(@events, Event { player, action }) }
+  claim is_ready(@events) and court.has_loose_miss(@events) == court.has_loose_miss(old @events)
+  claim every player: Player {
+    is_benched(@events, player) == is_benched(old @events, player)
+  }
+
   event = Event { player: @pick_extra(players), action }
   sentence = narration.of_event(edit @extra_rng, @teams, event, "")
   @tell(@play(sentence, event), basic: none)
@@ -284,7 +331,9 @@ fn Script.record_extra(edit self, players: [Player], action: Action) {
 
 // Adds a line that's the same in both books.
 fn Script.announce(edit self, take sentence: Text, event: Event? = none) {
-  proved require if event is some(happened) { are_possible(@events + [happened]) }
+  proved require if event is some(happened) {
+    is_basic(happened) and court.is_possible(@events, happened)
+  }
 
   play = @play(sentence, event)
   @tell(play, basic: play)
@@ -295,7 +344,20 @@ fn Script.play(self, take sentence: Text, event: Event?) -> Play {
 }
 
 fn Script.tell(edit self, take full: Play, take basic: Play?) {
-  if full.event is some(happened) { @events.push(happened) }
+  proved require if full.event is some(happened) { court.is_possible(@events, happened) }
+  proved require is_extra(full) == (basic is none)
+  proved require if basic is some(play) { is_same_play(full, play) }
+  claim if full.event is some(happened) {
+    @events == old @events + [happened] and court.follows(old @events, happened, @events)
+  } else {
+    @events == old @events
+  }
+
+  if full.event is some(happened) {
+    proof court.one_more(@events, happened)
+    @events.push(happened)
+  }
+
   @full_plays.push(full)
   if basic is some(play) { @basic_plays.push(play) }
 }
