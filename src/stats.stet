@@ -51,7 +51,8 @@ table worth(stat: Stat, action: Action) -> Amount {
   _                  | _                                 => 0
 }
 
-pub fn Cell.amount(self, event: Event) -> Amount {
+// This is inline because each frame calls it for every entry and every figure.
+pub inline fn Cell.amount(self, event: Event) -> Amount {
   if event.player == @player { worth(@stat, event.action) } else { 0 }
 }
 
