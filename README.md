@@ -4,6 +4,7 @@ A drill for basketball statisticians. It narrates an invented game, and you type
     stet build -o courtside
     ./courtside                          # a new game of four quarters, in about 12 minutes
     ./courtside --game 7 --quarters 1    # a game of one quarter, the same every time
+    ./courtside --book full              # with assists, blocks, turnovers and steals
 
 The same `--game` and `--quarters` always give the same game. A number keeps its teams at any length, but not always its plays: a game that would end level is invented again, so a short game may not be the start of a longer one.
 
@@ -22,12 +23,29 @@ Type `h` for home or `v` for visitor, the shirt number, what happened, and Enter
 
 An entry earns credit if it's up to three lines late, and a bar marks the lines that are still open. In the box score, a dot marks the players that your log has on court.
 
+## The full book
+The basic book is the default. Choose the full one with `--book full`, or with Left and Right on the first screen. It has four more codes, and a total for each:
+
+| Code | Meaning | Column |
+|-|-|-|
+| `h12a` | Home 12 assists | AST |
+| `h12st` | Home 12 steals the ball | STL |
+| `h12b` | Home 12 blocks a shot | BLK |
+| `h12t` | Home 12 turns the ball over | TO |
+
+It's the same game, told more fully. A turnover, such as traveling, names its player and needs an entry, and it's stolen unless a substitution comes next. About half of the made twos and threes have an assist, and about one missed two in five is blocked. Each assist, block and steal has a line of its own straight after its play, and that counts toward the three lines.
+
+At 120 columns or more, the box score shows everything. In a narrower window, `/` swaps 2P, 3P and FT for the new four, and back. That works during play, in a break and on the review's summary, even in the middle of a code.
+
 ## Warnings
 An entry is flagged, and kept, if by the entries before it in your log:
 - its player is on the bench, or plays on after five fouls
 - its substitute is on court, or has five fouls
-- it's a rebound with no miss
+- it's a rebound with no miss, or with a basket, a rebound or a turnover since the miss
 - it's a free throw, and the entry before it, passing over substitutions, is neither a foul by the other team nor a free throw by the same player
+- it's an assist, and that entry isn't a made two or three by a teammate
+- it's a block, and that entry isn't a missed two or three by the other team
+- it's a steal, and that entry isn't a turnover by the other team
 
 A rebound of last quarter's miss, too many free throws in a row, and baskets with six on court aren't flagged.
 
@@ -42,24 +60,25 @@ Type it on its own line, even if you were running behind. It goes under that lin
 That's decided from your log alone. So with several plays missing close together a warning may remain, and a wrong code may settle where it draws none.
 
 ## What's proved
-Each point ends with where its proof stops. The proofs cover the calls that return, so that the program doesn't crash or hang is only tested.
+Each point holds in both books, and ends with where its proof stops. The proofs cover the calls that return, so that the program doesn't crash or hang is only tested.
 
 - **Your totals.** Each event is worth just what its column says, and a team's score is its baskets. Adding, changing or deleting an entry moves each total by exactly what that entry is worth. Reading your code and drawing the box score are only tested.
 - **Your log.** A correction adds, changes or deletes just one entry, even a substitution, and a changed entry keeps its time. A delete leaves the entry's line selected. Outside a break, the log can only grow at its end, and neither the clock nor moving on touches it. Play never passes a buzzer without a break. Which line is the buzzer, that play moves on at all, and which entry your keys pick are only tested.
-- **Warnings.** An entry is flagged in each case that's listed under Warnings, and in no other. The reason given is true of your log. The bench comes before any other, and five fouls before a free throw's missing foul. Wording and drawing a warning are only tested.
+- **Warnings.** An entry is flagged in each case that's listed under Warnings, and in no other. The reason given is true of your log. The bench comes before any other, and five fouls before the play that a free throw, an assist, a block or a steal lacks. Wording and drawing a warning are only tested.
 - **Where an added entry goes.** It takes the earliest of the allowed places that leave the fewest warnings, going only by your log, the line and the code. If your log is in order, at most three lines late, and would be a possible game with that play, no warning is left. That you then have full credit, that the entry is selected, and what the notice says are only tested.
 - **No hints.** During play and in a break, the screen never asks the drill for a play's true event, and during play it never asks for the true score. You do get the score at each buzzer. That nothing else gives a hint is only tested, by comparing all that's drawn in two games that are narrated alike.
 - **Credit.** An entry is credited only with the very same event, from up to three lines earlier. No play is credited twice. An entry goes without credit only if earlier entries in the log have every play that it could match, and none has one play while a later one that it could match goes unclaimed. That you get full credit if you're never more than three lines behind is only tested.
 - **Marks and counts.** The review is of your final log. A play is marked on time, late or corrected as the entry that has its credit was. The counts are those of the credits, out of all the plays that had something to record. Printing them is only tested.
 - **Differences.** Each play and each entry that has no credit is in exactly one slip, and nothing else is. The review lists every total that's wrong and no other, with every slip that moved it, and those add up to exactly the gap. The drift after a play is how far the slips so far have put your totals off, and the chart's bars leave out no play. A wrong entry leads to a play at most three lines before it, or 12 for the very same event. Which of those it was meant for is a best guess, and is only tested.
 - **The game.** Every invented game has a winner, and no event that would draw a warning. A log of just its events, in order, has no warning and no wrong total. That each sentence says what its event is, is only tested, by working out the code from the words alone.
+- **The two books.** For any number and length, they have the same teams and score, and the full game without its assists, blocks and steals has the basic game's lines, in the same order and at the same times. Only a turnover's words and event differ, and the basic game has no play that needs a new code. How often there's an assist or a block, which turnovers are stolen, that a turnover is the same team's in both, and that an added line comes straight after its play, at its time, are only tested.
 
 ## What else is only tested
-- The game's other rules: who has the ball, which fouls bring free throws and how many, the game clock and the score that each buzzer announces. Also that a number always gives the same game, and that teammates wear different shirts.
-- The paces, the keys and all that's drawn, including the bar of open lines, the highlighted figures and the drawing of the drift chart.
+- The game's other rules: who has the ball, which fouls bring free throws and how many, the game clock and the score that each buzzer announces. Also that a number always gives the same game, that the basic games are as they were before the full book, and that teammates wear different shirts.
+- Choosing the book, the paces, the keys and all that's drawn, including the swapped columns, the bar of open lines, the highlighted figures and the drawing of the drift chart.
 
 ## What's checked at run time
-- A correction is made during a break, and any other entry during play.
+- A correction is made during a break, any other entry during play, and a change of book before the tip.
 - No line is read before it's narrated, the true score isn't read during play, and no true event is read before the review.
 
 ## The code
@@ -67,7 +86,7 @@ Each point ends with where its proof stops. The proofs cover the calls that retu
 |-|-|
 | roster, event, stats, code | Players, events, what they add to the box score, and their codes |
 | scorebook, court, placement | The log, the warnings that follow from it, and where an added entry goes |
-| game, narration | The invented game |
+| game, narration | The invented game, as each book tells it |
 | credit, slips, review | Comparing the log with the game |
 | drill | The clock, the quarters and the breaks |
 | app, view, screens/, main | The interface |
