@@ -14,6 +14,7 @@ Each holds in both the basic book and the full one.
 6. The invented game is a possible one. If I type what I'm told as I'm told it, I get full credit, no warnings and no differences.
 7. If my log has just the plays so far, in order and at most three lines late, but lacks one, then typing that one on its own line leaves me no warning and full credit.
 8. The two books tell the same game. For any number and length, the full game without its assists, blocks and steals has the basic game's plays, in the same order and at the same times, with the same score.
+9. No player ever has more offensive rebounds than rebounds.
 
 ## Other rules
 - She keeps the book for both teams. Each has eight players, and five fouls put a player out.
@@ -35,6 +36,12 @@ Each holds in both the basic book and the full one.
 - A game never ends level, and there's no overtime. Nothing is saved, and quitting from the review prints a one-line result.
 - Where a bar of the drift chart covers several plays, it shows the worst of them.
 - The game waits while it's paused or suspended, or the window is too small. A half-typed code is kept.
+
+### Offensive rebounds
+- A rebound's miss is the latest missed two, three or free throw before it in the log, unless a made shot, a rebound or a turnover has come since. The rebound is offensive if that miss is by its own team, whatever the warnings, and even across a buzzer. The true figure comes from the plays in the same way.
+- A wrong offensive rebound is blamed on the rebound's own slip, if it has no credit. If it has credit, it's blamed on the last shot, rebound or turnover that she logged between the miss and it, or else on the miss that she left out or got wrong.
+- If those have credit too, only their order is wrong. That's a slip of its own, on the rebound's line, and it costs no credit.
+- A row of the box score that's too long closes up to one space between figures, and then loses the end of the name. Only if it's too long with no name at all, which takes hundreds of entries for one player, is its end cut off.
 
 ### In the full book
 - An assist, a block or a steal goes by the entry before it, passing over substitutions, even if that's flagged. The warnings are "you have no teammate's basket for this assist", "you have no opponent's miss for this block" and "you have no opponent's turnover for this steal". On the bench and fouled out come first.
