@@ -22,7 +22,9 @@ table Column  | title: Str | width: Size | first: Stat       | second: Stat? {
   fouls       | "PF"       | 3           | :fouls            | none
 }
 
-const name_width = 12
+// A row begins with the dot and the shirt number, and then a space and the name.
+const shirt_width = 3
+const name_width = 9
 
 // A window this wide has room for every column.
 const wide_window = 120
@@ -31,7 +33,7 @@ pub fn show(edit app: App, window_width: Size) {
   columns = Column.all.filter(column => is_shown(column, app, window_width))
   ui.row(height: :fixed(1 + roster.squad_size), gap: 1, () => {
     for team in Team.all {
-      ui.column(width: :fill, () => team_table(app.drill, team, columns))
+      ui.with_size(width: :fill, (width, _) => team_table(app.drill, team, columns, width))
     }
   })
 
@@ -63,8 +65,8 @@ fn is_shown(column: Column, app: App, window_width: Size) -> Bool {
   }
 }
 
-fn team_table(drill: Drill, team: Team, columns: [Column]) {
-  var heading = " {team.letter}  {team.title}".pad_end(name_width)
+fn team_table(drill: Drill, team: Team, columns: [Column], width: Size) {
+  var heading = " {team.letter}  {team.title}".pad_end(shirt_width + name_width)
   for column in columns { heading += column.title.pad_start(column.width) }
   line([run(heading, Style { ..look.team_style(team), reverse: true })])
 
@@ -75,20 +77,30 @@ fn team_table(drill: Drill, team: Team, columns: [Column]) {
     style = if is_playing { look.plain } else { look.muted }
     marker = if is_playing { "•" } else { " " }
     number = "{member.number}".pad_start(2)
-    var runs: List<Run> = [run("{marker}{number} {member.name}".pad_end(name_width), style)]
-
-    // Figures that outgrow their column take room from the next ones, so the fouls stay in sight.
-    var overhang = 0
-    for column in columns {
-      shown = figures(drill, player, column, style)
-      room = column.width - overhang - shown.sum(each => each.text.size)
-      padding = max(room, 1)
-      overhang = padding - room
-      runs += [run(" ".repeat(padding))] + shown
-    }
-
-    line(runs)
+    shown = columns.map(column => figures(drill, player, column, style))
+    name = run(" {member.name}", style)
+    line([run("{marker}{number}", style)] + lay_out(name, shown, columns, width - shirt_width))
   }
+}
+
+// Figures that outgrow their column take room from the next ones, then from the earlier ones, and
+// last from the name.
+fn lay_out(name: Run, shown: [List<Run>], columns: [Column], width: Int) -> List<Run> {
+  sizes = shown.map(parts => parts.sum(each => each.text.size))
+  var needed = sizes.sum(size => 1 + size)
+  name_room = (width - needed).clamp(0, name_width)
+  var runs: List<Run> = [run(name.text.pad_end(name_room).first_bytes(name_room), name.style)]
+
+  var used: Int = name_room, column_end = name_width
+  for at, column in columns {
+    column_end += column.width
+    needed -= 1 + sizes[at]
+    padding = max(min(column_end, width - needed) - used - sizes[at], 1)
+    runs += [run(" ".repeat(padding))] + shown[at]
+    used += padding + sizes[at]
+  }
+
+  runs
 }
 
 fn figures(drill: Drill, player: Player, column: Column, style: Style) -> List<Run> {

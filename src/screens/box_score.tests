@@ -105,6 +105,17 @@ test "ten threes or free throws don't push a player's fouls out of sight" {
   expect screen.contains("•10 Player8   40   0-0 10-10 10-10 0  1")
 }
 
+test "a row that's too long closes up, and then loses the end of the name" {
+  var rig = playing(["."])
+  tens = "h10+1\rh10+2\rh10+3\rh10f\rv10+1\rv10+2\rv10+3\rv10f\r".repeat(10)
+
+  // The home half has 39 columns, and the visitors' has 40.
+  expect rig.press(tens)
+    .contains("•10 Player0   60 10-10 10-10 10-10 0 10 •10 Player8   60 10-10 10-10 10-10 0 10\n")
+  expect rig.press(tens.repeat(9))
+    .contains("•10 P 600 100-100 100-100 100-100 0 100 •10 Pl 600 100-100 100-100 100-100 0 100\n")
+}
+
 const with_shots = "Otters   PTS    2P   3P   FT REB PF"
 const swapped = "Otters   PTS AST STL BLK  TO REB PF"
 
