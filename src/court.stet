@@ -1,6 +1,7 @@
 // What a run of events implies about the court, and which events that rules out. This module never
 // sees the true game, so a warning can't give it away.
 import ./event { Event, is_basic }
+import ./rebounds
 import ./roster { Player, Roster }
 import ./scorebook { Scorebook }
 
@@ -50,10 +51,7 @@ pub fn has_fouled_out(events: [Event], player: Player) -> Bool {
 fn can_be_rebounded(events: [Event]) -> Bool {
   claim result == has_loose_miss(events)
 
-  last = events.last_where(
-    event => event.action is :makes(_) | :misses(_) | :rebounds | :turns_over
-  ) else return false
-  last.action is :misses(_)
+  rebounds.loose_miss(events) is not none
 }
 
 // The latest event, passing over substitutions.
