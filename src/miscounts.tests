@@ -1,0 +1,30 @@
+import ./credit
+import ./helpers { book_of, home, plays_of }
+
+fn miscounts_for(game: Str, typed: Str) -> List<Miscount> {
+  (plays, book) = (plays_of(game), book_of(typed))
+  find(plays, book.entries, credit.match_up(plays, book.entries))
+}
+
+fn extra(rebounder: Player, source: Source) -> Miscount {
+  Miscount { rebounder, is_extra: true, source }
+}
+
+fn lacking(rebounder: Player, source: Source) -> Miscount {
+  Miscount { rebounder, is_extra: false, source }
+}
+
+test "a rebound that's offensive in both, or in neither, isn't miscounted" {
+  expect miscounts_for("h11-2 . h10r", "{each("h11-2", "h12-3")}@0 h10r@2") == []
+  expect miscounts_for("v11-2 h10r", each("", "h10r@1", "v11-2@0 h12r@1")) == []
+}
+
+test "an offensive rebound that's given to a teammate is miscounted for both" {
+  expect miscounts_for(". h11-2 h10r", "h11-2@1 h12r@2")
+    == [extra(home(2), :stray(1)), lacking(home(0), :missed(2))]
+}
+
+test "a rebound with credit is miscounted if her log gives it the wrong miss, or none" {
+  expect miscounts_for(". v11-2 h10r", "h11-2@1 h10r@2") == [extra(home(0), :credited(2, 1))]
+  expect miscounts_for(". h11-2 h10r", "h10r@2") == [lacking(home(0), :credited(2, 0))]
+}
