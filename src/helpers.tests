@@ -81,3 +81,18 @@ pub fn game_of(quarters: [Str], book_kind: BookKind = :basic) -> Game {
 
   Game { number: 0, book_kind, teams: sample_teams(), plays }
 }
+
+// Counts a player's offensive rebounds as she would by hand, sharing no code with the program.
+pub fn offensive_by_hand(events: [Event], player: Player) -> Int {
+  var count = 0, missed_by: Team? = none
+  for event in events {
+    if event == Event { player, action: :rebounds } and missed_by == player.team { count += 1 }
+    match event.action {
+      :misses(_) => missed_by = event.player.team
+      :makes(_) | :rebounds | :turns_over => missed_by = none
+      :fouls | :leaves(_) | :assists | :blocks | :steals => {}
+    }
+  }
+
+  count
+}

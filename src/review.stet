@@ -2,6 +2,7 @@
 import ./court
 import ./credit
 import ./game { Play }
+import ./rebounds
 import ./roster { Team }
 import ./scorebook { Entry, Scorebook }
 import ./slips { Slip }
@@ -163,6 +164,10 @@ proof fn none_is_recent(plays: [Play], entries: [Entry], credits: [Size?], found
 }
 
 pub fn true_total(plays: [Play], cell: Cell) -> Int {
+  if cell.stat is :offensive_rebounds {
+    return rebounds.count_offensive(plays.filter_map(play => play.event), cell.player)
+  }
+
   plays.sum(play => slips.amount(cell, play.event))
 }
 

@@ -1,5 +1,5 @@
-import ./event { BookKind }
-import ./helpers { Sample, Time, book_of, home, plays_of }
+import ./event { BookKind, Event }
+import ./helpers { Sample, Time, book_of, home, offensive_by_hand, plays_of }
 import ./scorebook { Entry }
 
 // Each difference as its seat and statistic, both totals, and the plays that it leads to.
@@ -54,13 +54,120 @@ test "the drift ends at the size of the differences" (
 
 test "a scorer who is never over three lines behind gets every play" (number: u32, lags: [u8; 16]) {
   plays = game.Game.invent(number, 4, each(BookKind.all)).plays
-  var book = Scorebook.new()
+  keeps_order = each(true, false)
+  var book = Scorebook.new(), earliest: Size = 0
   for at, play in plays {
     event = play.event else continue
-    _ = book.add(Entry { event, at: min(at + lags[at % 16] % 4, plays.size - 1) })
+    time = max(min(at + lags[at % 16] % 4, plays.size - 1), earliest)
+    _ = book.add(Entry { event, at: time })
+    if keeps_order { earliest = time }
   }
 
   review = Review.new(plays, book)
-  expect review.slips.is_empty() and review.differences.is_empty()
+  if keeps_order {
+    expect review.slips.is_empty() and review.differences.is_empty()
+  }
+
+  // Entries that overtake each other can only put her offensive rebounds wrong.
+  happened = plays.filter_map(play => play.event)
+  expect review.slips.all(slip => slip.missed is none and slip.entry is none)
+  expect review.differences.map(each => each.cell) == Cell.all().filter(cell => {
+    cell.stat is :offensive_rebounds
+      and offensive_by_hand(book.events(), cell.player) != offensive_by_hand(happened, cell.player)
+  })
+
   for at, play in plays { expect (review.marks[at] is none) == (play.event is none) }
+}
+
+fn offensive_differences(game: Str, typed: Str) -> Text {
+  differences_for(game, typed)
+    .filter(each => each.contains("offensive"))
+    .join(", ")
+    .replace(" offensive_rebounds", "")
+}
+
+test "an offensive rebound with no credit leads to its own play" {
+  game = "h11-2 h10r . . . ."
+  expect offensive_differences(game, each("", "h11-2@0")) == "0 0/1 [1]"
+  expect offensive_differences(game, "h11-2@0 h12r@2") == "0 0/1 [1], 2 1/0 [1]"
+  expect offensive_differences(game, "h11-2@0 h10r@5") == ""
+}
+
+test "one with credit leads to the miss that she left out or got wrong" {
+  miss = each("", "v11-2@1", "h11+2@1", "h11f@1", "h11-2@5")
+  expect offensive_differences(". h11-2 v10b h10r . .", "{miss} h10r@3") == "0 0/1 [1]"
+  expect offensive_differences(". v11-2 h10r", "h11-2@2 h10r@2") == "0 1/0 [1]"
+}
+
+test "an earlier slip isn't blamed for the miss that she left out" {
+  expect offensive_differences("v10+2 h11-2 h10r", "v12+2@2 h10r@2") == "0 0/1 [1]"
+  expect offensive_differences("h11-2 v10r v11-3 h10r", "h12-2@0 h10r@3") == "0 1/0 [2]"
+}
+
+test "an entry that parts a rebound from its miss is blamed, and a harmless typo isn't" {
+  typed = "v10+2@0 {each("h11-2", "h12-2")}@1 v10+2@1 h10r@2"
+  expect offensive_differences("v10+2 h11-2 h10r", typed) == "0 0/1 [0]"
+}
+
+test "leaving out one of two like misses leads to the one that has no credit" {
+  expect offensive_differences("h11-2 h12r h11-2 h10r", "h11-2@2 h12r@3 h10r@3") == "0 0/1 [0]"
+}
+
+test "a play that's entered too soon and then again is one slip, which has the blame" {
+  review = Review.new(plays_of("h11-2 h10r"), book_of("h10r@1 h11-2@1 h10r@1"))
+  expect review.slips.size == 1 and review.drift == [0, 1]
+
+  typed = "h11-2@2 h10+2@2 h10r@2 h10+2@2"
+  expect offensive_differences("h11-2 h10r h10+2", typed) == "0 0/1 [2]"
+}
+
+test "the blame follows the credit along a run of like entries, or of like plays" {
+  typed = "h11-2@3 h10+1@3 h10r@4 v10f@5 h10+1@6 h10+1@7"
+  expect offensive_differences("h11-2 h10r v10f h10+1 h10+1 . . .", typed) == "0 0/1 [4]"
+
+  late = "h11-2@2 h12r@3 h11-2@4 h13r@5 h10r@5"
+  expect offensive_differences("h11-2 h12r h11-2 h13r h11-2 h10r", late) == "0 0/1 [0]"
+}
+
+test "entries that are just the same each answer for their own offensive rebound" {
+  review = Review.new(plays_of("."), book_of("h11-2 h10r h11-2 h10r"))
+  cell = Cell { player: home(0), stat: :offensive_rebounds }
+  expect review.slips.map(slip => slip.effect(cell)) == [0, 1, 0, 1]
+}
+
+test "entries that are out of order keep their credit, and lead to the rebound" {
+  (game, typed, expected) = each(
+    (". h11-2 h10r", "h10r@2 h11-2@2", "0 0/1 [2]"),
+    ("v10+2 h11-2 h10r", "h11-2@1 v10+2@1 h10r@2", "0 0/1 [2]"),
+    ("h11-2 v11-2 h10r", "v11-2@1 h11-2@1 h10r@2", "0 1/0 [2]"),
+  )
+  review = Review.new(plays_of(game), book_of(typed))
+  expect offensive_differences(game, typed) == expected
+  expect review.credited() == review.recordable() and review.drift == [0, 0, 1]
+}
+
+test "one entry that's left out, mistyped or added is never blamed on her order" (
+  number: u32,
+  wrong: Event,
+  lag: u8,
+  kind: BookKind,
+) {
+  set_time_limit(120s)
+  plays = game.Game.invent(number, 1, kind).plays
+  for slipped in 0..plays.size {
+    for (has_right, has_wrong) in [(false, false), (false, true), (true, true)] {
+      var book = Scorebook.new()
+      for line, play in plays {
+        at = min(line + lag % 4, plays.size - 1)
+        if play.event is some(event) and (line != slipped or has_right) {
+          _ = book.add(Entry { event, at })
+        }
+
+        if line == slipped and has_wrong { _ = book.add(Entry { event: wrong, at }) }
+      }
+
+      found = slips.find(plays, book.entries, credit.match_up(plays, book.entries))
+      expect found.all(slip => slip.missed is not none or slip.entry is not none)
+    }
+  }
 }

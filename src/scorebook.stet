@@ -1,5 +1,6 @@
 // The scorer's event log. It stores no totals, so they can't fall behind a correction.
 import ./event { Event }
+import ./rebounds
 import ./roster { Team }
 import ./stats { Cell }
 
@@ -29,7 +30,10 @@ pub fn Scorebook.events(self) -> List<Event> {
   @entries.map(entry => entry.event)
 }
 
-pub fn Scorebook.total(self, cell: Cell) -> Int { @entries.sum(entry => cell.amount(entry.event)) }
+pub fn Scorebook.total(self, cell: Cell) -> Int {
+  if cell.stat is :offensive_rebounds { return rebounds.count_offensive(@events(), cell.player) }
+  @entries.sum(entry => cell.amount(entry.event))
+}
 
 pub fn Scorebook.score(self, team: Team) -> Int {
   claim result == @entries.sum(entry => stats.points_for(team, entry.event))
@@ -52,7 +56,8 @@ pub fn Scorebook.add(edit self, entry: Entry) -> Size {
   claim every later in @entries[result + 1..] { later.at > entry.at }
   claim if (old @entries).all(other => other.at <= entry.at) { @entries == old @entries + [entry] }
   claim every cell: Cell {
-    @total(cell) == (old self).total(cell) + cell.amount(entry.event)
+    cell.stat is :offensive_rebounds
+      or @total(cell) == (old self).total(cell) + cell.amount(entry.event)
   }
 
   index = @end_of(entry.at)
@@ -66,7 +71,8 @@ pub fn Scorebook.insert(edit self, index: Size, entry: Entry) {
   proved require every later in @entries[index..] { entry.at <= later.at }
   claim @entries == (old @entries)[..index] + [entry] + (old @entries)[index..]
   claim every cell: Cell {
-    @total(cell) == (old self).total(cell) + cell.amount(entry.event)
+    cell.stat is :offensive_rebounds
+      or @total(cell) == (old self).total(cell) + cell.amount(entry.event)
   }
 
   @entries.insert(index, entry)
@@ -86,8 +92,9 @@ pub fn Scorebook.correct(edit self, index: Size, event: Event) {
   claim @entries[index].is_correction
     == ((old @entries)[index].is_correction or (old @entries)[index].event != event)
   claim every cell: Cell {
-    @total(cell)
-      == (old self).total(cell) - cell.amount((old @entries)[index].event) + cell.amount(event)
+    cell.stat is :offensive_rebounds
+      or @total(cell)
+        == (old self).total(cell) - cell.amount((old @entries)[index].event) + cell.amount(event)
   }
 
   // Typing the same code again isn't a correction, and mustn't cost an entry its live credit.
@@ -99,7 +106,8 @@ pub fn Scorebook.remove(edit self, index: Size) {
   require index < @entries.size
   claim @entries == (old @entries)[..index] + (old @entries)[index + 1..]
   claim every cell: Cell {
-    @total(cell) == (old self).total(cell) - cell.amount((old @entries)[index].event)
+    cell.stat is :offensive_rebounds
+      or @total(cell) == (old self).total(cell) - cell.amount((old @entries)[index].event)
   }
 
   _ = @entries.remove(index)

@@ -8,8 +8,8 @@ fn line_of(book: Scorebook, player: roster.Player) -> List<Int> {
 test "each kind of entry reaches its own columns" {
   book =
     book_of("h10+2 h10-2 h10-2 h10+3 h10+3 h10-3 h10-3 h10+1 h10-1 h10r h10f h10f h10s15 v10+2")
-  expect line_of(book, home(0)) == [9, 1, 3, 2, 4, 1, 2, 1, 2, 0, 0, 0, 0]
-  expect line_of(book, home(5)) == List.filled(13, 0)
+  expect line_of(book, home(0)) == [9, 1, 3, 2, 4, 1, 2, 1, 1, 2, 0, 0, 0, 0]
+  expect line_of(book, home(5)) == List.filled(14, 0)
   expect book.score(:home) == 9 and book.score(:visitors) == 2
 }
 
@@ -35,6 +35,19 @@ test "the totals follow each correction to an earlier play" {
   book.remove(2)
   expect book.score(:visitors) == 0
   expect book.entries.map(entry => (entry.at, entry.is_correction)) == [(1, true), (1, true)]
+}
+
+test "a rebound is offensive or not as she corrects what came before it" {
+  var book = book_of("h10r@2")
+  cell = Cell { player: home(0), stat: :offensive_rebounds }
+  _ = book.add(Entry { event: coded("h11-2"), at: 0 })
+  expect book.total(cell) == 1
+  _ = book.add(Entry { event: coded("v11-2"), at: 1 })
+  expect book.total(cell) == 0
+  book.correct(1, coded("v11b"))
+  expect book.total(cell) == 1
+  book.remove(0)
+  expect book.total(cell) == 0
 }
 
 test "an entry goes after the others of its time" {

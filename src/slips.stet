@@ -1,7 +1,10 @@
-// Turns what wasn't credited into slips, each tied to the play responsible.
+// Turns what wasn't credited, and each miscounted offensive rebound, into slips. Each is tied to
+// the play responsible.
+import ./blame
 import ./credit { grace, is_sound }
 import ./event { Event }
 import ./game { Play }
+import ./miscounts { Miscount }
 import ./scorebook { Entry }
 import ./stats { Cell }
 
@@ -9,10 +12,20 @@ import ./stats { Cell }
 const memory = 12
 
 // A play that earned no credit, an entry that earned none, or one of each that seem to go together.
-pub data Slip { play: Size, missed: Event?, entry: Entry? }
+// One with neither is a rebound that's miscounted just because her entries are out of order.
+pub data Slip {
+  play: Size,
+  missed: Event?,
+  entry: Entry?,
+  // The offensive rebounds that this put wrong, which may be in later plays.
+  miscounts: List<Miscount> = [],
+}
 
 // How far this slip moves one of her totals from the true one.
-pub fn Slip.effect(self, cell: Cell) -> Int { amount(cell, @entry?.event) - amount(cell, @missed) }
+pub fn Slip.effect(self, cell: Cell) -> Int {
+  if cell.stat is :offensive_rebounds { return @miscounts.sum(each => each.effect(cell.player)) }
+  amount(cell, @entry?.event) - amount(cell, @missed)
+}
 
 pub fn amount(cell: Cell, event: Event?) -> stats.Amount {
   if event is some(happened) { cell.amount(happened) } else { 0 }
@@ -54,6 +67,7 @@ pub fn find(plays: [Play], entries: [Entry], credits: [Size?]) -> List<Slip> {
   strays = pair_up(edit slips, strays, :close)
   strays = pair_up(edit slips, strays, :related)
   add_unpaired(edit slips, strays, plays)
+  add_miscounts(edit slips, plays, entries, credits)
 
   // This is quicker to prove before the sort than after it.
   prove every entry: Entry {
@@ -203,6 +217,19 @@ fn add_unpaired(edit slips: List<Slip>, strays: [Entry], plays: [Play]) {
     repeated = plays[first..entry.at + 1].find_last_where(play => play.event == entry.event)
     play = if repeated is some(offset) { first + offset } else { entry.at }
     slips.push(Slip { play, missed: none, entry })
+  }
+}
+
+// Each miscount goes to the slip behind it, or else gets one of its own on the rebound's play.
+fn add_miscounts(edit slips: List<Slip>, plays: [Play], entries: [Entry], credits: [Size?]) {
+  for miscount in miscounts.find(plays, entries, credits) {
+    found = blame.Evidence { plays, entries, credits, slips }.culprit(miscount.source)
+    if found is some(at) {
+      slips[at].miscounts.push(miscount)
+    } else {
+      :credited(play, _) = miscount.source else panic("all that has no credit is in a slip")
+      slips.push(Slip { play, missed: none, entry: none, miscounts: [miscount] })
+    }
   }
 }
 

@@ -2,20 +2,21 @@
 import ./event { Action, Event }
 import ./roster { Player, Team }
 
-pub table Stat      | title: Str {
-  points            | "points"
-  twos_made         | "twos made"
-  twos_tried        | "twos attempted"
-  threes_made       | "threes made"
-  threes_tried      | "threes attempted"
-  free_throws_made  | "free throws made"
-  free_throws_tried | "free throws attempted"
-  rebounds          | "rebounds"
-  fouls             | "fouls"
-  assists           | "assists"
-  steals            | "steals"
-  blocks            | "blocks"
-  turnovers         | "turnovers"
+pub table Stat       | title: Str {
+  points             | "points"
+  twos_made          | "twos made"
+  twos_tried         | "twos attempted"
+  threes_made        | "threes made"
+  threes_tried       | "threes attempted"
+  free_throws_made   | "free throws made"
+  free_throws_tried  | "free throws attempted"
+  offensive_rebounds | "offensive rebounds"
+  rebounds           | "rebounds"
+  fouls              | "fouls"
+  assists            | "assists"
+  steals             | "steals"
+  blocks             | "blocks"
+  turnovers          | "turnovers"
 }
 
 // One number in the box score.
@@ -51,6 +52,8 @@ table worth(stat: Stat, action: Action) -> Amount {
   _                  | _                                 => 0
 }
 
+// What an event is worth wherever it comes. That leaves out offensive rebounds, which depend on the
+// events before them, and are counted in rebounds.stet.
 // This is inline because each frame calls it for every entry and every figure.
 pub inline fn Cell.amount(self, event: Event) -> Amount {
   if event.player == @player { worth(@stat, event.action) } else { 0 }
@@ -75,6 +78,7 @@ spec fn counted(stat: Stat, action: Action) -> Int {
     :threes_tried => tried == 3
     :free_throws_made => scored == 1
     :free_throws_tried => tried == 1
+    :offensive_rebounds => false
     :rebounds => action is :rebounds
     :fouls => action is :fouls
     :assists => action is :assists

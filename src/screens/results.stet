@@ -174,8 +174,10 @@ fn sign(mark: Mark?, slips: [Slip]) -> Run {
 
 fn explain(drill: Drill, slip: Slip) -> Text {
   teams = drill.teams()
-  entry = slip.entry
-    else return "You didn't log {code.write(teams, slip.missed else panic("the slip is empty"))}."
+  entry = slip.entry else {
+    missed = slip.missed else return explain_order(slip)
+    return "You didn't log {code.write(teams, missed)}."
+  }
 
   typed = code.write(teams, entry.event)
   match slip.missed {
@@ -185,4 +187,9 @@ fn explain(drill: Drill, slip: Slip) -> Text {
     none if drill.true_event(slip.play) == entry.event => "You logged {typed} an extra time."
     none => "You logged {typed} here, and no recent play matches it."
   }
+}
+
+fn explain_order(slip: Slip) -> Text {
+  [miscount] = slip.miscounts else panic("a slip of order is about one rebound")
+  "Your log is out of order, so this {if miscount.is_extra { "counted" } else { "didn't count" }} as offensive."
 }

@@ -92,3 +92,33 @@ test "the drift chart of a full game shows a drift that lasted just one play" {
   screen = rig.press("\t".repeat(30) + "h10-1\r\th10+1\r" + "\t".repeat(70) + "o")
   expect screen.contains("1 of 2 plays credited, 0 differences") and screen.contains("█")
 }
+
+test "an offensive rebound that's lost with its miss is explained by that one slip" {
+  var rig = playing(["h11-2 h10r"])
+  expect panel_rows(rig.press("\th10r\r\t\to{right}"))[..3] == [
+    "Player0 (home 10), offensive rebounds: you have 0, and it was 1",
+    " -1 Q1 0:01 h11-2",
+    "            You didn't log h11-2.",
+  ]
+
+  expect rig.press("\r").contains(" 1 slip ") and rig.app.selected_play == 0
+}
+
+test "a rebound that's logged before its miss is explained on both pages" {
+  var rig = playing(["h11-2 h10r"])
+  explanation = "Your log is out of order, so this didn't count as offensive."
+  expect panel_rows(rig.press("\th10r\rh11-2\r\t\to{right}")) == [
+    "Player0 (home 10), offensive rebounds: you have 0, and it was 1",
+    " -1 Q1 0:01 h10r",
+    "            {explanation}",
+  ]
+
+  expect panel_rows(rig.press("\r"))[..3]
+    == ["~ Q1 0:01 h11-2", "✓ Q1 0:01 h10r", "          {explanation}"]
+}
+
+test "so is one that her order made offensive" {
+  screen =
+    playing(["h11-2 v10r v11-2"]).press("h11-2\r\t\tv11-2\rv10r\r\t\to{right.repeat(each(1, 2))}")
+  expect screen.contains("Your log is out of order, so this counted as offensive.")
+}
