@@ -118,20 +118,20 @@ test "the new totals show in place of the shots, or beside them in a wide window
   expect rig.warning_count() == 0
   for screen in [rig.screen(), rig.press("\t".repeat(30))] {
     expect screen.contains(" h  Otters   PTS AST STL BLK  TO REB PF")
-    expect screen.contains("•12 Walsh      0   1   0   0   0   0  0")
-    expect screen.contains("• 3 Zhou       0   0   0   0   1   0  0")
-    expect screen.contains("• 4 Abbott     0   0   1   0   0   0  0")
-    expect screen.contains("•25 Haddad     0   0   0   1   0   0  0")
-    expect screen.contains("•13 Silva      2   0   0   0   0   0  0")
+    expect screen.contains("•12 Walsh      0   1   0   0   0 0-0  0")
+    expect screen.contains("• 3 Zhou       0   0   0   0   1 0-0  0")
+    expect screen.contains("• 4 Abbott     0   0   1   0   0 0-0  0")
+    expect screen.contains("•25 Haddad     0   0   0   1   0 0-0  0")
+    expect screen.contains("•13 Silva      2   0   0   0   0 0-0  0")
   }
 
   expect rig.app.drill.phase is :on_break
-  expect rig.press("/").contains("•13 Silva      2   1-1  0-0  0-0   0  0")
+  expect rig.press("/").contains("•13 Silva      2   1-1  0-0  0-0 0-0  0")
 
   rig.session.resize((120, 22))
   wide = rig.screen()
-  expect wide.contains("•13 Silva      2   1-1  0-0  0-0   0   0   0   0   0  0")
-  expect wide.contains("•12 Walsh      0   0-0  0-0  0-0   1   0   0   0   0  0")
+  expect wide.contains("•13 Silva      2   1-1  0-0  0-0   0   0   0   0 0-0  0")
+  expect wide.contains("•12 Walsh      0   0-0  0-0  0-0   1   0   0   0 0-0  0")
   expect rig.press("/") == wide
 }
 

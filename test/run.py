@@ -75,7 +75,7 @@ with playing("--book", "full") as expect:
     expect(UP + UP + "\r/", "PTS AST STL BLK TO REB PF")
     expect("\t", "A three from Varga (visitor 34)")
     for batch in range(1, 11):
-        expect("h3t\rv4st\rv10-2\rh25b\rh13+2\rh12a\r" * 17 + REDRAW, f"Walsh 0 {17 * batch} 0 0 0 0 0")
+        expect("h3t\rv4st\rv10-2\rh25b\rh13+2\rh12a\r" * 17 + REDRAW, f"Walsh 0 {17 * batch} 0 0 0 0-0 0")
 
     expect("\t" * 30, "(0 warnings)")
     expect("h14a\r", "Added h14a, but you have no teammate's basket for this assist")

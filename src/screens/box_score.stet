@@ -8,18 +8,19 @@ import ../roster { Player, Team }
 import ../stats { Cell, Stat }
 import ./look { line, run }
 
-// A shooting column shows the makes, and then the attempts.
-table Column  | title: Str | width: Size | first: Stat       | second: Stat? {
-  points      | "PTS"      | 4           | :points           | none
-  twos        | "2P"       | 6           | :twos_made        | :twos_tried
-  threes      | "3P"       | 5           | :threes_made      | :threes_tried
-  free_throws | "FT"       | 5           | :free_throws_made | :free_throws_tried
-  assists     | "AST"      | 4           | :assists          | none
-  steals      | "STL"      | 4           | :steals           | none
-  blocks      | "BLK"      | 4           | :blocks           | none
-  turnovers   | "TO"       | 4           | :turnovers        | none
-  rebounds    | "REB"      | 4           | :rebounds         | none
-  fouls       | "PF"       | 3           | :fouls            | none
+// A shooting column shows the makes, and then the attempts. REB shows the offensive rebounds, and
+// then all of them.
+table Column  | title: Str | width: Size | first: Stat         | second: Stat? {
+  points      | "PTS"      | 4           | :points             | none
+  twos        | "2P"       | 6           | :twos_made          | :twos_tried
+  threes      | "3P"       | 5           | :threes_made        | :threes_tried
+  free_throws | "FT"       | 5           | :free_throws_made   | :free_throws_tried
+  assists     | "AST"      | 4           | :assists            | none
+  steals      | "STL"      | 4           | :steals             | none
+  blocks      | "BLK"      | 4           | :blocks             | none
+  turnovers   | "TO"       | 4           | :turnovers          | none
+  rebounds    | "REB"      | 4           | :offensive_rebounds | :rebounds
+  fouls       | "PF"       | 3           | :fouls              | none
 }
 
 // A row begins with the dot and the shirt number, and then a space and the name.

@@ -53,7 +53,8 @@ fn tally(codes: [Text], player: Player, showing: Showing) -> List<Int> {
     :everything => shots + others
   }
 
-  [points] + middle + [rebounds, fouls]
+  offensive = helpers.offensive_by_hand(codes.map(text => helpers.coded(text)), player)
+  [points] + middle + [offensive, rebounds, fouls]
 }
 
 fn written(events: [Event]) -> List<Text> {
@@ -95,14 +96,14 @@ test "every figure is her log's, and just the wrong ones are highlighted, after 
 test "a miss that she took for a basket highlights the points and the makes, but not the attempts" {
   var rig = playing(["h10-2"])
   _ = rig.press("h10+2\r\t\to")
-  highlights = figures_of(rig.frame(), helpers.home(0), 9).map(each => each.is_highlighted)
-  expect highlights == [true, true, false, false, false, false, false, false, false]
+  highlights = figures_of(rig.frame(), helpers.home(0), 10).map(each => each.is_highlighted)
+  expect highlights == [true, true, false, false, false, false, false, false, false, false]
 }
 
 test "ten threes or free throws don't push a player's fouls out of sight" {
   screen = playing(["."]).press("h10+1\rv10+1\rv10+3\r".repeat(10) + "h10f\rh10f\rv10f\r")
-  expect screen.contains("•10 Player0   10   0-0  0-0 10-10  0  2")
-  expect screen.contains("•10 Player8   40   0-0 10-10 10-10 0  1")
+  expect screen.contains("•10 Player0   10   0-0  0-0 10-10 0-0 2")
+  expect screen.contains("•10 Player8   40   0-0 10-10 10-10 0-0 1")
 }
 
 test "a row that's too long closes up, and then loses the end of the name" {
@@ -111,9 +112,9 @@ test "a row that's too long closes up, and then loses the end of the name" {
 
   // The home half has 39 columns, and the visitors' has 40.
   expect rig.press(tens)
-    .contains("•10 Player0   60 10-10 10-10 10-10 0 10 •10 Player8   60 10-10 10-10 10-10 0 10\n")
+    .contains("•10 Player0 60 10-10 10-10 10-10 0-0 10 •10 Player8  60 10-10 10-10 10-10 0-0 10\n")
   expect rig.press(tens.repeat(9))
-    .contains("•10 P 600 100-100 100-100 100-100 0 100 •10 Pl 600 100-100 100-100 100-100 0 100\n")
+    .contains("•10 600 100-100 100-100 100-100 0-0 100 •10  600 100-100 100-100 100-100 0-0 100\n")
 }
 
 const with_shots = "Otters   PTS    2P   3P   FT REB PF"
