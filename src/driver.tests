@@ -69,3 +69,19 @@ pub fn panel_rows(screen: Str) -> List<Text> {
     .map(row => Text(row.trim_suffix("│").trim_suffix("┃").trim_end()))
     .filter(row => not row.is_empty())
 }
+
+// Each player whose REB isn't 0-0, as in "Patel 0-1, Varga 2-3".
+pub fn rebounds_shown(screen: Str) -> Text {
+  rows = screen.lines()
+  heading = rows.find_where(row => row.contains(" REB PF")) else panic("there's no box score")
+  figure_count = (rows[heading].words().list().find("PF") else panic("PF is cut off")) - 1
+  var shown = List<Text>()
+  for row in rows[heading + 1..heading + 9] {
+    for words in row.replace("•", " ").words().list().chunks(2 + figure_count) {
+      (name, figure) = (words[1], words[figure_count])
+      if figure != "0-0" { shown.push("{name} {figure}") }
+    }
+  }
+
+  shown.sorted().join(", ")
+}

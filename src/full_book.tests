@@ -1,6 +1,6 @@
 // Whole runs with `--quarters 1 --book full`, untimed, in a window of 80 by 22.
 import ./court
-import ./driver { Rig, down, escape, right, up }
+import ./driver { Rig, down, escape, rebounds_shown, right, up }
 import ./game { Game }
 import ./listener
 
@@ -51,6 +51,7 @@ test "game 7, typed as told, has every play on time" {
   screen = rig.press("o")
   expect screen.contains("Game 7, full book") and screen.contains("28 on time")
   expect screen.contains("28 of 28 plays credited, 0 differences")
+  expect rebounds_shown(screen) == "Delgado 1-2, Haddad 0-1, Patel 0-1, Varga 2-3, Zhou 1-1"
 }
 
 test "game 19 has a turnover that's stolen, and one that a substitution follows" {
@@ -133,6 +134,15 @@ test "the new totals show in place of the shots, or beside them in a wide window
   expect wide.contains("•13 Silva      2   1-1  0-0  0-0   0   0   0   0 0-0  0")
   expect wide.contains("•12 Walsh      0   0-0  0-0  0-0   1   0   0   0 0-0  0")
   expect rig.press("/") == wide
+}
+
+test "a rebound is offensive after a block but not a turnover, whichever columns are showing" {
+  (between, shown) = each(("v34b", "Haddad 1-1"), ("h12t", "Haddad 0-1"))
+  var rig = at_tip(7)
+  expect rebounds_shown(rig.enter("h13-2 {between} h25r")) == shown
+  expect rebounds_shown(rig.press("/")) == shown
+  rig.session.resize((120, 22))
+  expect rebounds_shown(rig.screen()) == shown
 }
 
 test "an assist that's added lands after her late entry for its basket" {

@@ -1,7 +1,7 @@
 // Whole runs through `--game 7 --quarters 1`, untimed. Here line 1 is the tip, and 27 the buzzer.
 import ./code
 import ./court
-import ./driver { Rig, up }
+import ./driver { Rig, rebounds_shown, right, up }
 import ./game { Game }
 
 const buzzer = 27
@@ -146,4 +146,86 @@ test "an added entry that's impossible everywhere stays under its line, flagged"
   _ = rig.type_on(5, "h41+2")
   expect rig.codes_under(5) == "h13+2 h41+2"
   expect rig.warnings() == ["5: you have Xiong (home 41) on the bench"]
+}
+
+const true_rebounds = "Delgado 1-2, Haddad 0-1, Patel 0-1, Varga 2-3, Zhou 1-1"
+
+test "typed as told, REB is the same at the buzzer, in the break and in the review" {
+  game = Game.invent(7, 1)
+  told = game.plays.map(play => play.event.map(event => code.write(game.teams, event)) else "")
+  var rig = at_tip()
+  for keys in [told.join("\r\t"), "\t", "o"] {
+    expect rebounds_shown(rig.press(keys)) == true_rebounds
+  }
+
+  expect rig.screen().contains("25 of 25 plays credited, 0 differences in the totals")
+}
+
+test "a rebound is offensive if its miss is by its own team" {
+  (earlier, figure) = each(
+    ("h13-2", "1-1"),
+    ("h12-3", "1-1"),
+    ("v43f\rh13-1", "1-1"),
+    ("h13-2\rv43f\rh3s41", "1-1"),
+    ("v4-2", "0-1"),
+    ("h13-2\rv4-2", "0-1"),
+  )
+  expect rebounds_shown(at_tip().press("{earlier}\rh12r\r")) == "Walsh {figure}"
+}
+
+test "a rebound with no miss isn't offensive, and any other warning makes no difference" {
+  (no_miss, benched) = ("no missed shot to rebound", "Xiong (home 41) on the bench")
+  (typed, shown, reason) = each(
+    ("h12r", "Walsh 0-1", no_miss),
+    ("h13-2\rh3r\rh12r", "Walsh 0-1, Zhou 1-1", no_miss),
+    ("v43f\rh13-1\rh13+1\rh12r", "Walsh 0-1", no_miss),
+    ("h13-2\rh41r", "Xiong 1-1", benched),
+    ("h41-2\rh12r", "Walsh 1-1", benched),
+  )
+
+  var rig = at_tip()
+  expect rebounds_shown(rig.press("{typed}\r")) == shown
+  expect rig.warnings() == ["1: you have {reason}"]
+}
+
+test "an offensive rebound that's given to a teammate makes four differences" {
+  var rig = at_break([(20, "h12r")])
+  expect rig.press("o").contains("24 of 25 plays credited, 4 differences")
+  expect driver.panel_rows(rig.press(right)).filter(row => row.contains("you have")) == [
+    "Zhou (home 3), offensive rebounds: you have 0, and it was 1",
+    "Zhou (home 3), rebounds: you have 0, and it was 1",
+    "Walsh (home 12), offensive rebounds: you have 1, and it was 0",
+    "Walsh (home 12), rebounds: you have 1, and it was 0",
+  ]
+}
+
+test "given to an opponent it makes three, and only the wrong figure is highlighted" {
+  var rig = at_break([(20, "v4r")])
+  screen = rig.press("o")
+  expect screen.contains("24 of 25 plays credited, 3 differences")
+
+  row = screen.lines().find_where(each => each.contains("Abbott")) else panic("Abbott isn't there")
+  marked =
+    rig.frame().runs()[row].map(run => if run.style.reverse { "[{run.text}]" } else { run.text })
+  expect marked.join("").contains("Abbott     0   0-1  0-0  0-0 0-[1]  0")
+}
+
+test "an offensive rebound that she adds in the break counts at once" {
+  var rig = at_break([(17, "")])
+  expect rebounds_shown(rig.screen()).contains("Varga 1-2")
+  expect rebounds_shown(rig.type_on(17, "v34r")) == true_rebounds
+  rig.expect_full_credit("24 on time, 0 late, 1 corrected")
+}
+
+test "four figures of 10-10 cut the name short, and leave the visitors' half where it was" {
+  var rig = at_tip()
+  rig.session.resize((80, 22))
+  screen = rig.press("h14+2\rh14+3\rh14+1\r".repeat(10) + "h3-2\rh14r\r".repeat(10) + "h14f\r")
+  expect screen.contains("•14 Delgad 60 10-10 10-10 10-10 10-10 1 ")
+
+  var fresh = at_tip()
+  fresh.session.resize((80, 22))
+  for row in 11..20 {
+    expect screen.lines()[row].char_list()[39..] == fresh.screen().lines()[row].char_list()[39..]
+  }
 }

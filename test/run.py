@@ -2,7 +2,7 @@
 """Types into the built program, PROGRAM, on a terminal of its own, and checks what it draws.
 
 It plays one quarter through to the review in each book, with a log far longer than anyone could
-type.
+type, and then again with a log of offensive rebounds.
 """
 import contextlib
 import fcntl
@@ -84,3 +84,13 @@ with playing("--book", "full") as expect:
     expect("/", "Silva 340 170-170")
     expect("\t", "Zhou (home 3), turnovers: you have 170, and it was 0")
     expect("q", "Game 7, full book:")
+
+with playing() as expect:
+    expect("", "choose a pace")
+    expect(UP + UP + "\r", "Press Tab for the next play")
+    for batch in range(1, 11):
+        expect("h13-2\rh3r\r" * 50 + REDRAW, f"Zhou 0 0-0 0-0 0-0 {50 * batch}-{50 * batch} 0")
+
+    expect("\t" * 30, "(0 warnings)")
+    expect("o\t", "Zhou (home 3), offensive rebounds: you have 500, and it was 1")
+    expect("q", "Game 7:")
