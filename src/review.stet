@@ -2,7 +2,6 @@
 import ./court
 import ./credit
 import ./game { Play }
-import ./rebounds
 import ./roster { Team }
 import ./scorebook { Entry, Scorebook }
 import ./slips { Slip }
@@ -164,11 +163,7 @@ proof fn none_is_recent(plays: [Play], entries: [Entry], credits: [Size?], found
 }
 
 pub fn true_total(plays: [Play], cell: Cell) -> Int {
-  if cell.stat is :offensive_rebounds {
-    return rebounds.count_offensive(plays.filter_map(play => play.event), cell.player)
-  }
-
-  plays.sum(play => slips.amount(cell, play.event))
+  cell.total(plays.filter_map(play => play.event))
 }
 
 pub fn true_score(plays: [Play], team: Team) -> Int {

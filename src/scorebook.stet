@@ -1,6 +1,5 @@
 // The scorer's event log. It stores no totals, so they can't fall behind a correction.
 import ./event { Event }
-import ./rebounds
 import ./roster { Team }
 import ./stats { Cell }
 
@@ -30,15 +29,13 @@ pub fn Scorebook.events(self) -> List<Event> {
   @entries.map(entry => entry.event)
 }
 
-pub fn Scorebook.total(self, cell: Cell) -> Int {
-  if cell.stat is :offensive_rebounds { return rebounds.count_offensive(@events(), cell.player) }
-  @entries.sum(entry => cell.amount(entry.event))
-}
+pub fn Scorebook.total(self, cell: Cell) -> Int { cell.total(@events()) }
 
 pub fn Scorebook.score(self, team: Team) -> Int {
   claim result == @entries.sum(entry => stats.points_for(team, entry.event))
 
-  team.players().sum(player => @total(Cell { player, stat: :points }))
+  events = @events()
+  team.players().sum(player => Cell { player, stat: :points }.total(events))
 }
 
 // The position just after all the entries up to this time.

@@ -1,5 +1,6 @@
 // What each event adds to the box score.
 import ./event { Action, Event }
+import ./rebounds
 import ./roster { Player, Team }
 
 pub table Stat       | title: Str {
@@ -52,9 +53,20 @@ table worth(stat: Stat, action: Action) -> Amount {
   _                  | _                                 => 0
 }
 
-// What an event is worth wherever it comes. That leaves out offensive rebounds, which depend on the
-// events before them, and are counted in rebounds.stet.
-// This is inline because each frame calls it for every entry and every figure.
+pub fn Cell.total(self, events: [Event]) -> Int {
+  claim result == total_of(events, self)
+
+  if @stat is :offensive_rebounds { return rebounds.count_offensive(events, @player) }
+  events.sum(event => @amount(event))
+}
+
+pub spec fn total_of(events: [Event], cell: Cell) -> Int {
+  if cell.stat is :offensive_rebounds { return rebounds.own_misses_rebounded(events, cell.player) }
+  events.sum(event => cell.amount(event))
+}
+
+// What an event is worth by itself, which is never an offensive rebound. This is inline because
+// each frame calls it for every entry and every figure.
 pub inline fn Cell.amount(self, event: Event) -> Amount {
   if event.player == @player { worth(@stat, event.action) } else { 0 }
 }

@@ -4,6 +4,7 @@ import extra/tui { Run, Style }
 import ../app { App }
 import ../court
 import ../drill { Drill }
+import ../event { Event }
 import ../roster { Player, Team }
 import ../stats { Cell, Stat }
 import ./look { line, run }
@@ -78,7 +79,7 @@ fn team_table(drill: Drill, team: Team, columns: [Column], width: Size) {
     style = if is_playing { look.plain } else { look.muted }
     marker = if is_playing { "•" } else { " " }
     number = "{member.number}".pad_start(2)
-    shown = columns.map(column => figures(drill, player, column, style))
+    shown = columns.map(column => figures(drill, events, player, column, style))
     name = run(" {member.name}", style)
     line([run("{marker}{number}", style)] + lay_out(name, shown, columns, width - shirt_width))
   }
@@ -104,19 +105,22 @@ fn lay_out(name: Run, shown: [List<Run>], columns: [Column], width: Int) -> List
   runs
 }
 
-fn figures(drill: Drill, player: Player, column: Column, style: Style) -> List<Run> {
-  var runs: List<Run> = [figure(drill, Cell { player, stat: column.first }, style)]
+fn figures(
+  drill: Drill,
+  events: [Event],
+  player: Player,
+  column: Column,
+  style: Style,
+) -> List<Run> {
+  var runs: List<Run> = [figure(drill, events, Cell { player, stat: column.first }, style)]
   if column.second is some(stat) {
-    runs += [run("-", style), figure(drill, Cell { player, stat }, style)]
+    runs += [run("-", style), figure(drill, events, Cell { player, stat }, style)]
   }
 
   runs
 }
 
-fn figure(drill: Drill, cell: Cell, style: Style) -> Run {
+fn figure(drill: Drill, events: [Event], cell: Cell, style: Style) -> Run {
   is_wrong = drill.phase is :finished(review) and review.is_wrong(cell)
-  run(
-    "{drill.book.total(cell)}",
-    if is_wrong { Style { ..look.bad, reverse: true } } else { style },
-  )
+  run("{cell.total(events)}", if is_wrong { Style { ..look.bad, reverse: true } } else { style })
 }
