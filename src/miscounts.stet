@@ -1,5 +1,6 @@
 // Finds the offensive rebounds that only her log has, or only the game. Credit doesn't settle that,
 // since whether a rebound is offensive depends on what comes before it.
+import ./credit { is_sound }
 import ./event { Event }
 import ./game { Play, events_of }
 import ./rebounds { own_misses_rebounded }
@@ -18,6 +19,8 @@ pub fn Miscount.effect(self, player: Player) -> Int {
 }
 
 pub fn find(plays: [Play], entries: [Entry], credits: [Size?]) -> List<Miscount> {
+  proved require is_sound(plays, entries, credits)
+  claim every miscount in result { is_at_rebound(miscount, plays) }
   claim every player: Player {
     result.sum(miscount => miscount.effect(player))
       == own_misses_rebounded(entries.map(entry => entry.event), player)
@@ -27,6 +30,14 @@ pub fn find(plays: [Play], entries: [Entry], credits: [Size?]) -> List<Miscount>
   events = entries.map(entry => entry.event)
   var owed = offensive_rebounders(plays), found = List<Miscount>()
   for index, event in events {
+    invariant are_rebounders(owed, plays)
+    invariant every miscount in found { is_at_rebound(miscount, plays) }
+    invariant every player: Player {
+      found.sum(miscount => miscount.effect(player)) - owed.count(each => each == player)
+        == own_misses_rebounded(events[..index], player)
+          - own_misses_rebounded(events_of(plays), player)
+    }
+
     if not rebounds.is_offensive(events[..index], event) { continue }
     source: Source = match credits[index] {
       some(play) if owed[play] == event.player => {
@@ -40,8 +51,16 @@ pub fn find(plays: [Play], entries: [Entry], credits: [Size?]) -> List<Miscount>
     found.push(Miscount { rebounder: event.player, is_extra: true, source })
   }
 
-  for play, each in owed {
-    rebounder = each else continue
+  spec extras = found
+  for play, unmatched in owed {
+    invariant every miscount in found { is_at_rebound(miscount, plays) }
+    invariant every player: Player {
+      found.sum(miscount => miscount.effect(player))
+        == extras.sum(miscount => miscount.effect(player))
+          - owed[..play].count(each => each == player)
+    }
+
+    rebounder = unmatched else continue
     source: Source = if credits.find(play) is some(index) {
       :credited(play, index)
     } else {
@@ -56,8 +75,18 @@ pub fn find(plays: [Play], entries: [Entry], credits: [Size?]) -> List<Miscount>
 
 // For each play, its player if it's an offensive rebound.
 fn offensive_rebounders(plays: [Play]) -> List<Player?> {
+  claim are_rebounders(result, plays)
+  claim every player: Player {
+    result.count(each => each == player) == own_misses_rebounded(events_of(plays), player)
+  }
+
   var rebounders = List<Player?>(), earlier = List<Event>()
-  for play in plays {
+  for at, play in plays {
+    invariant earlier == events_of(plays[..at]) and are_rebounders(rebounders, plays[..at])
+    invariant every player: Player {
+      rebounders.count(each => each == player) == own_misses_rebounded(earlier, player)
+    }
+
     happened = play.event else {
       rebounders.push(none)
       continue
@@ -68,4 +97,21 @@ fn offensive_rebounders(plays: [Play]) -> List<Player?> {
   }
 
   rebounders
+}
+
+spec fn are_rebounders(players: [Player?], plays: [Play]) -> Bool {
+  players.size == plays.size and every play in 0..plays.size {
+    if players[play] is some(player) { is_rebound_by(plays, play, player) }
+  }
+}
+
+pub spec fn is_at_rebound(miscount: Miscount, plays: [Play]) -> Bool {
+  match miscount.source {
+    :missed(play) | :credited(play, _) => is_rebound_by(plays, play, miscount.rebounder)
+    :stray(_) => true
+  }
+}
+
+pub spec fn is_rebound_by(plays: [Play], play: Int, player: Player) -> Bool {
+  0 <= play < plays.size and plays[play].event == Event { player, action: :rebounds }
 }

@@ -91,27 +91,13 @@ pub proof fn a_faithful_log_is_clean(plays: [Play], book: Scorebook) {
   require court.are_possible(game.events_of(plays)), book.events() == game.events_of(plays)
   claim every index in 0..book.entries.size { court.warning(book, index) is none }
   claim every cell: Cell { book.total(cell) == true_total(plays, cell) }
-
-  prove every cell: Cell {
-    book.entries.sum(entry => cell.amount(entry.event))
-      == plays.sum(play => slips.amount(cell, play.event))
-  } by {
-    events_add_up(plays, cell)
-  }
-}
-
-proof fn events_add_up(plays: [Play], cell: Cell) {
-  claim game.events_of(plays).sum(event => cell.amount(event))
-    == plays.sum(play => slips.amount(cell, play.event))
-
-  if not plays.is_empty() { events_add_up(plays[..plays.size - 1], cell) }
 }
 
 // Both totals are right, and the causes add up to the gap between them, with none to spare.
 spec fn is_explained(difference: Difference, plays: [Play], book: Scorebook) -> Bool {
   cell = difference.cell
-  difference.hers == book.entries.sum(entry => cell.amount(entry.event))
-    and difference.actual == plays.sum(play => slips.amount(cell, play.event))
+  difference.hers == stats.total_of(book.events(), cell)
+    and difference.actual == stats.total_of(game.events_of(plays), cell)
     and difference.hers != difference.actual
     and difference.causes.sum(slip => slip.effect(cell)) == difference.hers - difference.actual
     and every slip in difference.causes { slip.effect(cell) != 0 }
@@ -163,6 +149,11 @@ proof fn none_is_recent(plays: [Play], entries: [Entry], credits: [Size?], found
 }
 
 pub fn true_total(plays: [Play], cell: Cell) -> Int {
+  claim result == stats.total_of(game.events_of(plays), cell)
+  claim cell.stat is :offensive_rebounds
+    or result == plays.sum(play => slips.amount(cell, play.event))
+
+  proof slips.events_add_up(plays, cell)
   cell.total(plays.filter_map(play => play.event))
 }
 

@@ -29,7 +29,13 @@ pub fn Scorebook.events(self) -> List<Event> {
   @entries.map(entry => entry.event)
 }
 
-pub fn Scorebook.total(self, cell: Cell) -> Int { cell.total(@events()) }
+pub fn Scorebook.total(self, cell: Cell) -> Int {
+  claim result == stats.total_of(@events(), cell)
+  claim cell.stat is :offensive_rebounds
+    or result == @entries.sum(entry => cell.amount(entry.event))
+
+  cell.total(@events())
+}
 
 pub fn Scorebook.score(self, team: Team) -> Int {
   claim result == @entries.sum(entry => stats.points_for(team, entry.event))

@@ -3,10 +3,10 @@
 import ./blame
 import ./credit { grace, is_sound }
 import ./event { Event }
-import ./game { Play }
+import ./game { Play, events_of }
 import ./miscounts { Miscount }
 import ./scorebook { Entry }
-import ./stats { Cell }
+import ./stats { Cell, total_of }
 
 // How far back to look for the very event that an entry names.
 const memory = 12
@@ -55,9 +55,7 @@ pub fn find(plays: [Play], entries: [Entry], credits: [Size?]) -> List<Slip> {
 
   // The slips account for all that her totals are off by.
   claim every cell: Cell {
-    result.sum(slip => slip.effect(cell))
-      == entries.sum(entry => cell.amount(entry.event))
-        - plays.sum(play => amount(cell, play.event))
+    result.sum(slip => slip.effect(cell)) == gap(plays, entries, cell)
   }
 
   var (slips, strays) = leftovers(plays, entries, credits)
@@ -67,13 +65,13 @@ pub fn find(plays: [Play], entries: [Entry], credits: [Size?]) -> List<Slip> {
   strays = pair_up(edit slips, strays, :close)
   strays = pair_up(edit slips, strays, :related)
   add_unpaired(edit slips, strays, plays)
-  add_miscounts(edit slips, plays, entries, credits)
 
   // This is quicker to prove before the sort than after it.
   prove every entry: Entry {
     times_blamed(slips, entry) == times_uncredited(entries, credits, entry)
   }
 
+  add_miscounts(edit slips, plays, entries, credits)
   slips.sort_by(slip => slip.play)
   slips
 }
@@ -222,7 +220,37 @@ fn add_unpaired(edit slips: List<Slip>, strays: [Entry], plays: [Play]) {
 
 // Each miscount goes to the slip behind it, or else gets one of its own on the rebound's play.
 fn add_miscounts(edit slips: List<Slip>, plays: [Play], entries: [Entry], credits: [Size?]) {
-  for miscount in miscounts.find(plays, entries, credits) {
+  proved require is_sound(plays, entries, credits)
+  proved require every slip in slips { is_fair(slip, plays, credits) and is_placed(slip, plays) }
+  proved require every cell: Cell {
+    drift(slips, [], cell)
+      == entries.sum(entry => cell.amount(entry.event))
+        - plays.sum(play => amount(cell, play.event))
+  }
+
+  claim every cell: Cell {
+    slips.sum(slip => slip.effect(cell)) == gap(plays, entries, cell)
+  } by {
+    events_add_up(plays, cell)
+  }
+
+  claim every play: Int { times_missed(slips, play) == times_missed(old slips, play) }
+  claim every entry: Entry { times_blamed(slips, entry) == times_blamed(old slips, entry) }
+  claim plays_missed(slips) == plays_missed(old slips)
+  claim every slip in slips { is_fair(slip, plays, credits) and is_placed(slip, plays) }
+
+  all = miscounts.find(plays, entries, credits)
+  for done, miscount in all {
+    invariant every cell: Cell {
+      slips.sum(slip => slip.effect(cell))
+        == (old slips).sum(slip => slip.effect(cell))
+          + if cell.stat is :offensive_rebounds {
+            all[..done].sum(each => each.effect(cell.player))
+          } else {
+            0
+          }
+    }
+
     found = blame.Evidence { plays, entries, credits, slips }.culprit(miscount.source)
     if found is some(at) {
       slips[at].miscounts.push(miscount)
@@ -268,9 +296,14 @@ pub spec fn times_uncredited(entries: [Entry], credits: [Size?], entry: Entry) -
 // that was showing, or to a play that it repeats.
 pub spec fn is_placed(slip: Slip, plays: [Play]) -> Bool {
   play = plays.get(slip.play) else return false
-  entry = slip.entry else return slip.missed is not none
+  entry = slip.entry else return slip.missed is not none or is_of_order(slip, plays)
   if slip.missed is not none { return is_near(slip) }
   entry.at == slip.play or (play.event == entry.event and 0 <= entry.at - slip.play <= 12)
+}
+
+// A slip of order leads to the rebound that's miscounted.
+spec fn is_of_order(slip: Slip, plays: [Play]) -> Bool {
+  slip.miscounts.size > 0 and miscounts.is_rebound_by(plays, slip.play, slip.miscounts[0].rebounder)
 }
 
 // The entry came within three lines of the missed play, or within 12 if it's the very same event.
@@ -287,4 +320,16 @@ spec fn copies(slips: [Slip], strays: [Entry], entry: Entry) -> Int {
 // How far one of her totals is off, by the slips so far and the entries that are still to place.
 spec fn drift(slips: [Slip], strays: [Entry], cell: Cell) -> Int {
   slips.sum(slip => slip.effect(cell)) + strays.sum(entry => cell.amount(entry.event))
+}
+
+// How far one of her totals is from the true one.
+spec fn gap(plays: [Play], entries: [Entry], cell: Cell) -> Int {
+  total_of(entries.map(entry => entry.event), cell) - total_of(events_of(plays), cell)
+}
+
+pub proof fn events_add_up(plays: [Play], cell: Cell) {
+  claim events_of(plays).sum(event => cell.amount(event))
+    == plays.sum(play => amount(cell, play.event))
+
+  if not plays.is_empty() { events_add_up(plays[..plays.size - 1], cell) }
 }

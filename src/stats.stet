@@ -65,6 +65,12 @@ pub spec fn total_of(events: [Event], cell: Cell) -> Int {
   events.sum(event => cell.amount(event))
 }
 
+// In any log and in any game, no player has more offensive rebounds than rebounds.
+claim every events: List<Event>, player: Player {
+  total_of(events, Cell { player, stat: :offensive_rebounds })
+    <= total_of(events, Cell { player, stat: :rebounds })
+}
+
 // What an event is worth by itself, which is never an offensive rebound. This is inline because
 // each frame calls it for every entry and every figure.
 pub inline fn Cell.amount(self, event: Event) -> Amount {
