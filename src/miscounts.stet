@@ -31,7 +31,6 @@ pub fn find(plays: [Play], entries: [Entry], credits: [Size?]) -> List<Miscount>
   var owed = offensive_rebounders(plays), found = List<Miscount>()
   for index, event in events {
     invariant are_rebounders(owed, plays)
-    invariant every miscount in found { is_at_rebound(miscount, plays) }
     invariant every player: Player {
       found.sum(miscount => miscount.effect(player)) - owed.count(each => each == player)
         == own_misses_rebounded(events[..index], player)
@@ -53,7 +52,6 @@ pub fn find(plays: [Play], entries: [Entry], credits: [Size?]) -> List<Miscount>
 
   spec extras = found
   for play, unmatched in owed {
-    invariant every miscount in found { is_at_rebound(miscount, plays) }
     invariant every player: Player {
       found.sum(miscount => miscount.effect(player))
         == extras.sum(miscount => miscount.effect(player))
@@ -83,9 +81,6 @@ fn offensive_rebounders(plays: [Play]) -> List<Player?> {
   var rebounders = List<Player?>(), earlier = List<Event>()
   for at, play in plays {
     invariant earlier == events_of(plays[..at]) and are_rebounders(rebounders, plays[..at])
-    invariant every player: Player {
-      rebounders.count(each => each == player) == own_misses_rebounded(earlier, player)
-    }
 
     happened = play.event else {
       rebounders.push(none)

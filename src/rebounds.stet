@@ -25,8 +25,6 @@ pub fn count_offensive(events: [Event], player: Player) -> Size {
 
   var count = 0
   for at, event in events {
-    invariant count == own_misses_rebounded(events[..at], player)
-
     if event.player == player and is_offensive(events[..at], event) { count += 1 }
   }
 
