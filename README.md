@@ -23,6 +23,11 @@ Type `h` for home or `v` for visitor, the shirt number, what happened, and Enter
 
 An entry earns credit if it's up to three lines late, and a bar marks the lines that are still open. In the box score, a dot marks the players that your log has on court.
 
+## Offensive rebounds
+The REB column gives a player's offensive rebounds and then all rebounds, as a newspaper does. So `2-5` is five rebounds, two of them offensive.
+
+There's no code to type. A rebound is offensive if the latest missed two, three or free throw before it in your log is by the rebounder's own team, with no made shot, rebound or turnover since. So a rebound that has credit can still be miscounted, if you left out its miss, got the miss wrong or logged something else between them. The review then leads to that slip. If you only typed the plays out of order, it leads to the rebound, and says so.
+
 ## The full book
 The basic book is the default. Choose the full one with `--book full`, or with Left and Right on the first screen. It has four more codes, and a total for each:
 
@@ -62,20 +67,20 @@ That's decided from your log alone. So with several plays missing close together
 ## What's proved
 Each point holds in both books, and ends with where its proof stops. The proofs cover the calls that return, so that the program doesn't crash or hang is only tested.
 
-- **Your totals.** Each event is worth just what its column says, and a team's score is its baskets. Adding, changing or deleting an entry moves each total by exactly what that entry is worth. Reading your code and drawing the box score are only tested.
+- **Your totals.** Each event is worth just what its column says, and a team's score is its baskets. Offensive rebounds are just those that the rule above gives, in your log as it stands and in the game, and no player has more of them than rebounds. Adding, changing or deleting an entry moves each other total by exactly what that entry is worth. Reading your code and drawing the box score are only tested.
 - **Your log.** A correction adds, changes or deletes just one entry, even a substitution, and a changed entry keeps its time. A delete leaves the entry's line selected. Outside a break, the log can only grow at its end, and neither the clock nor moving on touches it. Play never passes a buzzer without a break. Which line is the buzzer, that play moves on at all, and which entry your keys pick are only tested.
 - **Warnings.** An entry is flagged in each case that's listed under Warnings, and in no other. The reason given is true of your log. The bench comes before any other, and five fouls before the play that a free throw, an assist, a block or a steal lacks. Wording and drawing a warning are only tested.
 - **Where an added entry goes.** It takes the earliest of the allowed places that leave the fewest warnings, going only by your log, the line and the code. If your log is in order, at most three lines late, and would be a possible game with that play, no warning is left. That you then have full credit, that the entry is selected, and what the notice says are only tested.
 - **No hints.** During play and in a break, the screen never asks the drill for a play's true event, and during play it never asks for the true score. You do get the score at each buzzer. That nothing else gives a hint is only tested, by comparing all that's drawn in two games that are narrated alike.
 - **Credit.** An entry is credited only with the very same event, from up to three lines earlier. No play is credited twice. An entry goes without credit only if earlier entries in the log have every play that it could match, and none has one play while a later one that it could match goes unclaimed. That you get full credit if you're never more than three lines behind is only tested.
 - **Marks and counts.** The review is of your final log. A play is marked on time, late or corrected as the entry that has its credit was. The counts are those of the credits, out of all the plays that had something to record. Printing them is only tested.
-- **Differences.** Each play and each entry that has no credit is in exactly one slip, and nothing else is. The review lists every total that's wrong and no other, with every slip that moved it, and those add up to exactly the gap. The drift after a play is how far the slips so far have put your totals off, and the chart's bars leave out no play. A wrong entry leads to a play at most three lines before it, or 12 for the very same event. Which of those it was meant for is a best guess, and is only tested.
+- **Differences.** Each play and each entry that has no credit is in exactly one slip, and any other slip leads to a rebound. The review lists every total that's wrong and no other, with every slip that moved it, and those add up to exactly the gap. The drift after a play is how far the slips so far have put your totals off, and the chart's bars leave out no play. A wrong entry leads to a play at most three lines before it, or 12 for the very same event. Which of those it was meant for is a best guess, and is only tested. So is which slip a wrong offensive rebound is blamed on, or that your order is to blame.
 - **The game.** Every invented game has a winner, and no event that would draw a warning. A log of just its events, in order, has no warning and no wrong total. That each sentence says what its event is, is only tested, by working out the code from the words alone.
 - **The two books.** For any number and length, they have the same teams and score, and the full game without its assists, blocks and steals has the basic game's lines, in the same order and at the same times. Only a turnover's words and event differ, and the basic game has no play that needs a new code. How often there's an assist or a block, which turnovers are stolen, that a turnover is the same team's in both, and that an added line comes straight after its play, at its time, are only tested.
 
 ## What else is only tested
 - The game's other rules: who has the ball, which fouls bring free throws and how many, the game clock and the score that each buzzer announces. Also that a number always gives the same game, that the basic games are as they were before the full book, and that teammates wear different shirts.
-- Choosing the book, the paces, the keys and all that's drawn, including the swapped columns, the bar of open lines, the highlighted figures and the drawing of the drift chart.
+- Choosing the book, the paces, the keys and all that's drawn, including the swapped columns, the names that are cut short to fit the figures, the bar of open lines, the highlighted figures and the drawing of the drift chart.
 
 ## What's checked at run time
 - A correction is made during a break, any other entry during play, and a change of book before the tip.
@@ -84,10 +89,11 @@ Each point holds in both books, and ends with where its proof stops. The proofs 
 ## The code
 | In src/ | What it's for |
 |-|-|
-| roster, event, stats, code | Players, events, what they add to the box score, and their codes |
+| roster, event, stats, rebounds, code | Players, events, what they add to the box score, which rebounds are offensive, and the codes |
 | scorebook, court, placement | The log, the warnings that follow from it, and where an added entry goes |
 | game, narration | The invented game, as each book tells it |
 | credit, slips, review | Comparing the log with the game |
+| miscounts, blame | The offensive rebounds that the log has wrong, and the slip behind each |
 | drill | The clock, the quarters and the breaks |
 | app, view, screens/, main | The interface |
 
