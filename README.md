@@ -65,16 +65,18 @@ Type it on its own line, even if you were running behind. It goes under that lin
 That's decided from your log alone. So with several plays missing close together a warning may remain, and a wrong code may settle where it draws none.
 
 ## What's proved
-Each point holds in both books, and ends with where its proof stops. The proofs cover the calls that return, so that the program doesn't crash or hang is only tested.
+Each point holds in both books, and ends with where its proof stops. No proof rules out a crash or a hang. That's only tested.
 
 - **Your totals.** Each event is worth just what its column says, and a team's score is its baskets. Offensive rebounds are just those that the rule above gives, in your log as it stands and in the game, and no player has more of them than rebounds. Adding, changing or deleting an entry moves each other total by exactly what that entry is worth. Reading your code and drawing the box score are only tested.
 - **Your log.** A correction adds, changes or deletes just one entry, even a substitution, and a changed entry keeps its time. A delete leaves the entry's line selected. Outside a break, the log can only grow at its end, and neither the clock nor moving on touches it. Play never passes a buzzer without a break. Which line is the buzzer, that play moves on at all, and which entry your keys pick are only tested.
-- **Warnings.** An entry is flagged in each case that's listed under Warnings, and in no other. The reason given is true of your log. The bench comes before any other, and five fouls before the play that a free throw, an assist, a block or a steal lacks. Wording and drawing a warning are only tested.
-- **Where an added entry goes.** It takes the earliest of the allowed places that leave the fewest warnings, going only by your log, the line and the code. If your log is in order, at most three lines late, and would be a possible game with that play, no warning is left. That you then have full credit, that the entry is selected, and what the notice says are only tested.
+- **Warnings.** An entry is flagged in each case that's listed under Warnings, and in no other. The reason given is true of your log. If there are several reasons, being on the bench comes first. For a free throw, an assist, a block or a steal, having five fouls comes next. Wording and drawing a warning are only tested.
+- **Where an added entry goes.** It takes the earliest of the allowed places that leave the fewest warnings, going only by your log, the line and the code. If your log is in order, at most three lines late, and would be a possible game with that play, no warning is left. The place isn't proved to be where the play really came: if several plays are missing close together, adding them rightly can leave an offensive rebound wrong, even with no warning. That adding your one missing play gives full credit, that the entry is selected, and what the notice says are only tested.
 - **No hints.** During play and in a break, the screen never asks the drill for a play's true event, and during play it never asks for the true score. You do get the score at each buzzer. That nothing else gives a hint is only tested, by comparing all that's drawn in two games that are narrated alike.
-- **Credit.** An entry is credited only with the very same event, from up to three lines earlier. No play is credited twice. An entry goes without credit only if earlier entries in the log have every play that it could match, and none has one play while a later one that it could match goes unclaimed. That you get full credit if you're never more than three lines behind is only tested.
+- **Credit.** An entry is credited only with the very same event, from up to three lines earlier. No play is credited twice. An entry goes without credit only if earlier entries in the log have every play that it could match. If it could match two plays, it never takes the earlier and leaves the later unclaimed. That you get full credit if you're never more than three lines behind is only tested.
 - **Marks and counts.** The review is of your final log. A play is marked on time, late or corrected as the entry that has its credit was. The counts are those of the credits, out of all the plays that had something to record. Printing them is only tested.
-- **Differences.** Each play and each entry that has no credit is in exactly one slip, and any other slip leads to a rebound. The review lists every total that's wrong and no other, with every slip that moved it, and those add up to exactly the gap. The drift after a play is how far the slips so far have put your totals off, and the chart's bars leave out no play. A wrong entry leads to a play at most three lines before it, or 12 for the very same event. Which of those it was meant for is a best guess, and is only tested. So is which slip a wrong offensive rebound is blamed on, or that your order is to blame.
+- **Differences.** The review lists every total that's wrong and no other. Under each are the slips, or mistakes, that it's blamed on, and they add up to exactly the gap. Each play and each entry that has no credit is in exactly one slip. For every total but offensive rebounds, the slips listed are just those that moved it. For offensive rebounds they're proved to add up, but not to be the ones responsible. That choice, and saying that your log is out of order, are only tested, and REVIEWS.md has cases where they mislead.
+- **Where a slip leads.** A play with no credit leads to its own line, and "out of order" leads to a rebound. A wrong entry leads to the line that it's under or one of the three before, or up to 12 lines back for the very same event. Which of those it was meant for is a best guess, and is only tested.
+- **Drift.** The drift after a play is how far your totals are put off by the slips that lead to that play or an earlier one. The chart's bars leave out no play. Where the drift rises depends on where the slips lead, so that's in part only tested.
 - **The game.** Every invented game has a winner, and no event that would draw a warning. A log of just its events, in order, has no warning and no wrong total. That each sentence says what its event is, is only tested, by working out the code from the words alone.
 - **The two books.** For any number and length, they have the same teams and score, and the full game without its assists, blocks and steals has the basic game's lines, in the same order and at the same times. Only a turnover's words and event differ, and the basic game has no play that needs a new code. How often there's an assist or a block, which turnovers are stolen, that a turnover is the same team's in both, and that an added line comes straight after its play, at its time, are only tested.
 
