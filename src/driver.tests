@@ -62,6 +62,40 @@ pub fn playing(quarters: [Str], book_kind: BookKind = :basic) -> Rig {
   rig
 }
 
+// At the tip of a basic game of one quarter.
+pub fn untimed(number: u32) -> Rig {
+  var rig = Rig.new(Game.invent(number, 1))
+  _ = rig.press("{up}{up}\r")
+  rig
+}
+
+// She types each play `lag` lines late, and what's left at the buzzer. For a line that's in
+// `instead`, she types those codes in place of its play. Here and below, line 1 is the tip.
+pub fn at_break(number: u32, instead: [(Int, Str)], lag: Size = 0) -> Rig {
+  game = Game.invent(number, 1)
+  var codes = game.plays.map(play => play.event.map(event => code.write(game.teams, event)) else "")
+  for (line, typed) in instead { codes[line - 1] = typed }
+
+  var keys = List.filled(codes.size, Text(""))
+  for at, typed in codes {
+    for word in typed.words() { keys[min(at + lag, codes.size - 1)] += "{word}\r" }
+  }
+
+  var rig = untimed(number)
+  _ = rig.press(keys.join("\t") + "\t")
+  rig
+}
+
+pub fn Rig.type_on(edit self, line: Int, typed: Str) -> Text {
+  @go_to(:play(line - 1))
+  @press("{typed}\r")
+}
+
+pub fn Rig.codes_under(self, line: Int) -> Text {
+  entries = @app.drill.book.entries.filter(entry => entry.at == line - 1)
+  entries.map(entry => code.write(@app.drill.teams(), entry.event)).join(" ")
+}
+
 // The rows inside the panels, without their borders.
 pub fn panel_rows(screen: Str) -> List<Text> {
   screen.lines()

@@ -4,41 +4,11 @@ import ./court
 import ./driver { Rig, rebounds_shown, right, up }
 import ./game { Game }
 
-const buzzer = 27
 const no_foul = "you have no foul for this free throw"
 
-fn at_tip() -> Rig {
-  var rig = Rig.new(Game.invent(7, 1))
-  _ = rig.press("{up}{up}\r")
-  rig
-}
+fn at_tip() -> Rig { driver.untimed(7) }
 
-// She types each play `lag` lines late, and what's left at the buzzer. For a line that's in
-// `instead`, she types those codes in place of its play.
-fn at_break(instead: [(Int, Str)], lag: Size = 0) -> Rig {
-  game = Game.invent(7, 1)
-  var codes = game.plays.map(play => play.event.map(event => code.write(game.teams, event)) else "")
-  for (line, typed) in instead { codes[line - 1] = typed }
-
-  var keys = List.filled(buzzer, Text(""))
-  for at, typed in codes {
-    for word in typed.words() { keys[min(at + lag, buzzer - 1)] += "{word}\r" }
-  }
-
-  var rig = at_tip()
-  _ = rig.press(keys.join("\t") + "\t")
-  rig
-}
-
-fn Rig.type_on(edit self, line: Int, typed: Str) -> Text {
-  @go_to(:play(line - 1))
-  @press("{typed}\r")
-}
-
-fn Rig.codes_under(self, line: Int) -> Text {
-  entries = @app.drill.book.entries.filter(entry => entry.at == line - 1)
-  entries.map(entry => code.write(@app.drill.teams(), entry.event)).join(" ")
-}
+fn at_break(instead: [(Int, Str)], lag: Size = 0) -> Rig { driver.at_break(7, instead, lag) }
 
 // As in "11: you have no missed shot to rebound".
 fn Rig.warnings(self) -> List<Text> {
