@@ -1,0 +1,85 @@
+// Where the review leads, in whole runs of one untimed quarter. Here line 1 is the tip.
+import ./driver { Rig, at_break, down, escape, left, panel_rows, right }
+
+// All that the review shows at 80 columns.
+data Shown {
+  summary: Text,
+  // Each cause of each difference, as in "Xiong points -2 on 4: You didn't log v11+2."
+  leads: List<Text>,
+  // Each line's mark and slips under "Every play", as in "✗ You didn't log v11+2."
+  lines: List<Text>,
+}
+
+fn reviewed(take rig: Rig) -> Shown {
+  rig.session.resize((80, 80))
+  summary = rig.press("o")
+
+  var leads = List<Text>(), total = "", effect = ""
+  for row in panel_rows(rig.press(right)) {
+    if not row.starts_with(" ") {
+      total = "{row.cut(' ').0}{row.cut(':').0.cut_last(',').1 else panic("there's no total")}"
+    } else if row.starts_with("  ") {
+      _ = rig.press("\r")
+      leads.push("{total} {effect} on {rig.app.selected_play + 1}: {row.trim()}")
+      _ = rig.press("{escape}")
+      _ = rig.press(down)
+    } else {
+      effect = row.trim().cut(' ').0
+    }
+  }
+
+  var lines = List<Text>()
+  for row in panel_rows(rig.press(right)) {
+    if row.starts_with("   ") {
+      lines[lines.size - 1] += " {row.trim()}"
+    } else {
+      lines.push(row.cut(' ').0)
+    }
+  }
+
+  Shown { summary, leads, lines }
+}
+
+fn Shown.line(self, line: Int) -> Text { @lines[line - 1] }
+
+test "a wrong code soon after a like play leads to its own play alone" {
+  shown = reviewed(at_break(28, [(4, "v30+2")], lag: 2))
+  expect shown.summary.contains("13 of 14 plays credited, 6 differences")
+  expect shown.summary.contains("0 on time, 13 late")
+  expect shown.leads.size == 6
+  expect shown.leads.all(lead => lead.ends_with(" on 4: You logged v30+2, and it was v11+2."))
+}
+
+test "it still does if she leaves out a later play" {
+  shown = reviewed(at_break(28, [(4, "v30+2"), (14, "")], lag: 2))
+  expect shown.summary.contains("12 of 14 plays credited")
+  expect shown.leads.filter(lead => lead.starts_with("Xiong"))
+    == ["points -2", "twos made -1", "twos attempted -1"].flat_map(total => [
+      "Xiong {total} on 4: You logged v30+2, and it was v11+2.",
+      "Xiong {total} on 14: You didn't log v11+2.",
+    ])
+}
+
+test "the entry between two like plays shows which one she left out" {
+  shown = reviewed(at_break(29, [(5, "")], lag: 2))
+  expect shown.summary.contains("28 of 29 plays credited")
+  expect shown.summary.contains("0 on time, 28 late")
+  expect shown.leads == [
+    "Chen offensive rebounds -1 on 5: You didn't log v2r.",
+    "Chen rebounds -1 on 5: You didn't log v2r.",
+  ]
+}
+
+test "if her order fits either free throw, the later has the credit" {
+  shown = reviewed(at_break(7, [(12, "")], lag: 1))
+  expect shown.line(11) == "✗ You didn't log h12-1." and shown.line(12) == "✓"
+}
+
+test "a wrong code after her one right free throw shows that it was the first" {
+  shown = reviewed(at_break(7, [(12, "h3-1")], lag: 3))
+  expect shown.summary.contains("24 of 25 plays credited, 2 differences")
+  expect shown.leads == [
+    "Zhou free throws attempted +1 on 12: You logged h3-1, and it was h12-1.",
+    "Walsh free throws attempted -1 on 12: You logged h3-1, and it was h12-1.",
+  ]
+}
