@@ -1,4 +1,7 @@
+import random
+import ./event { BookKind }
 import ./helpers { Sample, Time, book_of, plays_of }
+import ./scorer
 
 fn credits_for(plays: Str, typed: Str) -> Credits {
   match_up(plays_of(plays), book_of(typed).entries)
@@ -56,4 +59,38 @@ test "no other matching gives more credit" (samples: [Sample?; 10], typed: [(Sam
   (plays, book) = (helpers.sample_plays(samples), helpers.sample_book(typed))
   expect match_up(plays, book.entries).count(credit => credit is not none)
     == most_credit(plays, book.entries, [])
+}
+
+test "with one entry for each play, in order, each right code has credit for its own play" (
+  seed: u32,
+  samples: [Sample?; 10],
+  kind: BookKind,
+) {
+  for sitting in scorer.sittings(seed, samples, kind) {
+    credits = match_up(sitting.plays, sitting.entries())
+    for index, meant in sitting.log {
+      if not sitting.checked.has(meant) { continue }
+      is_right = sitting.plays[meant.play].event == meant.entry.event
+      expect credits[index] == if is_right { meant.play } else { none }
+    }
+  }
+}
+
+test "if she only leaves plays out, her entries have the latest plays that keep them in order" (
+  seed: u32,
+  samples: [Sample?; 10],
+) {
+  var rng = random.new(seed)
+  plays = helpers.sample_plays(samples)
+  log = scorer.faithful_log(edit rng, plays, each(none, some(2), some(3)))
+  entries = log.filter(_ => rng.chance(0.7)).map(meant => meant.entry)
+
+  var latest: Credits = [], end = plays.size
+  for entry in entries.reversed() {
+    end = plays[..min(end, entry.at + 1)].find_last_where(play => play.event == entry.event)
+      else panic("her own play is always there")
+    latest.push(end)
+  }
+
+  expect match_up(plays, entries) == latest.reversed()
 }
