@@ -25,7 +25,8 @@ Each holds in both the basic book and the full one.
 - A correction earns credit, but the review counts it apart from what was typed live.
 - A player is on court or not by the last substitution that names them, even a flagged one.
 - An entry's time is the line that's showing when she presses Enter. A play is recent for three more narrated lines, at any pace, and lines with nothing to record count toward the three. A changed entry keeps its time, so one that was too late has to be deleted and added under its play.
-- If a play is entered twice, the entry that's first in the log has the credit, even if it was added in a break. If two recent plays are alike and only one is entered, the later play has it.
+- If a play is entered twice, the entry that's first in the log has the credit, even if it was added in a break.
+- Of two like plays, an entry has the one that keeps her log, wrong codes included, in the game's order. If both do, or neither, the later has it. That never changes which entries have credit.
 - A code typed on a narrated line in a break goes under that line, after any entries there, or just after any one entry that's under either of the next two lines. It takes the place that leaves her whole log with the fewest warnings, and the earliest wins a tie. It's still flagged if it's impossible there. No other entry moves, and it's never placed again.
 - The added entry is selected, and counts as a correction. If it went under a later line, the notice says so, and that line is its time.
 - After a delete, by `x` or Delete, the narrated line that the entry was under is selected. So a second delete changes nothing, and the next code adds an entry.

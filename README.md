@@ -72,7 +72,7 @@ Each point holds in both books, and ends with where its proof stops. No proof ru
 - **Warnings.** An entry is flagged in each case that's listed under Warnings, and in no other. The reason given is true of your log. If there are several reasons, being on the bench comes first. For a free throw, an assist, a block or a steal, having five fouls comes next. Wording and drawing a warning are only tested.
 - **Where an added entry goes.** It takes the earliest of the allowed places that leave the fewest warnings, going only by your log, the line and the code. If your log is in order, at most three lines late, and would be a possible game with that play, no warning is left. The place isn't proved to be where the play really came: if several plays are missing close together, adding them rightly can leave an offensive rebound wrong, even with no warning. That adding your one missing play gives full credit, that the entry is selected, and what the notice says are only tested.
 - **No hints.** During play and in a break, the screen never asks the drill for a play's true event, and during play it never asks for the true score. You do get the score at each buzzer. That nothing else gives a hint is only tested, by comparing all that's drawn in two games that are narrated alike.
-- **Credit.** An entry is credited only with the very same event, from up to three lines earlier. No play is credited twice. An entry goes without credit only if earlier entries in the log have every play that it could match. If it could match two plays, it never takes the earlier and leaves the later unclaimed. That you get full credit if you're never more than three lines behind is only tested.
+- **Credit.** An entry is credited only with the very same event, from up to three lines earlier. No play is credited twice. An entry goes without credit only if earlier entries in the log have every play that it could match. If it could match two plays, it takes the earlier and leaves the later unclaimed only where your order was found to allow the one and not the other. Working out what your order allows is only tested. So is that the earlier is then taken, and that you get full credit if you're never more than three lines behind.
 - **Marks and counts.** The review is of your final log. A play is marked on time, late or corrected as the entry that has its credit was. The counts are those of the credits, out of all the plays that had something to record. Printing them is only tested.
 - **Differences.** The review lists every total that's wrong and no other. Under each are the slips, or mistakes, that it's blamed on, and they add up to exactly the gap. Each play and each entry that has no credit is in exactly one slip. For every total but offensive rebounds, the slips listed are just those that moved it. For offensive rebounds they're proved to add up, but not to be the ones responsible. That choice, and saying that your log is out of order, are only tested, and REVIEWS.md has cases where they mislead.
 - **Where a slip leads.** A play with no credit leads to its own line, and "out of order" leads to a rebound. A wrong entry leads to the line that it's under or one of the three before, or up to 12 lines back for the very same event. Which of those it was meant for is a best guess, and is only tested.
@@ -94,9 +94,9 @@ Each point holds in both books, and ends with where its proof stops. No proof ru
 | roster, event, stats, rebounds, code | Players, events, what they add to the box score, which rebounds are offensive, and the codes |
 | scorebook, court, placement | The log, the warnings that follow from it, and where an added entry goes |
 | game, narration | The invented game, as each book tells it |
-| credit, slips, review | Comparing the log with the game |
+| order, credit, slips, review | Comparing the log with the game |
 | miscounts, blame | The offensive rebounds that the log has wrong, and the slip behind each |
 | drill | The clock, the quarters and the breaks |
 | app, view, screens/, main | The interface |
 
-The tests are beside what they test. They share helpers.tests, driver.tests, which presses keys with no terminal, and listener.tests, which turns a sentence into its code.
+The tests are beside what they test. They share helpers.tests, driver.tests, which presses keys with no terminal, listener.tests, which turns a sentence into its code, and scorer.tests, which makes up logs with slips in them.

@@ -1,9 +1,13 @@
 // Decides which play, if any, each entry is credited with.
 import ./game { Play }
+import ./order { Readings }
 import ./scorebook { Entry, is_in_order }
 
 // How many more lines may have been narrated by the time that a play is entered.
 pub const grace = 3
+
+// How far back to look for the play behind an entry that came too late.
+pub const memory = 12
 
 // For each entry, the position of the play that it has claimed.
 pub type Credits = List<Size?>
@@ -13,10 +17,11 @@ pub fn match_up(plays: [Play], entries: [Entry]) -> Credits {
   claim is_sound(plays, entries, result)
   claim is_complete(plays, entries, result)
   claim is_first_come(plays, entries, result)
-  claim is_newest(plays, entries, result)
+  spec readings = order.readings(plays, entries, claim_oldest(plays, entries))
+  claim is_newest_in_order(plays, entries, readings, result)
 
   var credits = claim_oldest(plays, entries)
-  prefer_newest(plays, entries, edit credits)
+  prefer_likeliest(plays, entries, order.readings(plays, entries, credits), edit credits)
   credits
 }
 
@@ -27,7 +32,7 @@ fn claim_oldest(plays: [Play], entries: [Entry]) -> Credits {
   claim is_sound(plays, entries, result)
   claim is_complete(plays, entries, result)
   claim is_first_come(plays, entries, result)
-  claim is_uncrossed(entries, result)
+  claim is_uncrossed(entries, result, entries.size)
 
   var credits: Credits = []
   for index, entry in entries {
@@ -46,39 +51,52 @@ fn claim_oldest(plays: [Play], entries: [Entry]) -> Credits {
   credits
 }
 
-// If two plays were alike and she entered only one, the likelier one is nearer to her entry. This
-// changes which play is blamed, and never which entries have credit.
-fn prefer_newest(plays: [Play], entries: [Entry], edit credits: Credits) {
+// If two plays were alike and she entered only one, the likelier one keeps her log in order. If
+// both do, or neither, it's the one nearer to her entry. This changes which play is blamed, and
+// never which entries have credit.
+fn prefer_likeliest(plays: [Play], entries: [Entry], readings: Readings, edit credits: Credits) {
   proved require is_in_order(entries), is_sound(plays, entries, credits)
   proved require is_complete(plays, entries, credits), is_first_come(plays, entries, credits)
-  proved require is_uncrossed(entries, credits)
+  proved require is_uncrossed(entries, credits, entries.size), readings.size == entries.size
   claim is_sound(plays, entries, credits)
   claim is_complete(plays, entries, credits)
   claim is_first_come(plays, entries, credits)
-  claim is_newest(plays, entries, credits)
+  claim is_newest_in_order(plays, entries, readings, credits)
   claim every index in 0..entries.size {
     (credits[index] is none) == ((old credits)[index] is none)
   }
 
   for index, entry in reverse entries {
     // An entry only ever frees a play that's older than those of the like entries after it.
-    invariant is_sound(plays, entries, credits) and is_uncrossed(entries, credits)
-    invariant is_first_come(plays, entries, credits)
-    invariant every done in index..entries.size { has_newest(plays, entries, credits, done) }
+    invariant is_sound(plays, entries, credits) and is_uncrossed(entries, credits, index)
+    invariant is_complete(plays, entries, credits) and is_first_come(plays, entries, credits)
+    invariant every done in index..entries.size {
+      has_newest_in_order(plays, entries, readings, credits, done)
+    }
 
-    claimed = credits[index] else continue
-    newest = unclaimed(plays, entry, credits).last() else continue
-    if newest > claimed { credits[index] = newest }
+    oldest = credits[index] else continue
+    choices = [oldest] + unclaimed(plays, entry, credits).filter(play => play > oldest)
+    in_order =
+      choices.last_where(play => readings[index].has(play) and crosses_none(credits, index, play))
+    credits[index] = in_order else choices[choices.size - 1]
   }
+}
+
+// A reading may leave out an entry that has credit, but her log still has to be in order with it.
+fn crosses_none(credits: [Size?], index: Size, play: Size) -> Bool {
+  not credits[..index].any(earlier => earlier is some(other) and other > play)
+    and not credits[index + 1..].any(later => later is some(other) and other < play)
 }
 
 // The recent plays that match an entry and that nothing has claimed, oldest first.
 fn unclaimed(plays: [Play], entry: Entry, credits: [Size?]) -> List<Size> {
   claim every play in result { fits(plays, entry, play) and not credits.has(play) }
+  claim every later in 0..result.size {
+    every earlier in 0..later { result[earlier] < result[later] }
+  }
+
   claim every play in 0..plays.size {
-    if fits(plays, entry, play) and not credits.has(play) {
-      result.size > 0 and result[0] <= play <= result[result.size - 1]
-    }
+    if fits(plays, entry, play) and not credits.has(play) { result.has(play) }
   }
 
   var found = List<Size>()
@@ -123,24 +141,44 @@ pub spec fn is_first_come(plays: [Play], entries: [Entry], credits: [Size?]) -> 
   }
 }
 
-// No entry is credited with one play while a later one that it fits goes unclaimed.
-spec fn is_newest(plays: [Play], entries: [Entry], credits: [Size?]) -> Bool {
+// No entry is credited with one play while a later one that it fits goes unclaimed, unless her
+// order allows the first and rules out the second.
+spec fn is_newest_in_order(
+  plays: [Play],
+  entries: [Entry],
+  readings: Readings,
+  credits: [Size?],
+) -> Bool {
   credits.size == entries.size
-    and every index in 0..entries.size { has_newest(plays, entries, credits, index) }
+    and readings.size == entries.size
+    and every index in 0..entries.size {
+      has_newest_in_order(plays, entries, readings, credits, index)
+    }
 }
 
-spec fn has_newest(plays: [Play], entries: [Entry], credits: [Size?], index: Int) -> Bool {
+spec fn has_newest_in_order(
+  plays: [Play],
+  entries: [Entry],
+  readings: Readings,
+  credits: [Size?],
+  index: Int,
+) -> Bool {
   every play in 0..plays.size {
     if credits[index] is some(claimed) and play > claimed and fits(plays, entries[index], play) {
+      is_overtaken = any later in index + 1..entries.size {
+        credits[later] is some(other) and other < play
+      }
+
       credits.has(play)
+        or (readings[index].has(claimed) and (is_overtaken or not readings[index].has(play)))
     }
   }
 }
 
-// Entries that are alike have their plays in the same order as themselves.
-spec fn is_uncrossed(entries: [Entry], credits: [Size?]) -> Bool {
+// Each of the first `count` entries has an earlier play than the like entries after it.
+spec fn is_uncrossed(entries: [Entry], credits: [Size?], count: Int) -> Bool {
   credits.size == entries.size and every later in 0..entries.size {
-    every earlier in 0..later {
+    every earlier in 0..min(later, count) {
       if credits[earlier] is some(first) and credits[later] is some(second) {
         entries[earlier].event != entries[later].event or first < second
       }

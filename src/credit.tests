@@ -34,6 +34,21 @@ test "of two plays that are alike, the one that she typed beside is credited" {
   expect credits_for("h10r h10r h10r", "h10r@1 h10r@2") == [1, 2]
 }
 
+test "of two like plays, an entry has the one that keeps her log in order" {
+  expect credits_for("h10r h11-2 h10r", "h10r@2 h11-2@2") == [0, 1]
+  expect credits_for("h10r h11-2 h10r", "h10r@2 h12-2@2") == [0, none]
+  expect credits_for("h10r h11-2 h10r", "h11-2@2 h10r@2") == [1, 2]
+}
+
+test "if neither does, the later has it" {
+  expect credits_for("v10f h10r h11-2 h10r", "h10r@3 v10f@3 h11-2@3") == [3, 0, 2]
+  expect credits_for("h10r h11-2 h10r v10f", "v10f@3 h10r@3 h11-2@3") == [3, 2, 1]
+}
+
+test "two other entries that are swapped don't hide which one does" {
+  expect credits_for("h10r h11-2 h10r v10f", "h10r@2 v10f@3 h11-2@3") == [0, 3, 1]
+}
+
 test "an entry too many goes without credit, even after the others have moved to later plays" {
   expect credits_for("h10r . h10r . . h10r . . .", "h10r@2 h10r@6 h10r@8") == [2, 5, none]
 }

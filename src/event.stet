@@ -52,3 +52,21 @@ pub fn Event.describe(self, teams: Roster) -> Text {
     :steals => "{who} steals the ball"
   }
 }
+
+pub type Likeness = identical | close | related | unrelated
+
+pub fn likeness(a: Event, b: Event) -> Likeness {
+  if a == b { return :identical }
+  are_shots = a.action is :makes(_) | :misses(_) and b.action is :makes(_) | :misses(_)
+  are_substitutions = a.action is :leaves(_) and b.action is :leaves(_)
+  if a.player == b.player and are_shots { return :close }
+  if a.player.team == b.player.team and (a.action == b.action or are_substitutions) {
+    return :close
+  }
+
+  if a.player == b.player or a.action == b.action or are_substitutions {
+    :related
+  } else {
+    :unrelated
+  }
+}

@@ -110,7 +110,11 @@ test "an entry that parts a rebound from its miss is blamed, and a harmless typo
 }
 
 test "leaving out one of two like misses leads to the one that has no credit" {
-  expect offensive_differences("h11-2 h12r h11-2 h10r", "h11-2@2 h12r@3 h10r@3") == "0 0/1 [0]"
+  expect offensive_differences("h11-2 h12r h11-2 h10r", "h11-2@2 h12r@3 h10r@3") == "0 0/1 [2]"
+
+  // Her foul is out of order with either miss, so the later has the credit.
+  typed = "h11-2@3 v10f@3 h12r@4 h10r@4"
+  expect offensive_differences("v10f h11-2 h12r h11-2 h10r", typed) == "0 0/1 [1]"
 }
 
 test "a play that's entered too soon and then again is one slip, which has the blame" {
@@ -126,7 +130,11 @@ test "the blame follows the credit along a run of like entries, or of like plays
   expect offensive_differences("h11-2 h10r v10f h10+1 h10+1 . . .", typed) == "0 0/1 [4]"
 
   late = "h11-2@2 h12r@3 h11-2@4 h13r@5 h10r@5"
-  expect offensive_differences("h11-2 h12r h11-2 h13r h11-2 h10r", late) == "0 0/1 [0]"
+  expect offensive_differences("h11-2 h12r h11-2 h13r h11-2 h10r", late) == "0 0/1 [4]"
+
+  jumbled = "h11-2@3 v10f@3 h11-2@5 h12r@5 h13r@6 h10r@6"
+  expect offensive_differences("v10f h11-2 h12r h11-2 h13r h11-2 h10r", jumbled)
+    == "0 0/1 [1], 3 0/1 [1]"
 }
 
 test "entries that are just the same each answer for their own offensive rebound" {

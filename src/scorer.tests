@@ -52,7 +52,8 @@ fn mistyping(edit rng: random.Rng, take plays: List<Play>, first: Size, end: Siz
   Sitting { plays, log, checked }
 }
 
-// She leaves out, repeats, swaps or delays the entry at `index`, or gives it any recent play's code.
+// She leaves out, repeats, swaps or delays the entry at `index`, or gives it any recent play's
+// code.
 fn Sitting.slip_at(edit self, edit rng: random.Rng, index: Size) {
   var meant = @log.remove(index)
   match rng.below(5) {

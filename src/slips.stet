@@ -1,15 +1,12 @@
 // Turns what wasn't credited, and each miscounted offensive rebound, into slips. Each is tied to
 // the play responsible.
 import ./blame
-import ./credit { grace, is_sound }
-import ./event { Event }
+import ./credit { grace, is_sound, memory }
+import ./event { Event, Likeness, likeness }
 import ./game { Play, events_of }
 import ./miscounts { Miscount }
 import ./scorebook { Entry }
 import ./stats { Cell, total_of }
-
-// How far back to look for the very event that an entry names.
-const memory = 12
 
 // A play that earned no credit, an entry that earned none, or one of each that seem to go together.
 // One with neither is a rebound that's miscounted just because her entries are out of order.
@@ -137,24 +134,6 @@ fn leftovers(plays: [Play], entries: [Entry], credits: [Size?]) -> (List<Slip>, 
   }
 
   (slips, strays)
-}
-
-type Likeness = identical | close | related | unrelated
-
-fn likeness(a: Event, b: Event) -> Likeness {
-  if a == b { return :identical }
-  are_shots = a.action is :makes(_) | :misses(_) and b.action is :makes(_) | :misses(_)
-  are_substitutions = a.action is :leaves(_) and b.action is :leaves(_)
-  if a.player == b.player and are_shots { return :close }
-  if a.player.team == b.player.team and (a.action == b.action or are_substitutions) {
-    return :close
-  }
-
-  if a.player == b.player or a.action == b.action or are_substitutions {
-    :related
-  } else {
-    :unrelated
-  }
 }
 
 // Gives each stray entry to the latest missed play that's this like it, and returns the others.
