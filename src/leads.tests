@@ -83,3 +83,23 @@ test "a wrong code after her one right free throw shows that it was the first" {
     "Walsh free throws attempted -1 on 12: You logged h3-1, and it was h12-1.",
   ]
 }
+
+test "two wrong codes in a row each lead to their own free throw" {
+  shown = reviewed(at_break(6, [(3, "h12-2"), (4, "h12+2")], lag: 1))
+  expect shown.summary.contains("32 of 34 plays credited, 5 differences")
+  expect shown.line(3) == "✗ You logged h12-2, and it was h12-1."
+  expect shown.line(4) == "✗ You logged h12+2, and it was h12+1."
+  expect shown.leads.filter(lead => lead.starts_with("Gallo points"))
+    == ["Gallo points +1 on 4: You logged h12+2, and it was h12+1."]
+}
+
+test "so does the same wrong code twice, three lines late" {
+  shown = reviewed(at_break(7, [(11, "h3-1"), (12, "h3-1")], lag: 3))
+  expect shown.summary.contains("23 of 25 plays credited, 2 differences")
+  expect shown.leads == [
+    "Zhou free throws attempted +1 on 11: You logged h3-1, and it was h12-1.",
+    "Zhou free throws attempted +1 on 12: You logged h3-1, and it was h12-1.",
+    "Walsh free throws attempted -1 on 11: You logged h3-1, and it was h12-1.",
+    "Walsh free throws attempted -1 on 12: You logged h3-1, and it was h12-1.",
+  ]
+}
