@@ -1,5 +1,7 @@
 import ./code
+import ./event { BookKind }
 import ./helpers { Sample, Time, book_of, plays_of, sample_teams }
+import ./scorer
 
 fn written(event: Event?) -> Text {
   if event is some(known) { code.write(sample_teams(), known) } else { "." }
@@ -85,5 +87,22 @@ test "all that lacks credit is in exactly one slip" (
   expect entered.size == strays.size
   for stray in strays {
     expect entered.count(entry => entry == stray) == strays.count(entry => entry == stray)
+  }
+}
+
+test "with one entry for each play, in order, each wrong code leads to its own play" (
+  seed: u32,
+  samples: [Sample?; 10],
+  kind: BookKind,
+) {
+  for sitting in scorer.sittings(seed, samples, kind) {
+    (plays, entries) = (sitting.plays, sitting.entries())
+    found = find(plays, entries, credit.match_up(plays, entries))
+    for meant in sitting.checked {
+      happened = plays[meant.play].event
+      here = found.filter(slip => slip.play == meant.play).map(slip => (slip.missed, slip.entry))
+      expect here
+        == if happened == meant.entry.event { [] } else { [(happened, some(meant.entry))] }
+    }
   }
 }
