@@ -15,6 +15,7 @@ Each holds in both the basic book and the full one.
 7. If my log has just the plays so far, in order and at most three lines late, but lacks one, then typing that one on its own line leaves me no warning and full credit.
 8. The two books tell the same game. For any number and length, the full game without its assists, blocks and steals has the basic game's plays, in the same order and at the same times, with the same score.
 9. No player ever has more offensive rebounds than rebounds.
+10. If my log has one entry for each play, in order and at most three lines late, each wrong code leads to its own play. That's promised when every wrong code keeps its play's player or action, and matches no play of the last 12 lines.
 
 ## Other rules
 - She keeps the book for both teams. Each has eight players, and five fouls put a player out.
@@ -33,6 +34,7 @@ Each holds in both the basic book and the full one.
 - The clock stops at each buzzer until she presses Tab, and a break doesn't begin or end while a code is half typed.
 - Every quarter has a break after it, even the last. A break shows all the narration so far and the true score, but not which entries are right.
 - An entry with no credit is blamed on the same event if she missed that in the last 12 lines, or else on a similar play that she missed in the last three. Failing that, it's blamed on the play that it repeats, or the line that was showing.
+- If there are several such plays, one that keeps her log in order comes first, then the closer likeness, and then the later play. A wrong code that's in order for a play keeps it from a right code that's too late, but only if that one is in order for another play.
 - Substitutions earn credit, but aren't a total. Their slips, and those that cancel out, appear only under "Every play".
 - A game never ends level, and there's no overtime. Nothing is saved, and quitting from the review prints a one-line result.
 - Where a bar of the drift chart covers several plays, it shows the worst of them.

@@ -64,6 +64,11 @@ Type it on its own line, even if you were running behind. It goes under that lin
 
 That's decided from your log alone. So with several plays missing close together a warning may remain, and a wrong code may settle where it draws none.
 
+## Which play a slip leads to
+The review goes by the order of your log, wrong codes included. Of two like plays, your entry has the one that keeps the log in the game's order. If you make one entry for each play, in order and at most three lines late, each wrong code leads to its own play, so long as every wrong code keeps its play's player or action, and matches no play of the last 12 lines. A slip in another part of the game doesn't change that.
+
+Your order can't always tell which play you meant. It can't if you log just one of two like free throws, or if you leave out, repeat or swap the entries right beside a wrong code. Then the review guesses: of two like plays the later has the credit, and a wrong code leads to the recent play that's most like it, the later if there's a tie. A code that's just the same as a play that you missed in the last 12 lines is usually taken for a late entry, and one that's like no recent play leads to the line that was showing.
+
 ## What's proved
 Each point holds in both books, and ends with where its proof stops. No proof rules out a crash or a hang. That's only tested.
 
@@ -75,7 +80,7 @@ Each point holds in both books, and ends with where its proof stops. No proof ru
 - **Credit.** An entry is credited only with the very same event, from up to three lines earlier. No play is credited twice. An entry goes without credit only if earlier entries in the log have every play that it could match. If it could match two plays, it takes the earlier and leaves the later unclaimed only where your order was found to allow the one and not the other. Working out what your order allows is only tested. So is that the earlier is then taken, and that you get full credit if you're never more than three lines behind.
 - **Marks and counts.** The review is of your final log. A play is marked on time, late or corrected as the entry that has its credit was. The counts are those of the credits, out of all the plays that had something to record. Printing them is only tested.
 - **Differences.** The review lists every total that's wrong and no other. Under each are the slips, or mistakes, that it's blamed on, and they add up to exactly the gap. Each play and each entry that has no credit is in exactly one slip. For every total but offensive rebounds, the slips listed are just those that moved it. For offensive rebounds they're proved to add up, but not to be the ones responsible. That choice, and saying that your log is out of order, are only tested, and REVIEWS.md has cases where they mislead.
-- **Where a slip leads.** A play with no credit leads to its own line, and "out of order" leads to a rebound. A wrong entry leads to the line that it's under or one of the three before, or up to 12 lines back for the very same event. Which of those it was meant for is a best guess, and is only tested.
+- **Where a slip leads.** A play with no credit leads to its own line, and "out of order" leads to a rebound. A wrong entry leads to the line that it's under or one of the three before, or up to 12 lines back for the very same event. That it's the play that you meant, as promised above, is only tested.
 - **Drift.** The drift after a play is how far your totals are put off by the slips that lead to that play or an earlier one. The chart's bars leave out no play. Where the drift rises depends on where the slips lead, so that's in part only tested.
 - **The game.** Every invented game has a winner, and no event that would draw a warning. A log of just its events, in order, has no warning and no wrong total. That each sentence says what its event is, is only tested, by working out the code from the words alone.
 - **The two books.** For any number and length, they have the same teams and score, and the full game without its assists, blocks and steals has the basic game's lines, in the same order and at the same times. Only a turnover's words and event differ, and the basic game has no play that needs a new code. How often there's an assist or a block, which turnovers are stolen, that a turnover is the same team's in both, and that an added line comes straight after its play, at its time, are only tested.

@@ -1,5 +1,7 @@
 // Where the review leads, in whole runs of one untimed quarter. Here line 1 is the tip.
+import ./code
 import ./driver { Rig, at_break, down, escape, left, panel_rows, right }
+import ./game { Game }
 
 // All that the review shows at 80 columns.
 data Shown {
@@ -102,4 +104,30 @@ test "so does the same wrong code twice, three lines late" {
     "Walsh free throws attempted -1 on 11: You logged h3-1, and it was h12-1.",
     "Walsh free throws attempted -1 on 12: You logged h3-1, and it was h12-1.",
   ]
+}
+
+test "leaving out or repeating any other play spoils none of those" {
+  set_time_limit(120s)
+  (number, lag, wrong) = each(
+    (28, 2, copy [(4, "v30+2")][..]),
+    (6, 1, copy [(3, "h12-2"), (4, "h12+2")][..]),
+    (7, 3, copy [(11, "h3-1"), (12, "h3-1")][..]),
+    (7, 3, copy [(12, "h3-1")][..]),
+  )
+
+  game = Game.invent(u32(number), 1)
+  for at, play in game.plays {
+    event = play.event else continue
+    if wrong.any(((line, _)) => (line - 1 - at).abs() <= 2) { continue }
+    for times in [0, 2] {
+      other = "{code.write(game.teams, event)} ".repeat(times)
+      var rig = at_break(u32(number), wrong + [(at + 1, other[..])], lag)
+      _ = rig.press("o")
+      :finished(review) = rig.app.drill.phase else panic("the game is over")
+      for (line, typed) in wrong {
+        slip = review.slips.first_where(each => each.play == line - 1 and each.missed is not none)
+        expect slip?.entry.map(entry => code.write(game.teams, entry.event)) == typed
+      }
+    }
+  }
 }

@@ -5,6 +5,7 @@ import ./credit { grace, is_sound, memory }
 import ./event { Event, Likeness, likeness }
 import ./game { Play, events_of }
 import ./miscounts { Miscount }
+import ./order { Hint, Hints }
 import ./scorebook { Entry }
 import ./stats { Cell, total_of }
 
@@ -56,11 +57,7 @@ pub fn find(plays: [Play], entries: [Entry], credits: [Size?]) -> List<Slip> {
   }
 
   var (slips, strays) = leftovers(plays, entries, credits)
-
-  // The closest pairs are made first, so that a vague one can't break them up.
-  strays = pair_up(edit slips, strays, :identical)
-  strays = pair_up(edit slips, strays, :close)
-  strays = pair_up(edit slips, strays, :related)
+  strays = pair_up(edit slips, strays, Hints.new(plays, entries, credits))
   add_unpaired(edit slips, strays, plays)
 
   // This is quicker to prove before the sort than after it.
@@ -136,22 +133,38 @@ fn leftovers(plays: [Play], entries: [Entry], credits: [Size?]) -> (List<Slip>, 
   (slips, strays)
 }
 
-// Gives each stray entry to the latest missed play that's this like it, and returns the others.
-fn pair_up(edit slips: List<Slip>, strays: [Entry], wanted: Likeness) -> List<Entry> {
-  claim every cell: Cell { drift(slips, result, cell) == drift(old slips, strays, cell) }
-  claim every play: Int { times_missed(slips, play) == times_missed(old slips, play) }
-  claim every entry: Entry {
-    copies(slips, result, entry) == copies(old slips, strays, entry)
+const rounds = 7
+
+// The likeliest pairs are made first, so that a vague one can't break them up.
+table round_of(alike: Likeness, hint: Hint) -> Int? {
+  :identical | :in_favor => 0
+  :identical | :neither  => 1
+  :close     | :in_favor => 2
+  :related   | :in_favor => 3
+  :identical | :against  => 4
+  :close     | _         => 5
+  :related   | _         => 6
+  :unrelated | _         => none
+}
+
+// Gives stray entries to the missed plays that they seem to stand for, and returns the others.
+fn pair_up(edit slips: List<Slip>, strays: [Entry], hints: Hints) -> List<Entry> {
+  claim are_paired(slips, result, old slips, strays)
+
+  var others = copy strays
+  for round in 0..rounds {
+    invariant are_paired(slips, others, old slips, strays)
+
+    others = pair_round(edit slips, others, hints, round)
   }
 
-  claim plays_missed(slips) == plays_missed(old slips)
-  claim slips.size == (old slips).size
-  claim every at in 0..slips.size {
-    (slip, before) = (slips[at], (old slips)[at])
-    slip == before or (slip.play == before.play and slip.missed == before.missed and is_near(slip))
-  }
+  others
+}
 
-  reach = if wanted is :identical { memory } else { grace }
+// Each stray entry goes to the latest missed play that it's paired with in this round.
+fn pair_round(edit slips: List<Slip>, strays: [Entry], hints: Hints, round: Int) -> List<Entry> {
+  claim are_paired(slips, result, old slips, strays)
+
   var others = List<Entry>()
   for index, entry in strays {
     invariant every cell: Cell {
@@ -160,9 +173,9 @@ fn pair_up(edit slips: List<Slip>, strays: [Entry], wanted: Likeness) -> List<En
 
     found = slips.find_last_where(slip => {
       slip.entry is none
-        and 0 <= entry.at - slip.play <= reach
         and slip.missed is some(missed)
-        and likeness(missed, entry.event) == wanted
+        and 0 <= entry.at - slip.play <= (if missed == entry.event { memory } else { grace })
+        and round_of(likeness(missed, entry.event), hints.about(entry, slip.play)) == round
     })
 
     if found is some(at) { slips[at].entry = entry } else { others.push(entry) }
@@ -283,6 +296,21 @@ pub spec fn is_placed(slip: Slip, plays: [Play]) -> Bool {
 // A slip of order leads to the rebound that's miscounted.
 spec fn is_of_order(slip: Slip, plays: [Play]) -> Bool {
   slip.miscounts.size > 0 and miscounts.is_rebound_by(plays, slip.play, slip.miscounts[0].rebounder)
+}
+
+// Some of the stray entries have gone into the slips of plays near them, and nothing else has
+// changed.
+spec fn are_paired(slips: [Slip], left: [Entry], earlier: [Slip], strays: [Entry]) -> Bool {
+  (every cell: Cell { drift(slips, left, cell) == drift(earlier, strays, cell) })
+    and (every play: Int { times_missed(slips, play) == times_missed(earlier, play) })
+    and (every entry: Entry { copies(slips, left, entry) == copies(earlier, strays, entry) })
+    and plays_missed(slips) == plays_missed(earlier)
+    and slips.size == earlier.size
+    and every at in 0..slips.size {
+      (slip, before) = (slips[at], earlier[at])
+      slip == before
+        or (slip.play == before.play and slip.missed == before.missed and is_near(slip))
+    }
 }
 
 // The entry came within three lines of the missed play, or within 12 if it's the very same event.

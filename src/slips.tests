@@ -58,6 +58,25 @@ test "the closer likeness wins" {
   expect slips_for("h10-2 .", "h10f@0 h10-3@1") == "0 h10-2 h10-3, 0 . h10f"
 }
 
+test "her order comes before the closer likeness" {
+  expect slips_for("h10-2 h11+2", "h11-2@1 h10+2@1") == "0 h10-2 h11-2, 1 h11+2 h10+2"
+  expect slips_for("h10-2 v10f h10r", "v10f@1 h10-3@2") == "0 h10-2 ., 2 h10r h10-3"
+}
+
+test "it decides between like plays for entries that are too late as well" {
+  game = "h10r v10f h10r" + " .".repeat(6)
+  expect slips_for(game, "h10r@6 v10f@7") == "0 h10r h10r, 1 v10f v10f, 2 h10r ."
+}
+
+test "the right code, too late and out of order, still has its play before a wrong code" {
+  expect slips_for("h10+2 v10f . . .", "h11+2@1 v10f@2 h10+2@4") == "0 h10+2 h10+2, 1 . h11+2"
+}
+
+test "but not if it was meant for another play" {
+  game = "h10+2 v10f . . h10+2 h12+2"
+  expect slips_for(game, "h11+2@1 v10f@2 h10+2@4 h10+2@4 h12+2@5") == "0 h10+2 h11+2, 4 . h10+2"
+}
+
 test "a second entry for a play leads to that play" {
   expect slips_for(". h10+2 . .", "h10+2@1 h10+2@3") == "1 . h10+2"
 }
