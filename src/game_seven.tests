@@ -199,3 +199,19 @@ test "four figures of 10-10 cut the name short, and leave the visitors' half whe
     expect screen.lines()[row].char_list()[39..] == fresh.screen().lines()[row].char_list()[39..]
   }
 }
+
+test "two codes in a row in a break go under two lines, and the last line takes the rest" {
+  var rig = at_break([(25, ""), (26, "")])
+  _ = rig.type_on(25, "v10-3")
+  expect rig.highlighted().contains(rig.app.drill.line(25).sentence)
+  _ = rig.press("h14r\r")
+  expect rig.codes_under(25) == "v10-3" and rig.codes_under(26) == "h14r"
+  expect rig.highlighted().contains("The buzzer")
+
+  if each(true, false) {
+    return rig.expect_full_credit("23 on time, 0 late, 2 corrected")
+  }
+
+  _ = rig.press("h3f\rv4f\r")
+  expect rig.codes_under(27) == "h3f v4f" and rig.highlighted().contains("The buzzer")
+}
