@@ -4,6 +4,7 @@ import ./court
 import ./drill { Drill }
 import ./event { Event }
 import ./game { Game }
+import ./scorebook { Entry }
 
 pub type Tone = plain | warning
 
@@ -50,6 +51,15 @@ pub fn App.type_char(edit self, char: Char) {
 }
 
 pub fn App.submit(edit self) {
+  // A code on a narrated line keeps every entry, and leaves a narrated line selected. So no entry
+  // is lost, however many codes she types in a row.
+  claim if old @drill.phase is :on_break
+      and (old self).rows().get(old @selected) is some(:play(_)) {
+    @drill.phase is :on_break and @rows()[@selected] is :play(_) and every entry: Entry {
+      @drill.book.entries.count_of(entry) >= (old @drill.book.entries).count_of(entry)
+    }
+  }
+
   event = @take_draft() else return
   if @drill.phase is :live { return @report("Logged", @drill.enter(event)) }
 

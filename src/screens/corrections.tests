@@ -125,6 +125,35 @@ test "her keys change the log just as they change a plain list" (
   expect plain_rows(rig.app) == model.rows
 }
 
+table Typed    | code: Str {
+  miss         | "h10-2"
+  rebound      | "v11r"
+  from_bench   | "h15+3"
+  substitution | "h10s15"
+  not_a_code   | "h99f"
+}
+
+test "codes in a row from a narrated line lose no entry, and each selects the next line" (
+  live: [Typed?; 5],
+  start: u8,
+  added: [Typed; 7],
+) {
+  var rig = playing(["h10-2 v11r h10s15 h15+3"]), line = start % 5
+  _ = rig.press(live.map(typed => "{typed?.code else ""}\r\t").join(""))
+  rig.go_to(:play(line))
+  for typed in added {
+    var expected = rig.log().words().map(word => Text(word))
+    if typed is not :not_a_code {
+      expected.push(typed.code)
+      line = min(line + 1, 4)
+    }
+
+    _ = rig.press("{typed.code}\r")
+    expect rig.log().words().map(word => Text(word)).sorted() == expected.sorted()
+    expect rig.app.rows()[rig.app.selected] == :play(line)
+  }
+}
+
 test "a break shows each entry under its line, with its meaning or its warning" {
   var rig = playing(["h10+2 v11f"])
   screen = rig.press("h11+3\r\tv11f\rh15f\r\t\t")
