@@ -16,6 +16,7 @@ Each holds in both the basic book and the full one.
 8. The two books tell the same game. For any number and length, the full game without its assists, blocks and steals has the basic game's plays, in the same order and at the same times, with the same score.
 9. No player ever has more offensive rebounds than rebounds.
 10. If my log has one entry for each play, in order and at most three lines late, each wrong code leads to its own play. That's promised when every wrong code keeps its play's player or action, and matches no play of the last 12 lines.
+11. Typing one code after another in a break, starting on a narrated line, never loses an entry.
 
 ## Other rules
 - She keeps the book for both teams. Each has eight players, and five fouls put a player out.
@@ -29,7 +30,8 @@ Each holds in both the basic book and the full one.
 - If a play is entered twice, the entry that's first in the log has the credit, even if it was added in a break.
 - Of two like plays, an entry has the one that keeps her log, wrong codes included, in the game's order. If both do, or neither, the later has it. That never changes which entries have credit.
 - A code typed on a narrated line in a break goes under that line, after any entries there, or just after any one entry that's under either of the next two lines. It takes the place that leaves her whole log with the fewest warnings, and the earliest wins a tie. It's still flagged if it's impossible there. No other entry moves, and it's never placed again.
-- The added entry is selected, and counts as a correction. If it went under a later line, the notice says so, and that line is its time.
+- After an entry is added, the narrated line after the one that she typed on is selected, wherever the entry went. On the last line, that line stays selected.
+- An added entry counts as a correction. If it went under a later line, the notice says so, and that line is its time.
 - After a delete, by `x` or Delete, the narrated line that the entry was under is selected. So a second delete changes nothing, and the next code adds an entry.
 - The clock stops at each buzzer until she presses Tab, and a break doesn't begin or end while a code is half typed.
 - Every quarter has a break after it, even the last. A break shows all the narration so far and the true score, but not which entries are right.

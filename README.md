@@ -56,7 +56,7 @@ A rebound of last quarter's miss, too many free throws in a row, and baskets wit
 
 ## Keys
 - **During play,** Backspace and Esc edit the code, Tab brings the next play or starts the break, and `p` pauses. To quit, press `q` twice.
-- **In a break,** the arrows select a row. A code typed on an entry replaces it, and one typed on a narrated line adds an entry. `x` or Delete deletes an entry and selects its line, `w` finds the next warning, and `o` plays on.
+- **In a break,** the arrows select a row. A code typed on an entry replaces it, and one typed on a narrated line adds an entry and selects the next line, so you can type several in a row. `x` or Delete deletes an entry and selects its line, `w` finds the next warning, and `o` plays on.
 - **In the review,** Left and Right change the page. Enter on a difference goes to its play, Esc comes back, and `n` finds the next slip.
 
 ## Adding a play that you missed
@@ -73,9 +73,9 @@ Your order can't always tell which play you meant. It can't if you log just one 
 Each point holds in both books, and ends with where its proof stops. No proof rules out a crash or a hang. That's only tested.
 
 - **Your totals.** Each event is worth just what its column says, and a team's score is its baskets. Offensive rebounds are just those that the rule above gives, in your log as it stands and in the game, and no player has more of them than rebounds. Adding, changing or deleting an entry moves each other total by exactly what that entry is worth. Reading your code and drawing the box score are only tested.
-- **Your log.** A correction adds, changes or deletes just one entry, even a substitution, and a changed entry keeps its time. A delete leaves the entry's line selected. Outside a break, the log can only grow at its end, and neither the clock nor moving on touches it. Play never passes a buzzer without a break. Which line is the buzzer, that play moves on at all, and which entry your keys pick are only tested.
+- **Your log.** A correction adds, changes or deletes just one entry, even a substitution, and a changed entry keeps its time. A code typed on a narrated line keeps every entry and leaves a narrated line selected, so codes typed in a row lose nothing. A delete leaves the entry's line selected. Outside a break, the log can only grow at its end, and neither the clock nor moving on touches it. Play never passes a buzzer without a break. Which line is the buzzer, that play moves on at all, and which entry your keys pick are only tested.
 - **Warnings.** An entry is flagged in each case that's listed under Warnings, and in no other. The reason given is true of your log. If there are several reasons, being on the bench comes first. For a free throw, an assist, a block or a steal, having five fouls comes next. Wording and drawing a warning are only tested.
-- **Where an added entry goes.** It takes the earliest of the allowed places that leave the fewest warnings, going only by your log, the line and the code. If your log is in order, at most three lines late, and would be a possible game with that play, no warning is left. The place isn't proved to be where the play really came: if several plays are missing close together, adding them rightly can leave an offensive rebound wrong, even with no warning. That adding your one missing play gives full credit, that the entry is selected, and what the notice says are only tested.
+- **Where an added entry goes.** It takes the earliest of the allowed places that leave the fewest warnings, going only by your log, the line and the code. If your log is in order, at most three lines late, and would be a possible game with that play, no warning is left. The place isn't proved to be where the play really came: if several plays are missing close together, adding them rightly can leave an offensive rebound wrong, even with no warning. That adding your one missing play gives full credit, that it's the next line that's selected, and what the notice says are only tested.
 - **No hints.** During play and in a break, the screen never asks the drill for a play's true event, and during play it never asks for the true score. You do get the score at each buzzer. That nothing else gives a hint is only tested, by comparing all that's drawn in two games that are narrated alike.
 - **Credit.** An entry is credited only with the very same event, from up to three lines earlier. No play is credited twice. An entry goes without credit only if earlier entries in the log have every play that it could match. If it could match two plays, it takes the earlier and leaves the later unclaimed only where your order was found to allow the one and not the other. Working out what your order allows is only tested. So is that the earlier is then taken, and that you get full credit if you're never more than three lines behind.
 - **Marks and counts.** The review is of your final log. A play is marked on time, late or corrected as the entry that has its credit was. The counts are those of the credits, out of all the plays that had something to record. Printing them is only tested.

@@ -67,7 +67,7 @@ pub fn App.submit(edit self) {
     :play(at) => {
       index = @drill.add_missed(at, event)
       @report("Added", index, is_moved: @drill.book.entries[index].at > at)
-      @select(:entry(index))
+      @select(:play(min(at + 1, @drill.now)))
     }
     :entry(index) => {
       @drill.correct(index, event)

@@ -335,7 +335,7 @@ fn expect_no_hint(other_events: [Event?], keys: [Str]) {
 
 test "nothing in a break shows which entries are true, or which plays she missed" {
   first_quarter = ["h10+2", "\r", "\t", "h15+3\r", "\t", "h11s15\r", "\t", "\t"]
-  corrections = [down, "h10+3\r", "h10+2", "\r", "w", "x", "v11r\r", "x", "w", "o"]
+  corrections = [down, "h10+3\r", "h10+2", "\r", "w", "x", "v11r\r", up, "x", "w", "o"]
   second_quarter = ["h15+3\r", "h15+3\r", "\t", "\t", up]
   other: Event? = each(none, helpers.coded("h11s15"), helpers.coded("h15+3"))
   expect_no_hint([other; 6], first_quarter[..] + corrections + second_quarter)
@@ -343,7 +343,8 @@ test "nothing in a break shows which entries are true, or which plays she missed
 
 test "where an added entry lands doesn't show what really happened" {
   other: Event? = each(none, helpers.coded("h10-2"), helpers.coded("v11r"))
-  expect_no_hint([other; 6], ["\t\t", "h10-2\r", "\t\t", down, each("v11r\r", "v12r\r"), "x"])
+  added = each("v11r\r", "v12r\r")
+  expect_no_hint([other; 6], ["\t\t", "h10-2\r", "\t\t", down, added, down, down, "x"])
 }
 
 test "whatever she presses, nothing before the review depends on what really happened" (

@@ -64,7 +64,7 @@ with playing() as expect:
 
     # An entry that's added on the tip is tried after each entry of the next two lines.
     expect("v4+2\r", "Added v4+2")
-    expect("x", "Deleted v4+2")
+    expect(UP + "x", "Deleted v4+2")
     expect("wx", "Otters 2000 - 0")
     expect("o", "Final score Otters 4 - 8 Falcons")
     expect("\t", "You didn't log")
@@ -79,7 +79,7 @@ with playing("--book", "full") as expect:
 
     expect("\t" * 30, "(0 warnings)")
     expect("h14a\r", "Added h14a, but you have no teammate's basket for this assist")
-    expect("x", "Deleted h14a")
+    expect(UP + "x", "Deleted h14a")
     expect("o", "Game 7, full book")
     expect("/", "Silva 340 170-170")
     expect("\t", "Zhou (home 3), turnovers: you have 170, and it was 0")

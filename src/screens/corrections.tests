@@ -69,8 +69,10 @@ fn Model.add(edit self, added: PlainRow) {
   }
 
   counts = places.map(place => plain_warnings(with_row(@rows, place, added)))
-  @selected = places[counts.find_where(count => count == counts.min()) else panic("no place")]
-  @rows = with_row(@rows, @selected, added)
+  best = places[counts.find_where(count => count == counts.min()) else panic("no place")]
+  @rows = with_row(@rows, best, added)
+  next = if added.at == @now { @now } else { added.at + 1 }
+  @selected = @rows.count(each => each.at < next)
 }
 
 fn with_row(rows: [PlainRow], place: Size, added: PlainRow) -> List<PlainRow> {
@@ -186,7 +188,7 @@ test "an entry that goes under a later line is still flagged if it's impossible 
 test "an added entry isn't placed again after a later correction, nor when it's replaced" {
   var rig = playing(["h10-2 v11r ."])
   _ = rig.press("\t\th10+2\r\t\t{down}v11r\r")
-  expect rig.press("{down}{down}h10-2\r").contains("(1 warning)") and rig.log() == "v11r h10-2"
+  expect rig.press("{down}h10-2\r").contains("(1 warning)") and rig.log() == "v11r h10-2"
   expect rig.press("{up}{up}v12r\r").contains("(1 warning)") and rig.log() == "v12r h10-2"
 }
 
