@@ -131,3 +131,33 @@ test "leaving out or repeating any other play spoils none of those" {
     }
   }
 }
+
+fn follows(earlier: Str, outcome: Str) -> Text {
+  "In your log this follows {earlier}, so it {outcome} as offensive."
+}
+
+test "a rebound that landed ahead of its miss is explained by what her log holds" {
+  var rig = at_break(6, [(4, ""), (7, "")], lag: 2)
+  _ = rig.type_on(4, "h12+1")
+  _ = rig.type_on(7, "v50r")
+  shown = reviewed(rig)
+  expect shown.summary.contains("34 of 34 plays credited")
+  expect shown.leads == ["Okafor offensive rebounds -1 on 7: {follows("h12-1", "didn't count")}"]
+}
+
+test "so is one whose miss has credit from a wrong code" {
+  expect reviewed(at_break(36, [(3, ""), (5, "h14-2")])).leads
+    .has("Reyes offensive rebounds -1 on 4: {follows("v41+2", "didn't count")}")
+}
+
+test "the entry that it follows may be a miss, a rebound or none" {
+  swapped = reviewed(at_break(7, [(15, ""), (16, "v4-2 v43r")]))
+  expect swapped.leads == [
+    "Varga offensive rebounds -1 on 17: {follows("v43r", "didn't count")}",
+    "Patel offensive rebounds +1 on 15: {follows("v4-2", "counted")}",
+  ]
+
+  expect swapped.line(15) == "~ {follows("v4-2", "counted")}"
+  expect reviewed(at_break(7, [(2, ""), (3, "v34r v34-3")])).leads
+    == ["Varga offensive rebounds -1 on 3: {follows("no shot", "didn't count")}"]
+}
