@@ -1,3 +1,4 @@
+import random
 import ../driver { Rig, down, escape, panel_rows, playing, right }
 
 // She has three plays on time, two late and one corrected, and has made each kind of slip.
@@ -121,4 +122,54 @@ test "so is one that her order made offensive" {
   screen =
     playing(["h11-2 v10r v11-2"]).press("h11-2\r\t\tv11-2\rv10r\r\t\to{right.repeat(each(1, 2))}")
   expect screen.contains("Your log is out of order, so this counted as offensive.")
+}
+
+table Told  | action: Str | decides_miss: Bool {
+  miss      | "-2"        | true
+  free_miss | "-1"        | true
+  basket    | "+3"        | true
+  rebound   | "r"         | true
+  turnover  | "t"         | true
+  foul      | "f"         | false
+  block     | "b"         | false
+}
+
+data Code { told: Told, team: Str, text: Text }
+
+// The last shot, rebound or turnover before a rebound, and whether that makes it offensive.
+fn lead_up(codes: [Code], rebound: Code) -> (Text, Bool) {
+  earlier = codes[..codes.find(rebound) else panic("it isn't there")]
+  last = earlier.last_where(each => each.told.decides_miss) else return ("no shot", false)
+  (last.text, last.told is :miss | :free_miss and last.team == rebound.team)
+}
+
+test "in any order, a miscounted rebound is explained by just what her log holds" (
+  drawn: [(Told, Bool); 2],
+  seed: u32,
+) {
+  var rng = random.new(seed), game = List<Code>()
+  for seat, (told, is_home) in drawn[..] + [(Told.miss, true), (Told.rebound, true)] {
+    team = if is_home { "h" } else { "v" }
+    game.push(Code { told, team, text: "{team}1{seat}{told.action}" })
+  }
+
+  rng.shuffle(edit game)
+  var log = copy game
+  rng.shuffle(edit log)
+
+  var expected = List<Text>()
+  for rebound in game.filter(each => each.told is :rebound) {
+    (earlier, is_offensive) = lead_up(log, rebound)
+    if is_offensive == lead_up(game, rebound).1 { continue }
+    outcome = if is_offensive { "counted" } else { "didn't count" }
+    expected.push("In your log this follows {earlier}, so it {outcome} as offensive.")
+  }
+
+  var rig = playing([game.map(each => each.text).join(" ")], :full)
+  _ = rig.press("\t\t\t" + log.map(each => "{each.text}\r").join("") + "\t\to")
+  for page in [Page.differences, :plays] {
+    said = panel_rows(rig.press(right)).filter(row => row.starts_with("     "))
+    expect rig.app.page == page
+    expect said.map(row => Text(row.trim())).sorted() == expected.sorted()
+  }
 }
