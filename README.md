@@ -26,7 +26,7 @@ An entry earns credit if it's up to three lines late, and a bar marks the lines 
 ## Offensive rebounds
 The REB column gives a player's offensive rebounds and then all rebounds, as a newspaper does. So `2-5` is five rebounds, two of them offensive.
 
-There's no code to type. A rebound is offensive if the latest missed two, three or free throw before it in your log is by the rebounder's own team, with no made shot, rebound or turnover since. So a rebound that has credit can still be miscounted, if you left out its miss, got the miss wrong or logged something else between them. The review then leads to that slip. If you only typed the plays out of order, it leads to the rebound, and says so.
+There's no code to type. A rebound is offensive if the latest missed two, three or free throw before it in your log is by the rebounder's own team, with no made shot, rebound or turnover since. So a rebound that has credit can still be miscounted, if you left out its miss, got the miss wrong or logged something else between them. The review then leads to that slip. If your entries are only in a different order from the plays, it leads to the rebound, and names the shot, rebound or turnover that it follows in your log.
 
 ## The full book
 The basic book is the default. Choose the full one with `--book full`, or with Left and Right on the first screen. It has four more codes, and a total for each:
@@ -79,8 +79,8 @@ Each point holds in both books, and ends with where its proof stops. No proof ru
 - **No hints.** During play and in a break, the screen never asks the drill for a play's true event, and during play it never asks for the true score. You do get the score at each buzzer. That nothing else gives a hint is only tested, by comparing all that's drawn in two games that are narrated alike.
 - **Credit.** An entry is credited only with the very same event, from up to three lines earlier. No play is credited twice. An entry goes without credit only if earlier entries in the log have every play that it could match. If it could match two plays, it takes the earlier and leaves the later unclaimed only where your order was found to allow the one and not the other. Working out what your order allows is only tested. So is that the earlier is then taken, and that you get full credit if you're never more than three lines behind.
 - **Marks and counts.** The review is of your final log. A play is marked on time, late or corrected as the entry that has its credit was. The counts are those of the credits, out of all the plays that had something to record. Printing them is only tested.
-- **Differences.** The review lists every total that's wrong and no other. Under each are the slips, or mistakes, that it's blamed on, and they add up to exactly the gap. Each play and each entry that has no credit is in exactly one slip. For every total but offensive rebounds, the slips listed are just those that moved it. For offensive rebounds they're proved to add up, but not to be the ones responsible. That choice, and saying that your log is out of order, are only tested, and REVIEWS.md has cases where they mislead.
-- **Where a slip leads.** A play with no credit leads to its own line, and "out of order" leads to a rebound. A wrong entry leads to the line that it's under or one of the three before, or up to 12 lines back for the very same event. That it's the play that you meant, as promised above, is only tested.
+- **Differences.** The review lists every total that's wrong and no other. Under each are the slips, or mistakes, that it's blamed on, and they add up to exactly the gap. Each play and each entry that has no credit is in exactly one slip. For every total but offensive rebounds, the slips listed are just those that moved it. For offensive rebounds they're proved to add up, but not to be the ones responsible. That choice, and naming the entry that a rebound follows, are only tested.
+- **Where a slip leads.** A play with no credit leads to its own line, and "In your log this follows" leads to a rebound. A wrong entry leads to the line that it's under or one of the three before, or up to 12 lines back for the very same event. That it's the play that you meant, as promised above, is only tested.
 - **Drift.** The drift after a play is how far your totals are put off by the slips that lead to that play or an earlier one. The chart's bars leave out no play. Where the drift rises depends on where the slips lead, so that's in part only tested.
 - **The game.** Every invented game has a winner, and no event that would draw a warning. A log of just its events, in order, has no warning and no wrong total. That each sentence says what its event is, is only tested, by working out the code from the words alone.
 - **The two books.** For any number and length, they have the same teams and score, and the full game without its assists, blocks and steals has the basic game's lines, in the same order and at the same times. Only a turnover's words and event differ, and the basic game has no play that needs a new code. How often there's an assist or a block, which turnovers are stolen, that a turnover is the same team's in both, and that an added line comes straight after its play, at its time, are only tested.

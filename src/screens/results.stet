@@ -4,10 +4,14 @@ import extra/tui { Run }
 import ../app { App, Page }
 import ../code
 import ../drill { Drill }
+import ../rebounds { decides_miss }
 import ../review { Difference, Mark, Review }
 import ../slips { Slip }
 import ./box_score
 import ./look { line, run }
+
+// What's left of 80 columns, inside the borders and beside the scroll bar.
+const list_width = 77
 
 pub fn show(edit app: App, review: Review, window_width: Size) {
   var tab: Size = Int(app.page)
@@ -131,7 +135,10 @@ fn cause_lines(drill: Drill, difference: Difference, slip: Slip) {
   (play, effect) = (drill.line(slip.play), slip.effect(difference.cell))
   signed = if effect > 0 { "+{effect}" } else { "{effect}" }
   line([run(" {signed} ", look.bad), run("{play.time()} ", look.muted), run(play.sentence)])
-  ui.label("            {explain(drill, slip)}", style: look.muted)
+
+  // The longest explanation needs a column of the indent, to show whole in the smallest window.
+  explanation = explain(drill, slip)
+  ui.label(" ".repeat(min(12, list_width - explanation.size)) + explanation, style: look.muted)
 }
 
 fn every_play(edit app: App, review: Review) {
@@ -175,7 +182,7 @@ fn sign(mark: Mark?, slips: [Slip]) -> Run {
 fn explain(drill: Drill, slip: Slip) -> Text {
   teams = drill.teams()
   entry = slip.entry else {
-    missed = slip.missed else return explain_order(slip)
+    missed = slip.missed else return explain_order(drill, slip)
     return "You didn't log {code.write(teams, missed)}."
   }
 
@@ -189,7 +196,12 @@ fn explain(drill: Drill, slip: Slip) -> Text {
   }
 }
 
-fn explain_order(slip: Slip) -> Text {
+// This doesn't say whose fault the order is, since she may not have chosen where an entry went.
+fn explain_order(drill: Drill, slip: Slip) -> Text {
   [miscount] = slip.miscounts else panic("a slip of order is about one rebound")
-  "Your log is out of order, so this {if miscount.is_extra { "counted" } else { "didn't count" }} as offensive."
+  :credited(_, index) = miscount.source else panic("a slip of order is about one of her entries")
+  last = drill.book.events()[..index].last_where(event => decides_miss(event))
+  earlier = last.map(event => code.write(drill.teams(), event)) else "no shot"
+  outcome = if miscount.is_extra { "counted" } else { "didn't count" }
+  "In your log this follows {earlier}, so it {outcome} as offensive."
 }
