@@ -161,3 +161,20 @@ test "the entry that it follows may be a miss, a rebound or none" {
   expect reviewed(at_break(7, [(2, ""), (3, "v34r v34-3")])).leads
     == ["Varga offensive rebounds -1 on 3: {follows("no shot", "didn't count")}"]
 }
+
+test "four lines late, a miss that she left out is blamed, and not her lateness" {
+  shown = reviewed(at_break(7, [(19, "")], lag: 4))
+  expect shown.summary.contains("4 of 25 plays credited, 2 differences")
+  expect shown.leads == [
+    "Zhou offensive rebounds -1 on 19: You didn't log h25-2.",
+    "Haddad twos attempted -1 on 19: You didn't log h25-2.",
+  ]
+
+  expect shown.line(20) == "✗ You logged h3r 4 lines later, too late for credit."
+}
+
+test "so is a miss that she mistyped" {
+  shown = reviewed(at_break(7, [(16, "h3-2")], lag: 4))
+  expect shown.leads.filter(lead => lead.starts_with("Varga"))
+    == ["Varga offensive rebounds -1 on 16: You didn't log v4-2."]
+}
