@@ -1,6 +1,8 @@
+import random
 import ./event { BookKind, Event }
 import ./helpers { Sample, Time, book_of, home, offensive_by_hand, plays_of }
 import ./scorebook { Entry }
+import ./scorer
 
 // Each difference as its seat and statistic, both totals, and the plays that it leads to.
 fn differences_for(game: Str, typed: Str) -> List<Text> {
@@ -176,6 +178,42 @@ test "one entry that's left out, mistyped or added is never blamed on her order"
 
       found = slips.find(plays, book.entries, credit.match_up(plays, book.entries))
       expect found.all(slip => slip.missed is not none or slip.entry is not none)
+    }
+  }
+}
+
+test "however late she is, a miss that's left out or mistyped answers for its rebound" (
+  number: u32,
+  extra_lag: u8,
+  kind: BookKind,
+) {
+  set_time_limit(120s)
+  var rng = random.new(number)
+  plays = game.Game.invent(number, 1, kind).plays
+  log = scorer.faithful_log(edit rng, plays, 4 + extra_lag % 9)
+  for index, miss in log {
+    // Near the buzzer, she would catch up.
+    if miss.entry.event.action is not :misses(_) or miss.play + 6 >= plays.size { continue }
+    typo = Entry { ..miss.entry, event: scorer.wrong_code(edit rng, plays, miss.entry) }
+    for is_mistyped in [false, true] {
+      if is_mistyped and typo.event.action is :rebounds { continue }
+      var entries = log.map(meant => meant.entry)
+      if is_mistyped { entries[index] = typo } else { _ = entries.remove(index) }
+      found = slips.find(plays, entries, credit.match_up(plays, entries))
+      for cell in Cell.all().filter(each => each.stat is :offensive_rebounds) {
+        gap = offensive_by_hand(entries.map(entry => entry.event), cell.player)
+          - offensive_by_hand(plays.filter_map(play => play.event), cell.player)
+        causes = found.filter(slip => slip.effect(cell) != 0)
+        expect causes.map(slip => slip.missed)
+          == if gap == 0 { [] } else { [some(miss.entry.event)] }
+        for cause in causes {
+          expect cause.entry?.event != cause.missed
+
+          // Her entry for a like miss may have been taken for this one.
+          earlier = plays[max(miss.play - 12, 0)..miss.play]
+          expect cause.play == miss.play or earlier.any(play => play.event == cause.missed)
+        }
+      }
     }
   }
 }
