@@ -1,7 +1,7 @@
 # Notes
 
 ## Open questions
-None.
+- Should lateness be cleared of other slips too? If she's four lines late throughout, and logs an extra shot between a miss and its rebound, the wrong offensive rebound still leads to the late rebound, and not to the extra shot. The owner has only ruled on a miss that's left out or mistyped.
 
 ## Rules that must always hold
 Each holds in both the basic book and the full one.
@@ -44,7 +44,7 @@ Each holds in both the basic book and the full one.
 
 ### Offensive rebounds
 - A rebound's miss is the latest missed two, three or free throw before it in the log, unless a made shot, a rebound or a turnover has come since. The rebound is offensive if that miss is by its own team, whatever the warnings, and even across a buzzer. The true figure comes from the plays in the same way.
-- A wrong offensive rebound is blamed on the rebound's own slip, if it has no credit. If it has credit, it's blamed on the last shot, rebound or turnover that she logged between the miss and it, if that has none, or else on the miss that she left out or got wrong.
+- A wrong offensive rebound is blamed on the rebound's own slip, if it has no credit. But if she typed it rightly, 4 to 12 lines late, and left out or mistyped its miss, it's blamed on the miss. If it has credit, it's blamed on the last shot, rebound or turnover that she logged between the miss and it, if that has none, or else on the miss that she left out or got wrong.
 - If those have credit too, only their order is wrong. That's a slip of its own, on the rebound's line, and it costs no credit. It says "In your log this follows h12-1, so it didn't count as offensive.", or "so it counted as offensive." The code is her last shot, rebound or turnover before that rebound, or "no shot" if there's none.
 - A row of the box score that's too long closes up to one space between figures, and then loses the end of the name. Only if it's too long with no name at all, which takes hundreds of entries for one player, is its end cut off.
 

@@ -26,7 +26,7 @@ An entry earns credit if it's up to three lines late, and a bar marks the lines 
 ## Offensive rebounds
 The REB column gives a player's offensive rebounds and then all rebounds, as a newspaper does. So `2-5` is five rebounds, two of them offensive.
 
-There's no code to type. A rebound is offensive if the latest missed two, three or free throw before it in your log is by the rebounder's own team, with no made shot, rebound or turnover since. So a rebound that has credit can still be miscounted, if you left out its miss, got the miss wrong or logged something else between them. The review then leads to that slip. If your entries are only in a different order from the plays, it leads to the rebound, and names the shot, rebound or turnover that it follows in your log.
+There's no code to type. A rebound is offensive if the latest missed two, three or free throw before it in your log is by the rebounder's own team, with no made shot, rebound or turnover since. So a rebound that has credit can still be miscounted, if you left out its miss, got the miss wrong or logged something else between them. The review then leads to that slip. It also leads to a miss that you left out or got wrong if you typed the rebound up to 12 lines late, though the rebound earns no credit. If your entries are only in a different order from the plays, it leads to the rebound, and names the shot, rebound or turnover that it follows in your log.
 
 ## The full book
 The basic book is the default. Choose the full one with `--book full`, or with Left and Right on the first screen. It has four more codes, and a total for each:
@@ -69,6 +69,8 @@ The review goes by the order of your log, wrong codes included. Of two like play
 
 Your order can't always tell which play you meant. It can't if you log just one of two like free throws, or if you leave out, repeat or swap the entries right beside a wrong code. Then the review guesses: of two like plays the later has the credit, and a wrong code leads to the recent play that's most like it, the later if there's a tie. A code that's just the same as a play that you missed in the last 12 lines is usually taken for a late entry, and one that's like no recent play leads to the line that was showing.
 
+If you're more than three lines late, your entry for one play can earn credit for a like play that came since. If you then leave that one out, it's the earlier that seems to be missing.
+
 ## What's proved
 Each point holds in both books, and ends with where its proof stops. No proof rules out a crash or a hang. That's only tested.
 
@@ -100,7 +102,7 @@ Each point holds in both books, and ends with where its proof stops. No proof ru
 | scorebook, court, placement | The log, the warnings that follow from it, and where an added entry goes |
 | game, narration | The invented game, as each book tells it |
 | order, credit, slips, review | Comparing the log with the game |
-| miscounts, blame | The offensive rebounds that the log has wrong, and the slip behind each |
+| links, miscounts, blame | The play behind each right code, however late, the offensive rebounds that the log has wrong, and the slip behind each |
 | drill | The clock, the quarters and the breaks |
 | app, view, screens/, main | The interface |
 

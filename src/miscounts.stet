@@ -1,14 +1,14 @@
 // Finds the offensive rebounds that only her log has, or only the game. Credit doesn't settle that,
 // since whether a rebound is offensive depends on what comes before it.
-import ./credit { is_sound }
 import ./event { Event }
 import ./game { Play, events_of }
+import ./links as linking { are_links }
 import ./rebounds { own_misses_rebounded }
 import ./roster { Player }
 import ./scorebook { Entry }
 
 // Where a rebound is among the plays, among her entries, or both.
-pub type Source = missed(play: Size) | stray(index: Size) | credited(play: Size, index: Size)
+pub type Source = missed(play: Size) | stray(index: Size) | linked(play: Size, index: Size)
 
 // It's extra if it's offensive in her log, and otherwise it's offensive in the game.
 pub data Miscount { rebounder: Player, is_extra: Bool, source: Source }
@@ -18,8 +18,8 @@ pub fn Miscount.effect(self, player: Player) -> Int {
   if player != @rebounder { 0 } else if @is_extra { 1 } else { -1 }
 }
 
-pub fn find(plays: [Play], entries: [Entry], credits: [Size?]) -> List<Miscount> {
-  proved require is_sound(plays, entries, credits)
+pub fn find(plays: [Play], entries: [Entry], links: [Size?]) -> List<Miscount> {
+  proved require are_links(plays, entries, links)
   claim every miscount in result { is_at_rebound(miscount, plays) }
   claim every player: Player {
     result.sum(miscount => miscount.effect(player))
@@ -38,12 +38,12 @@ pub fn find(plays: [Play], entries: [Entry], credits: [Size?]) -> List<Miscount>
     }
 
     if not rebounds.is_offensive(events[..index], event) { continue }
-    source: Source = match credits[index] {
+    source: Source = match links[index] {
       some(play) if owed[play] == event.player => {
         owed[play] = none
         continue
       }
-      some(play) => :credited(play, index)
+      some(play) => :linked(play, index)
       none => :stray(index)
     }
 
@@ -59,8 +59,8 @@ pub fn find(plays: [Play], entries: [Entry], credits: [Size?]) -> List<Miscount>
     }
 
     rebounder = unmatched else continue
-    source: Source = if credits.find(play) is some(index) {
-      :credited(play, index)
+    source: Source = if links.find(play) is some(index) {
+      :linked(play, index)
     } else {
       :missed(play)
     }
@@ -102,7 +102,7 @@ spec fn are_rebounders(players: [Player?], plays: [Play]) -> Bool {
 
 pub spec fn is_at_rebound(miscount: Miscount, plays: [Play]) -> Bool {
   match miscount.source {
-    :missed(play) | :credited(play, _) => is_rebound_by(plays, play, miscount.rebounder)
+    :missed(play) | :linked(play, _) => is_rebound_by(plays, play, miscount.rebounder)
     :stray(_) => true
   }
 }

@@ -25,6 +25,6 @@ test "an offensive rebound that's given to a teammate is miscounted for both" {
 }
 
 test "a rebound with credit is miscounted if her log gives it the wrong miss, or none" {
-  expect miscounts_for(". v11-2 h10r", "h11-2@1 h10r@2") == [extra(home(0), :credited(2, 1))]
-  expect miscounts_for(". h11-2 h10r", "h10r@2") == [lacking(home(0), :credited(2, 0))]
+  expect miscounts_for(". v11-2 h10r", "h11-2@1 h10r@2") == [extra(home(0), :linked(2, 1))]
+  expect miscounts_for(". h11-2 h10r", "h10r@2") == [lacking(home(0), :linked(2, 0))]
 }

@@ -101,6 +101,26 @@ test "one with credit leads to the miss that she left out or got wrong" {
   expect offensive_differences(". v11-2 h10r", "h11-2@2 h10r@2") == "0 1/0 [1]"
 }
 
+test "so does one that's up to 12 lines late, even out of order" {
+  game = ". h11-2 h10r v10f" + " .".repeat(12)
+  miss = each("", "v11-2@1", "h11+2@1")
+  expect offensive_differences(game, "{miss} v10f@3 h10r@{each(6, 14)}") == "0 0/1 [1]"
+}
+
+test "lateness is still blamed if it's what parted a rebound from its miss" {
+  game = "h11-2 h10r v10+2 . . . ."
+  expect offensive_differences(game, "h11-2@{each(0, 4)} v10+2@4 h10r@5") == "0 0/1 [1]"
+
+  // The miss that she left out is an earlier one.
+  expect offensive_differences("h11-2 v10r {game}", "v10r@1 h11-2@2 v10+2@4 h10r@7") == "0 0/1 [3]"
+}
+
+test "a late rebound that has credit for a like one leads to its own miss" {
+  game = "h11-2 h10r h12-2 h10r . . . ."
+  expect offensive_differences(game, "h10r@5 h12-2@6 h10r@7") == "0 1/2 [0]"
+  expect offensive_differences(game, "h11-2@4 h10r@5 h10r@7") == "0 1/2 [2]"
+}
+
 test "an earlier slip isn't blamed for the miss that she left out" {
   expect offensive_differences("v10+2 h11-2 h10r", "v12+2@2 h10r@2") == "0 0/1 [1]"
   expect offensive_differences("h11-2 v10r v11-3 h10r", "h12-2@0 h10r@3") == "0 1/0 [2]"

@@ -4,6 +4,7 @@ import ./blame
 import ./credit { grace, is_sound, memory }
 import ./event { Event, Likeness, likeness }
 import ./game { Play, events_of }
+import ./links
 import ./miscounts { Miscount }
 import ./order { Hint, Hints }
 import ./scorebook { Entry }
@@ -231,7 +232,8 @@ fn add_miscounts(edit slips: List<Slip>, plays: [Play], entries: [Entry], credit
   claim plays_missed(slips) == plays_missed(old slips)
   claim every slip in slips { is_fair(slip, plays, credits) and is_placed(slip, plays) }
 
-  all = miscounts.find(plays, entries, credits)
+  linked = links.find(plays, entries, credits, slips)
+  all = miscounts.find(plays, entries, linked)
   for done, miscount in all {
     invariant every cell: Cell {
       slips.sum(slip => slip.effect(cell))
@@ -243,11 +245,12 @@ fn add_miscounts(edit slips: List<Slip>, plays: [Play], entries: [Entry], credit
           }
     }
 
-    found = blame.Evidence { plays, entries, credits, slips }.culprit(miscount.source)
+    found =
+      blame.Evidence { plays, entries, credits, links: linked, slips }.culprit(miscount.source)
     if found is some(at) {
       slips[at].miscounts.push(miscount)
     } else {
-      :credited(play, _) = miscount.source else panic("all that has no credit is in a slip")
+      :linked(play, _) = miscount.source else panic("all that has no credit is in a slip")
       slips.push(Slip { play, missed: none, entry: none, miscounts: [miscount] })
     }
   }

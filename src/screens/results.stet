@@ -199,7 +199,7 @@ fn explain(drill: Drill, slip: Slip) -> Text {
 // This doesn't say whose fault the order is, since she may not have chosen where an entry went.
 fn explain_order(drill: Drill, slip: Slip) -> Text {
   [miscount] = slip.miscounts else panic("a slip of order is about one rebound")
-  :credited(_, index) = miscount.source else panic("a slip of order is about one of her entries")
+  :linked(_, index) = miscount.source else panic("a slip of order is about one of her entries")
   last = drill.book.events()[..index].last_where(event => decides_miss(event))
   earlier = last.map(event => code.write(drill.teams(), event)) else "no shot"
   outcome = if miscount.is_extra { "counted" } else { "didn't count" }
