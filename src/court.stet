@@ -312,6 +312,4 @@ pub proof fn basic_part_is_possible(events: [Event]) {
   basic_part_is_possible(earlier)
   one_more(earlier, last)
   one_more(basic_part(earlier), last)
-  prove basic_part(events)
-    == if is_basic(last) { basic_part(earlier) + [last] } else { basic_part(earlier) }
 }

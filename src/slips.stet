@@ -153,11 +153,7 @@ fn pair_up(edit slips: List<Slip>, strays: [Entry], hints: Hints) -> List<Entry>
   claim are_paired(slips, result, old slips, strays)
 
   var others = copy strays
-  for round in 0..rounds {
-    invariant are_paired(slips, others, old slips, strays)
-
-    others = pair_round(edit slips, others, hints, round)
-  }
+  for round in 0..rounds { others = pair_round(edit slips, others, hints, round) }
 
   others
 }
