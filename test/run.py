@@ -2,7 +2,7 @@
 """Types into the built program, PROGRAM, on a terminal of its own, and checks what it draws.
 
 It plays one quarter through to the review in each book, with a log far longer than anyone could
-type, and then again with a log of offensive rebounds.
+type, then again with a log of offensive rebounds, and last with codes typed in a row in the break.
 """
 import contextlib
 import fcntl
@@ -94,3 +94,12 @@ with playing() as expect:
     expect("\t" * 30, "(0 warnings)")
     expect("o\t", "Zhou (home 3), offensive rebounds: you have 500, and it was 1")
     expect("q", "Game 7:")
+
+with playing() as expect:
+    expect("", "choose a pace")
+    expect(UP + UP + "\r" + "\t" * 30, "(0 warnings)")
+
+    # These keys all arrive at once, and each code still goes under the line after the last.
+    expect(DOWN + "v34-3\rv34r\rv14+3\rh13+2\r", "Added h13+2")
+    expect("o", "4 corrected in a break")
+    expect("q", "Game 7: 4 of 25 plays credited")
