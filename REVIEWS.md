@@ -1,4 +1,5 @@
 # Reviews
+The bugs in both reviews below have since been fixed, and the owner has settled their questions. NOTES.md has the rules as they now stand.
 
 ## 2027-01-07, at 4d83d52
 One bug, in which play a difference leads to. I saw no panic, no lost entry and no total that disagreed with her log.
