@@ -8,7 +8,7 @@ A drill for basketball statisticians. It narrates an invented game, and you type
 
 The same `--game` and `--quarters` always give the same game. A number keeps its teams at any length, but not always its plays: a game that would end level is invented again, so a short game may not be the start of a longer one.
 
-It needs a terminal of at least 80 by 22. You choose a pace on the first screen, from untimed to 3.5 seconds a play.
+It needs a terminal of at least 80 by 22. You choose a pace on the first screen, from untimed to 3.5 seconds a play. You keep the book for both teams. Nothing is saved, and quitting from the review prints a one-line result.
 
 ## Codes
 Type `h` for home or `v` for visitor, the shirt number, what happened, and Enter.
@@ -60,7 +60,7 @@ A rebound of last quarter's miss, too many free throws in a row, and baskets wit
 - **In the review,** Left and Right change the page. Enter on a difference goes to its play, Esc comes back, and `n` finds the next slip.
 
 ## Adding a play that you missed
-Type it on its own line, even if you were running behind. It goes under that line, or just after one of your entries under the next two, wherever your log is left with the fewest warnings. The earliest place wins a tie, and the line that it goes under is its time.
+Type it on its own line, even if you were running behind. It goes under that line, or just after one of your entries under the next two, wherever your log is left with the fewest warnings. The earliest place wins a tie, and the line that it goes under is its time. A changed entry keeps its time, so one that was too late has to be deleted and added under its play.
 
 That's decided from your log alone. So with several plays missing close together a warning may remain, and a wrong code may settle where it draws none.
 
