@@ -1,11 +1,15 @@
-// For tests: runs the screens with no terminal, and presses their keys.
+// For tests: runs the screens with no terminal, and presses their keys. Wherever a helper takes or
+// gives a line's number, line 1 is the tip.
 import extra/term_ui as ui
 import extra/tui
 import ./app { App, Row }
 import ./code
+import ./court
 import ./event { BookKind }
 import ./game { Game }
 import ./helpers { game_of }
+import ./listener
+import ./narration { Quarter }
 import ./view
 
 pub const escape = "\x1b"
@@ -37,6 +41,9 @@ pub fn Rig.press(edit self, keys: Str) -> Text {
   @screen()
 }
 
+// Types each word as a code, with Enter after it.
+pub fn Rig.enter(edit self, codes: Str) -> Text { @press(codes.replace(" ", "\r") + "\r") }
+
 // Goes to a row of the break's list by the arrows.
 pub fn Rig.go_to(edit self, row: Row) {
   distance = (@app.rows().find(row) else panic("there's no such row")) - @app.selected
@@ -55,6 +62,17 @@ pub fn Rig.log(self) -> Text {
   @app.drill.book.events().map(event => code.write(@app.drill.teams(), event)).join(" ")
 }
 
+// As in "11: you have no missed shot to rebound".
+pub fn Rig.warnings(self) -> List<Text> {
+  var found = List<Text>()
+  for index, entry in @app.drill.book.entries {
+    warning = court.warning(@app.drill.book, index) else continue
+    found.push("{entry.at + 1}: {warning.message(@app.drill.teams())}")
+  }
+
+  found
+}
+
 // Just after the tip, at the steady pace.
 pub fn playing(quarters: [Str], book_kind: BookKind = :basic) -> Rig {
   var rig = Rig.new(game_of(quarters, book_kind))
@@ -62,27 +80,43 @@ pub fn playing(quarters: [Str], book_kind: BookKind = :basic) -> Rig {
   rig
 }
 
-// At the tip of a basic game of one quarter.
-pub fn untimed(number: u32) -> Rig {
-  var rig = Rig.new(Game.invent(number, 1))
+// At the tip of an invented game, untimed, in the smallest window.
+pub fn at_tip(number: u32, book_kind: BookKind = :basic, quarters: Quarter = 1) -> Rig {
+  var rig = Rig.new(Game.invent(number, quarters, book_kind))
+  rig.session.resize((80, 22))
   _ = rig.press("{up}{up}\r")
   rig
 }
 
-// She types each play `lag` lines late, and what's left at the buzzer. For a line that's in
-// `instead`, she types those codes in place of its play. Here and below, line 1 is the tip.
-pub fn at_break(number: u32, instead: [(Int, Str)], lag: Size = 0) -> Rig {
-  game = Game.invent(number, 1)
-  var codes = game.plays.map(play => play.event.map(event => code.write(game.teams, event)) else "")
-  for (line, typed) in instead { codes[line - 1] = typed }
+// The code that each line's words call for, which is empty if there's nothing to record.
+pub fn codes_told(game: Game) -> List<Text> {
+  game.plays.map(play => listener.code_for(play.line.sentence) else "")
+}
 
+// The keys from the tip to the buzzer. She types each line's codes `lag` lines late, and what's
+// left at the buzzer.
+pub fn keys_for(codes: [Text], lag: Size = 0) -> Text {
   var keys = List.filled(codes.size, Text(""))
   for at, typed in codes {
     for word in typed.words() { keys[min(at + lag, codes.size - 1)] += "{word}\r" }
   }
 
-  var rig = untimed(number)
-  _ = rig.press(keys.join("\t") + "\t")
+  keys.join("\t")
+}
+
+// In the break of an invented game of one quarter. She has typed what she was told, but for a line
+// that's in `instead`, she has typed those codes in place of its play.
+pub fn at_break(
+  number: u32,
+  instead: [(Int, Str)],
+  lag: Size = 0,
+  book_kind: BookKind = :basic,
+) -> Rig {
+  var codes = codes_told(Game.invent(number, 1, book_kind))
+  for (line, typed) in instead { codes[line - 1] = typed }
+
+  var rig = at_tip(number, book_kind)
+  _ = rig.press(keys_for(codes, lag) + "\t")
   rig
 }
 

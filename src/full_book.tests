@@ -1,42 +1,14 @@
 // Whole runs with `--quarters 1 --book full`, untimed, in a window of 80 by 22.
-import ./court
-import ./driver { Rig, down, escape, rebounds_shown, right, up }
+import ./driver { at_break, at_tip, down, escape, rebounds_shown, right }
 import ./game { Game }
-import ./listener
 
 const no_basket = "you have no teammate's basket for this assist"
 const no_miss = "you have no opponent's miss for this block"
 const no_turnover = "you have no opponent's turnover for this steal"
 
-// The positions of game 19's lines at 3:55.
-const turnover = 15
-const steal = 16
-
-fn at_tip(number: u32) -> Rig {
-  var rig = Rig.new(Game.invent(number, 1, :full))
-  rig.session.resize((80, 22))
-  _ = rig.press("{up}{up}\r")
-  rig
-}
-
-// The code that each line's words call for, which may be empty.
-fn codes_told(number: u32) -> List<Text> {
-  Game.invent(number, 1, :full).plays.map(play => listener.code_for(play.line.sentence) else "")
-}
-
-// She types each line's code `lag` lines late, and what's left at the buzzer.
-fn at_break(number: u32, codes: [Text], lag: Size = 0) -> Rig {
-  var keys = List.filled(codes.size, Text(""))
-  for at, typed in codes { keys[min(at + lag, codes.size - 1)] += "{typed}\r" }
-
-  var rig = at_tip(number)
-  _ = rig.press(keys.join("\t") + "\t")
-  rig
-}
-
-fn Rig.enter(edit self, codes: Str) -> Text { @press(codes.replace(" ", "\r") + "\r") }
-
-fn Rig.warning_count(self) -> Size { court.count_warnings(@app.drill.book.events()) }
+// Game 19's lines at 3:55, where line 1 is the tip.
+const turnover = 16
+const steal = 17
 
 test "game 7 has the basic game's 27 lines, besides its assists and blocks" {
   kept = Game.invent(7, 1, :full).plays
@@ -46,7 +18,7 @@ test "game 7 has the basic game's 27 lines, besides its assists and blocks" {
 }
 
 test "game 7, typed as told, has every play on time" {
-  var rig = at_break(7, codes_told(7))
+  var rig = at_break(7, [], book_kind: :full)
   expect rig.screen().contains("(0 warnings)")
   screen = rig.press("o")
   expect screen.contains("Game 7, full book") and screen.contains("28 on time")
@@ -56,8 +28,8 @@ test "game 7, typed as told, has every play on time" {
 
 test "game 19 has a turnover that's stolen, and one that a substitution follows" {
   told = Game.invent(19, 1, :full).plays.map(play => "{play.line.time()} {play.line.sentence}")
-  expect told[turnover] == "Q1 3:55 Abbott (home 3) is trapped, and turns the ball over."
-  expect told[steal] == "Q1 3:55 Tanaka (visitor 43) comes away with the steal."
+  expect told[turnover - 1] == "Q1 3:55 Abbott (home 3) is trapped, and turns the ball over."
+  expect told[steal - 1] == "Q1 3:55 Tanaka (visitor 43) comes away with the steal."
   expect told.last_items(3) == [
     "Q1 0:01 Baptiste (home 31) loses the ball on a three-second call.",
     "Q1 0:01 Novak (home 4) goes off for Silva (home 35).",
@@ -66,9 +38,7 @@ test "game 19 has a turnover that's stolen, and one that a substitution follows"
 }
 
 test "a steal given to the wrong Falcon makes two differences, which lead to its line" {
-  var codes = codes_told(19)
-  codes[steal] = "v2st"
-  var rig = at_break(19, codes)
+  var rig = at_break(19, [(steal, "v2st")], book_kind: :full)
   expect rig.screen().contains("(0 warnings)")
   expect rig.press("o").contains("31 of 32 plays credited, 2 differences")
   expect rig.screen().contains("█")
@@ -78,7 +48,7 @@ test "a steal given to the wrong Falcon makes two differences, which lead to its
   expect screen.contains("Tanaka (visitor 43), steals: you have 0, and it was 1")
   for keys in ["\r", "{escape}{down}\r"] {
     _ = rig.press(keys)
-    expect rig.app.page is :plays and rig.app.selected_play == steal
+    expect rig.app.page is :plays and rig.app.selected_play == steal - 1
   }
 
   expect rig.app.selected == 1
@@ -86,7 +56,7 @@ test "a steal given to the wrong Falcon makes two differences, which lead to its
 
 test "a new code that has its play draws no warning" {
   codes = each("h13+2 h12a v43f h13+1", "h13+2 h3s41 h12a", "h13-2 v34b h25r", "h12t v4st")
-  var rig = at_tip(7)
+  var rig = at_tip(7, :full)
   expect not rig.enter(codes).contains("!") and rig.log() == codes
 }
 
@@ -107,16 +77,16 @@ test "just the entry that lacks its play is flagged, and it's kept" {
     ("v43f h12t", "h13+1", "you have no foul for this free throw"),
   )
 
-  var rig = at_tip(7)
+  var rig = at_tip(7, :full)
   expect rig.enter("{earlier} {last}").contains("! Logged {last}, but {reason}")
-  expect rig.warning_count() == 1 and rig.log().ends_with(last)
+  expect rig.warnings().size == 1 and rig.log().ends_with(last)
 }
 
 test "the new totals show in place of the shots, or beside them in a wide window" {
-  var rig = at_tip(7)
+  var rig = at_tip(7, :full)
   _ = rig.enter("h13+2 h12a h3t v4st v10-2")
   expect rig.enter("h25/b").contains("Logged h25b: Haddad (home 25) blocks a shot")
-  expect rig.warning_count() == 0
+  expect rig.warnings().is_empty()
   for screen in [rig.screen(), rig.press("\t".repeat(30))] {
     expect screen.contains(" h  Otters   PTS AST STL BLK  TO REB PF")
     expect screen.contains("•12 Walsh      0   1   0   0   0 0-0  0")
@@ -138,7 +108,7 @@ test "the new totals show in place of the shots, or beside them in a wide window
 
 test "a rebound is offensive after a block but not a turnover, whichever columns are showing" {
   (between, shown) = each(("v34b", "Haddad 1-1"), ("h12t", "Haddad 0-1"))
-  var rig = at_tip(7)
+  var rig = at_tip(7, :full)
   expect rebounds_shown(rig.enter("h13-2 {between} h25r")) == shown
   expect rebounds_shown(rig.press("/")) == shown
   rig.session.resize((120, 22))
@@ -146,7 +116,7 @@ test "a rebound is offensive after a block but not a turnover, whichever columns
 }
 
 test "an assist that's added lands after her late entry for its basket" {
-  var rig = at_tip(7)
+  var rig = at_tip(7, :full)
   _ = rig.press("\t\th13+2\rv4-2\r" + "\t".repeat(28))
   screen = rig.press("{down}h12a\r")
   expect rig.log() == "h13+2 h12a v4-2"
@@ -154,28 +124,25 @@ test "an assist that's added lands after her late entry for its basket" {
 }
 
 test "two lines behind, adding the missed turnover clears her steal's warning" {
-  var codes = codes_told(19)
-  codes[turnover] = ""
-  var rig = at_break(19, codes, lag: 2)
+  var rig = at_break(19, [(turnover, "")], lag: 2, book_kind: :full)
   screen = rig.press("w")
   expect screen.contains("(1 warning)") and screen.contains("v43st   ! {no_turnover}")
 
-  rig.go_to(:play(turnover))
-  expect rig.enter("h3t").contains("(0 warnings)")
+  expect rig.type_on(turnover, "h3t").contains("(0 warnings)")
   expect rig.press("o").contains("32 of 32 plays credited, 0 differences")
   expect rig.screen().contains(" 1 corrected")
 }
 
 test "a flagged steal still counts, and earns credit" {
-  var codes = codes_told(19)
-  codes[turnover] = ""
-  expect at_break(19, codes).press("o").contains("31 of 32 plays credited, 1 difference ")
+  expect at_break(19, [(turnover, "")], book_kind: :full)
+    .press("o")
+    .contains("31 of 32 plays credited, 1 difference ")
 }
 
 test "nothing is cut off on any screen, and play shows four lines" {
-  var rig = at_tip(19)
+  var rig = at_tip(19, :full)
   _ = rig.press(each("", "/"))
-  for at in 0..codes_told(19).size {
+  for at in 0..Game.invent(19, 1, :full).plays.size {
     screen = rig.enter("v43st")
     expect not screen.contains("…") and driver.panel_rows(screen).size == min(at + 1, 4)
     _ = rig.press("\t")

@@ -1,6 +1,6 @@
 // Where the review leads, in whole runs of one untimed quarter. Here line 1 is the tip.
 import ./code
-import ./driver { Rig, at_break, down, escape, left, panel_rows, right }
+import ./driver { Rig, at_break, codes_told, down, escape, panel_rows, right }
 import ./game { Game }
 
 // All that the review shows at 80 columns.
@@ -116,11 +116,10 @@ test "leaving out or repeating any other play spoils none of those" {
   )
 
   game = Game.invent(u32(number), 1)
-  for at, play in game.plays {
-    event = play.event else continue
-    if wrong.any(((line, _)) => (line - 1 - at).abs() <= 2) { continue }
+  for at, told in codes_told(game) {
+    if told.is_empty() or wrong.any(((line, _)) => (line - 1 - at).abs() <= 2) { continue }
     for times in [0, 2] {
-      other = "{code.write(game.teams, event)} ".repeat(times)
+      other = "{told} ".repeat(times)
       var rig = at_break(u32(number), wrong + [(at + 1, other[..])], lag)
       _ = rig.press("o")
       :finished(review) = rig.app.drill.phase else panic("the game is over")

@@ -1,6 +1,5 @@
 import extra/tui
-import ./code
-import ./driver { Rig, delete, down, escape, playing, right, up }
+import ./driver { Rig, codes_told, delete, down, escape, keys_for, playing, right, up }
 import ./event { BookKind, Event }
 import ./game { Game }
 import ./helpers { game_of }
@@ -213,13 +212,7 @@ test "slips that leave the totals right are still shown" {
 test "a scorer who types what she's told has no warning and no difference" (number: u32) {
   game = Game.invent(number, 1, each(BookKind.all))
   var rig = Rig.new(game)
-  var keys = "\r"
-  for play in game.plays {
-    if play.event is some(event) { keys += "{code.write(game.teams, event)}\r" }
-    keys += "\t"
-  }
-
-  expect rig.press(keys).contains("(0 warnings)")
+  expect rig.press("\r{keys_for(codes_told(game))}\t").contains("(0 warnings)")
   expect rig.press("o").contains("0 differences") and rig.screen().contains("never drifted")
 }
 
