@@ -97,7 +97,8 @@ test "if she only leaves plays out, her entries have the latest plays that keep 
 ) {
   var rng = random.new(seed)
   plays = helpers.sample_plays(samples)
-  log = scorer.faithful_log(edit rng, plays, each(none, some(2), some(3)))
+  lag: Size? = each(none, some(2), some(3))
+  log = scorer.faithful_log(plays, _ => lag else rng.below(4))
   entries = log.filter(_ => rng.chance(0.7)).map(meant => meant.entry)
 
   var latest: Credits = [], end = plays.size

@@ -1,6 +1,7 @@
 import ./credit
 import ./event { BookKind }
 import ./helpers { coded, game_of }
+import ./scorer
 
 fn started(pace: Pace) -> Drill {
   var drill = Drill.new(game_of(["h10+2 v10f", "v11+3"]))
@@ -56,11 +57,10 @@ type Lag = Int where 0 <= it <= 3
 fn running_behind(game: Game, lags: [Lag], missed: Size) -> Drill {
   var drill = Drill.new(game)
   drill.start(:untimed)
-  for at, play in game.plays {
-    event = play.event else continue
-    if at == missed { continue }
-    while drill.now < at + lags[at % lags.size] and not drill.is_at_end() { drill.move_on() }
-    _ = drill.enter(event)
+  log = scorer.faithful_log(game.plays, at => if at == missed { 0 } else { lags[at % lags.size] })
+  for meant in log.filter(each => each.play != missed) {
+    while drill.now < meant.entry.at { drill.move_on() }
+    _ = drill.enter(meant.entry.event)
   }
 
   while not drill.is_at_end() { drill.move_on() }

@@ -57,14 +57,7 @@ test "the drift ends at the size of the differences" (
 test "a scorer who is never over three lines behind gets every play" (number: u32, lags: [u8; 16]) {
   plays = game.Game.invent(number, 4, each(BookKind.all)).plays
   keeps_order = each(true, false)
-  var book = Scorebook.new(), earliest: Size = 0
-  for at, play in plays {
-    event = play.event else continue
-    time = max(min(at + lags[at % 16] % 4, plays.size - 1), earliest)
-    _ = book.add(Entry { event, at: time })
-    if keeps_order { earliest = time }
-  }
-
+  book = scorer.book_with(scorer.faithful_log(plays, keeps_order, play => lags[play % 16] % 4))
   review = Review.new(plays, book)
   if keeps_order {
     expect review.slips.is_empty() and review.differences.is_empty()
@@ -184,18 +177,16 @@ test "one entry that's left out, mistyped or added is never blamed on her order"
 ) {
   set_time_limit(120s)
   plays = game.Game.invent(number, 1, kind).plays
+  faithful = scorer.faithful_log(plays, _ => lag % 4)
   for slipped in 0..plays.size {
+    entry = Entry { event: wrong, at: min(slipped + lag % 4, plays.size - 1) }
     for (has_right, has_wrong) in [(false, false), (false, true), (true, true)] {
-      var book = Scorebook.new()
-      for line, play in plays {
-        at = min(line + lag % 4, plays.size - 1)
-        if play.event is some(event) and (line != slipped or has_right) {
-          _ = book.add(Entry { event, at })
-        }
-
-        if line == slipped and has_wrong { _ = book.add(Entry { event: wrong, at }) }
+      var log = faithful.filter(meant => meant.play != slipped or has_right)
+      if has_wrong {
+        log.insert(log.count(meant => meant.play <= slipped), scorer.Meant { entry, play: slipped })
       }
 
+      book = scorer.book_with(log)
       found = slips.find(plays, book.entries, credit.match_up(plays, book.entries))
       expect found.all(slip => slip.missed is not none or slip.entry is not none)
     }
@@ -210,7 +201,7 @@ test "however late she is, a miss that's left out or mistyped answers for its re
   set_time_limit(120s)
   var rng = random.new(number)
   plays = game.Game.invent(number, 1, kind).plays
-  log = scorer.faithful_log(edit rng, plays, 4 + extra_lag % 9)
+  log = scorer.faithful_log(plays, _ => 4 + extra_lag % 9)
   for index, miss in log {
     // Near the buzzer, she would catch up.
     if miss.entry.event.action is not :misses(_) or miss.play + 6 >= plays.size { continue }

@@ -4,7 +4,7 @@ import ./event { Action, BookKind, Event, Shot }
 import ./game { Game, Play }
 import ./helpers { Sample }
 import ./roster { Team }
-import ./scorebook { Entry }
+import ./scorebook { Entry, Scorebook }
 
 pub data Meant { entry: Entry, play: Size }
 
@@ -13,16 +13,24 @@ pub data Sitting { plays: List<Play>, log: List<Meant>, checked: List<Meant> }
 
 pub fn Sitting.entries(self) -> List<Entry> { @log.map(meant => meant.entry) }
 
-// One right entry for each play, in order. Without a lag, she's up to three lines late at random.
-pub fn faithful_log(edit rng: random.Rng, plays: [Play], lag: Size?) -> List<Meant> {
-  var log = List<Meant>(), at: Size = 0
+// One right entry for each play, as many lines late as `lag` gives for its position, or else at the
+// last buzzer. If she keeps their order, an entry also waits for the one before it.
+pub fn faithful_log(plays: [Play], keeps_order: Bool = true, lag: fn(Size) -> Size) -> List<Meant> {
+  var log = List<Meant>(), earliest: Size = 0
   for play, told in plays {
     event = told.event else continue
-    at = max(at, min(play + (lag else rng.below(4)), plays.size - 1))
+    at = max(earliest, min(play + lag(play), plays.size - 1))
     log.push(Meant { entry: Entry { event, at }, play })
+    if keeps_order { earliest = at }
   }
 
   log
+}
+
+pub fn book_with(log: [Meant]) -> Scorebook {
+  var book = Scorebook.new()
+  for meant in log { _ = book.add(meant.entry) }
+  book
 }
 
 // A code that keeps the entry's player or action, and matches no play of the last 12 lines.
@@ -39,9 +47,10 @@ pub fn wrong_code(edit rng: random.Rng, plays: [Play], entry: Entry) -> Event {
 
 // Her log is in order and in time, but the plays from `first` up to `end` may have wrong codes.
 fn mistyping(edit rng: random.Rng, take plays: List<Play>, first: Size, end: Size) -> Sitting {
+  // Without a steady lag, she's up to three lines late at random.
   lag: Size? = if rng.chance(0.3) { none } else { rng.below(4) }
   share = [0.15, 0.5, 0.9][rng.below(3)]
-  var log = faithful_log(edit rng, plays, lag)
+  var log = faithful_log(plays, _ => lag else rng.below(4))
   for edit meant in log {
     if first <= meant.play < end and rng.chance(share) {
       meant.entry.event = wrong_code(edit rng, plays, meant.entry)
