@@ -130,6 +130,13 @@ pub fn Rig.codes_under(self, line: Int) -> Text {
   entries.map(entry => code.write(@app.drill.teams(), entry.event)).join(" ")
 }
 
+// Goes from the last break to the review, which has to credit every play and find nothing wrong.
+pub fn Rig.expect_full_credit(edit self, plays: Int, counts: Str) {
+  expect @screen().contains("(0 warnings)")
+  expect @press("o").contains("{plays} of {plays} plays credited, 0 differences")
+  expect @screen().contains(counts)
+}
+
 // The rows inside the panels, without their borders.
 pub fn panel_rows(screen: Str) -> List<Text> {
   screen.lines()

@@ -1,3 +1,5 @@
+import ./driver { at_break, at_tip, codes_told, keys_for, rebounds_shown }
+import ./game { Game }
 import ./helpers { book_of, home }
 
 fn offensive_for_h10(codes: Str) -> Size { count_offensive(book_of(codes).events(), home(0)) }
@@ -26,4 +28,49 @@ test "nothing else does" {
 
 test "each miss gives at most one, and only to its rebounder" {
   expect offensive_for_h10("h11-2 h10r h10r h10-2 h11r h12-3 h10r v11-2 v10r") == 2
+}
+
+test "a rebound is offensive if its miss is by its own team" {
+  (earlier, figure) = each(
+    ("h13-2", "1-1"),
+    ("h12-3", "1-1"),
+    ("v43f\rh13-1", "1-1"),
+    ("h13-2\rv43f\rh3s41", "1-1"),
+    ("v4-2", "0-1"),
+    ("h13-2\rv4-2", "0-1"),
+  )
+  expect rebounds_shown(at_tip(7).press("{earlier}\rh12r\r")) == "Walsh {figure}"
+}
+
+test "a rebound with no miss isn't offensive, and any other warning makes no difference" {
+  (no_miss, benched) = ("no missed shot to rebound", "Xiong (home 41) on the bench")
+  (typed, shown, reason) = each(
+    ("h12r", "Walsh 0-1", no_miss),
+    ("h13-2\rh3r\rh12r", "Walsh 0-1, Zhou 1-1", no_miss),
+    ("v43f\rh13-1\rh13+1\rh12r", "Walsh 0-1", no_miss),
+    ("h13-2\rh41r", "Xiong 1-1", benched),
+    ("h41-2\rh12r", "Walsh 1-1", benched),
+  )
+
+  var rig = at_tip(7)
+  expect rebounds_shown(rig.press("{typed}\r")) == shown
+  expect rig.warnings() == ["1: you have {reason}"]
+}
+
+const true_rebounds = "Delgado 1-2, Haddad 0-1, Patel 0-1, Varga 2-3, Zhou 1-1"
+
+test "typed as told, REB is the same at the buzzer, in the break and in the review" {
+  var rig = at_tip(7)
+  for keys in [keys_for(codes_told(Game.invent(7, 1))), "\t", "o"] {
+    expect rebounds_shown(rig.press(keys)) == true_rebounds
+  }
+
+  expect rig.screen().contains("25 of 25 plays credited, 0 differences in the totals")
+}
+
+test "an offensive rebound that she adds in the break counts at once" {
+  var rig = at_break(7, [(17, "")])
+  expect rebounds_shown(rig.screen()).contains("Varga 1-2")
+  expect rebounds_shown(rig.type_on(17, "v34r")) == true_rebounds
+  rig.expect_full_credit(25, "24 on time, 0 late, 1 corrected")
 }

@@ -1,5 +1,5 @@
 import ../code
-import ../driver { Rig, playing }
+import ../driver { Rig, at_break, at_tip, playing }
 import ../event { BookKind, Event }
 import ../helpers
 
@@ -100,6 +100,18 @@ test "a miss that she took for a basket highlights the points and the makes, but
   expect highlights == [true, true, false, false, false, false, false, false, false, false]
 }
 
+test "given to an opponent it makes three, and only the wrong figure is highlighted" {
+  var rig = at_break(7, [(20, "v4r")])
+  screen = rig.press("o")
+  expect screen.contains("24 of 25 plays credited, 3 differences")
+
+  row = screen.lines().find_where(each => each.contains("Abbott")) else panic("Abbott isn't there")
+  marked = rig.frame()
+    .runs()[row]
+    .map(each => if each.style.reverse { "[{each.text}]" } else { each.text })
+  expect marked.join("").contains("Abbott     0   0-1  0-0  0-0 0-[1]  0")
+}
+
 test "ten threes or free throws don't push a player's fouls out of sight" {
   screen = playing(["."]).press("h10+1\rv10+1\rv10+3\r".repeat(10) + "h10f\rh10f\rv10f\r")
   expect screen.contains("•10 Player0   10   0-0  0-0 10-10 0-0 2")
@@ -115,6 +127,19 @@ test "a row that's too long closes up, and then loses the end of the name" {
     .contains("•10 Player0 60 10-10 10-10 10-10 0-0 10 •10 Player8  60 10-10 10-10 10-10 0-0 10\n")
   expect rig.press(tens.repeat(9))
     .contains("•10 600 100-100 100-100 100-100 0-0 100 •10  600 100-100 100-100 100-100 0-0 100\n")
+}
+
+test "four figures of 10-10 cut the name short, and leave the visitors' half where it was" {
+  var rig = at_tip(7)
+  rig.session.resize((80, 22))
+  screen = rig.press("h14+2\rh14+3\rh14+1\r".repeat(10) + "h3-2\rh14r\r".repeat(10) + "h14f\r")
+  expect screen.contains("•14 Delgad 60 10-10 10-10 10-10 10-10 1 ")
+
+  var fresh = at_tip(7)
+  fresh.session.resize((80, 22))
+  for row in 11..20 {
+    expect screen.lines()[row].char_list()[39..] == fresh.screen().lines()[row].char_list()[39..]
+  }
 }
 
 const with_shots = "Otters   PTS    2P   3P   FT REB PF"

@@ -1,4 +1,4 @@
-import ../driver { Rig, down, playing, up }
+import ../driver { Rig, at_break, down, playing, up }
 
 table Step           | keys: Str {
   basket             | "h10+2\r"
@@ -212,4 +212,34 @@ test "nothing is deleted while a code is half typed, or behind the pause dialog"
   _ = rig.press("h10+2\r\t\t{down}{each("h1", "p")}")
   _ = rig.press("x{driver.delete}o")
   expect rig.log() == "h10+2" and rig.app.drill.phase is :on_break
+}
+
+test "deleting an entry and typing it again keeps the one before it" {
+  key = each("x", driver.delete)
+  var rig = at_break(7, [(2, ""), (3, "v34-3 v34r")])
+  rig.go_to(:entry(1))
+  _ = rig.press(key.repeat(each(1, 2)))
+  selected = rig.app.rows()[rig.app.selected]
+  expect rig.codes_under(3) == "v34-3"
+
+  _ = rig.press("v34r\r")
+  expect rig.codes_under(3) == "v34-3 v34r"
+  expect selected == :play(2)
+  rig.expect_full_credit(25, "23 on time, 1 late, 1 corrected")
+}
+
+test "two codes in a row in a break go under two lines, and the last line takes the rest" {
+  var rig = at_break(7, [(25, ""), (26, "")])
+  _ = rig.type_on(25, "v10-3")
+  expect rig.highlighted().contains(rig.app.drill.line(25).sentence)
+  _ = rig.press("h14r\r")
+  expect rig.codes_under(25) == "v10-3" and rig.codes_under(26) == "h14r"
+  expect rig.highlighted().contains("The buzzer")
+
+  if each(true, false) {
+    return rig.expect_full_credit(25, "23 on time, 0 late, 2 corrected")
+  }
+
+  _ = rig.press("h3f\rv4f\r")
+  expect rig.codes_under(27) == "h3f v4f" and rig.highlighted().contains("The buzzer")
 }

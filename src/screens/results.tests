@@ -1,5 +1,5 @@
 import random
-import ../driver { Rig, down, escape, panel_rows, playing, right }
+import ../driver { Rig, at_break, down, escape, panel_rows, playing, right }
 
 // She has three plays on time, two late and one corrected, and has made each kind of slip.
 fn mixed_game() -> Rig {
@@ -92,6 +92,17 @@ test "the drift chart of a full game shows a drift that lasted just one play" {
   var rig = playing([". ".repeat(30) + "h10+1 h10-1" + " .".repeat(68)])
   screen = rig.press("\t".repeat(30) + "h10-1\r\th10+1\r" + "\t".repeat(70) + "o")
   expect screen.contains("1 of 2 plays credited, 0 differences") and screen.contains("█")
+}
+
+test "an offensive rebound that's given to a teammate makes four differences" {
+  var rig = at_break(7, [(20, "h12r")])
+  expect rig.press("o").contains("24 of 25 plays credited, 4 differences")
+  expect driver.panel_rows(rig.press(right)).filter(row => row.contains("you have")) == [
+    "Zhou (home 3), offensive rebounds: you have 0, and it was 1",
+    "Zhou (home 3), rebounds: you have 0, and it was 1",
+    "Walsh (home 12), offensive rebounds: you have 1, and it was 0",
+    "Walsh (home 12), rebounds: you have 1, and it was 0",
+  ]
 }
 
 test "an offensive rebound that's lost with its miss is explained by that one slip" {
