@@ -203,6 +203,24 @@ test "the full game is the basic one, with more lines and a player for each turn
   }
 }
 
+test "game 7 has the basic game's 27 lines, besides its assists and blocks" {
+  kept = Game.invent(7, 1, :full).plays
+    .filter(play => play.event?.action is not some(:assists | :blocks))
+  expect kept == Game.invent(7, 1).plays and kept.size == 27
+  expect kept[26].line.sentence.ends_with("Otters 4, Falcons 8.")
+}
+
+test "game 19 has a turnover that's stolen, and one that a substitution follows" {
+  told = Game.invent(19, 1, :full).plays.map(play => "{play.line.time()} {play.line.sentence}")
+  expect told[15] == "Q1 3:55 Abbott (home 3) is trapped, and turns the ball over."
+  expect told[16] == "Q1 3:55 Tanaka (visitor 43) comes away with the steal."
+  expect told.last_items(3) == [
+    "Q1 0:01 Baptiste (home 31) loses the ball on a three-second call.",
+    "Q1 0:01 Novak (home 4) goes off for Silva (home 35).",
+    "Q1 0:00 The buzzer ends the first quarter: Otters 2, Falcons 7.",
+  ]
+}
+
 test "an assist is by a teammate, and a block or a steal by an opponent, at their play's time" (
   number: u32,
 ) {

@@ -1,4 +1,4 @@
-import ./driver { at_break }
+import ./driver { at_break, at_tip, down }
 import ./helpers { book_of, coded }
 
 // The position and the line of a code that's typed on line 1.
@@ -63,4 +63,12 @@ test "an added entry that's impossible everywhere stays under its line, flagged"
   _ = rig.type_on(5, "h41+2")
   expect rig.codes_under(5) == "h13+2 h41+2"
   expect rig.warnings() == ["5: you have Xiong (home 41) on the bench"]
+}
+
+test "an assist that's added lands after her late entry for its basket" {
+  var rig = at_tip(7, :full)
+  _ = rig.press("\t\th13+2\rv4-2\r" + "\t".repeat(28))
+  screen = rig.press("{down}h12a\r")
+  expect rig.log() == "h13+2 h12a v4-2"
+  expect screen.contains("(0 warnings)") and screen.contains("Added under a later line: h12a")
 }

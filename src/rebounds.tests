@@ -57,6 +57,15 @@ test "a rebound with no miss isn't offensive, and any other warning makes no dif
   expect rig.warnings() == ["1: you have {reason}"]
 }
 
+test "a rebound is offensive after a block but not a turnover, whichever columns are showing" {
+  (between, shown) = each(("v34b", "Haddad 1-1"), ("h12t", "Haddad 0-1"))
+  var rig = at_tip(7, :full)
+  expect rebounds_shown(rig.enter("h13-2 {between} h25r")) == shown
+  expect rebounds_shown(rig.press("/")) == shown
+  rig.session.resize((120, 22))
+  expect rebounds_shown(rig.screen()) == shown
+}
+
 const true_rebounds = "Delgado 1-2, Haddad 0-1, Patel 0-1, Varga 2-3, Zhou 1-1"
 
 test "typed as told, REB is the same at the buzzer, in the break and in the review" {
@@ -66,6 +75,15 @@ test "typed as told, REB is the same at the buzzer, in the break and in the revi
   }
 
   expect rig.screen().contains("25 of 25 plays credited, 0 differences in the totals")
+}
+
+test "game 7, typed as told, has every play on time" {
+  var rig = at_break(7, [], book_kind: :full)
+  expect rig.screen().contains("(0 warnings)")
+  screen = rig.press("o")
+  expect screen.contains("Game 7, full book") and screen.contains("28 on time")
+  expect screen.contains("28 of 28 plays credited, 0 differences")
+  expect rebounds_shown(screen) == true_rebounds
 }
 
 test "an offensive rebound that she adds in the break counts at once" {

@@ -1,5 +1,5 @@
 import extra/tui
-import ./driver { Rig, codes_told, delete, down, escape, keys_for, playing, right, up }
+import ./driver { Rig, at_tip, codes_told, delete, down, escape, keys_for, playing, right, up }
 import ./event { BookKind, Event }
 import ./game { Game }
 import ./helpers { game_of }
@@ -224,6 +224,18 @@ test "the game waits while the window is too small to read it" {
   expect rig.screen().contains("▶ h10+2")
   rig.wait(6s)
   expect rig.screen().contains("▶ v11f")
+}
+
+test "nothing is cut off on any screen, and play shows four lines" {
+  var rig = at_tip(19, :full)
+  _ = rig.press(each("", "/"))
+  for at in 0..Game.invent(19, 1, :full).plays.size {
+    screen = rig.enter("v43st")
+    expect not screen.contains("…") and driver.panel_rows(screen).size == min(at + 1, 4)
+    _ = rig.press("\t")
+  }
+
+  for keys in ["", "v43z\r", "v43s\r", "o", "\t", "\t"] { expect not rig.press(keys).contains("…") }
 }
 
 table Key      | bytes: Str {

@@ -142,6 +142,30 @@ test "four figures of 10-10 cut the name short, and leave the visitors' half whe
   }
 }
 
+test "the new totals show in place of the shots, or beside them in a wide window" {
+  var rig = at_tip(7, :full)
+  _ = rig.enter("h13+2 h12a h3t v4st v10-2")
+  expect rig.enter("h25/b").contains("Logged h25b: Haddad (home 25) blocks a shot")
+  expect rig.warnings().is_empty()
+  for screen in [rig.screen(), rig.press("\t".repeat(30))] {
+    expect screen.contains(" h  Otters   PTS AST STL BLK  TO REB PF")
+    expect screen.contains("•12 Walsh      0   1   0   0   0 0-0  0")
+    expect screen.contains("• 3 Zhou       0   0   0   0   1 0-0  0")
+    expect screen.contains("• 4 Abbott     0   0   1   0   0 0-0  0")
+    expect screen.contains("•25 Haddad     0   0   0   1   0 0-0  0")
+    expect screen.contains("•13 Silva      2   0   0   0   0 0-0  0")
+  }
+
+  expect rig.app.drill.phase is :on_break
+  expect rig.press("/").contains("•13 Silva      2   1-1  0-0  0-0 0-0  0")
+
+  rig.session.resize((120, 22))
+  wide = rig.screen()
+  expect wide.contains("•13 Silva      2   1-1  0-0  0-0   0   0   0   0 0-0  0")
+  expect wide.contains("•12 Walsh      0   0-0  0-0  0-0   1   0   0   0 0-0  0")
+  expect rig.press("/") == wide
+}
+
 const with_shots = "Otters   PTS    2P   3P   FT REB PF"
 const swapped = "Otters   PTS AST STL BLK  TO REB PF"
 

@@ -81,6 +81,24 @@ test "each difference lists all of its causes, and each cause leads to its own p
   }
 }
 
+test "a steal given to the wrong Falcon makes two differences, which lead to its line" {
+  steal = 17
+  var rig = at_break(19, [(steal, "v2st")], book_kind: :full)
+  expect rig.screen().contains("(0 warnings)")
+  expect rig.press("o").contains("31 of 32 plays credited, 2 differences")
+  expect rig.screen().contains("█")
+
+  screen = rig.press(right)
+  expect screen.contains("Ito (visitor 2), steals: you have 1, and it was 0")
+  expect screen.contains("Tanaka (visitor 43), steals: you have 0, and it was 1")
+  for keys in ["\r", "{escape}{down}\r"] {
+    _ = rig.press(keys)
+    expect rig.app.page is :plays and rig.app.selected_play == steal - 1
+  }
+
+  expect rig.app.selected == 1
+}
+
 test "the drift chart rises at a slip, and falls when another cancels it" {
   // There are six lines, so each gets 13 of the 78 columns.
   screen = playing([". . . . h10f"]).press("\th10f\r\t\t\t\t\to")
