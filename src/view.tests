@@ -1,29 +1,9 @@
+// What holds across the screens: capitals, the pause, the window, and that nothing gives a hint.
 import extra/tui
-import ./driver { Rig, at_tip, codes_told, delete, down, escape, keys_for, playing, right, up }
+import ./driver { Rig, at_tip, codes_told, down, keys_for, playing, up }
 import ./event { BookKind, Event }
 import ./game { Game }
 import ./helpers { game_of }
-
-test "the first screen teaches the codes and sets the pace" {
-  var rig = Rig.new(game_of(["h10+2"]))
-  expect rig.screen().contains("h10s15   Player0 (home 10) goes off for Player5 (home 15)")
-  _ = rig.press("{down}\r")
-  expect rig.app.drill.pace is :quick and rig.app.drill.phase is :live
-}
-
-test "a code is explained as it's typed, and logged at Enter" {
-  var rig = playing(["h10+2"])
-  expect rig.press("h10+").contains("end with the shot's points")
-  expect rig.press("3").contains("Player0 (home 10) makes a three") and rig.log() == ""
-  expect rig.press("\r").contains("Otters 3 - 0 Falcons") and rig.log() == "h10+3"
-}
-
-test "Backspace, Esc, capitals, spaces and = do what she'd expect" {
-  var rig = playing(["h10+2"])
-  _ = rig.press("h1é\x7f0r\x7ff\rv1{escape}")
-  _ = rig.press("V11 =2\r\r")
-  expect rig.log() == "h10f v11+2"
-}
 
 table Screen  | keys: Str {
   welcome     | ""
@@ -45,26 +25,6 @@ test "on every screen, a capital does just what its small letter does" {
   expect capital.app == small.app and capital.session.has_quit() == small.session.has_quit()
 }
 
-test "_ stands for -, and pasted text is ignored" {
-  var rig = playing(["h10+2"])
-  _ = rig.press("\x1b[200~h10+2\r\x1b[201~\rh11_3\r")
-  expect rig.log() == "h11-3"
-}
-
-test "a text that isn't a code is refused, and doesn't spoil the next one" {
-  var rig = playing(["h10+2"])
-  expect rig.press("h99+2\r").contains("! Not logged: h99+2 (the Otters have no number 99)")
-  _ = rig.press("h10+2\r")
-  expect rig.log() == "h10+2"
-}
-
-test "a basket from her bench is pointed out and kept, even if the player really came on" {
-  var rig = playing(["h10s15 h15+2"])
-  screen = rig.press("\th15+2\r")
-  expect screen.contains("! Logged h15+2, but you have Player5 (home 15) on the bench")
-  expect screen.contains("Your log: !h15+2")
-}
-
 test "nothing shows whether a possible entry is true" {
   var truthful = playing(["h10+2"])
   var game = game_of(["v13f"])
@@ -72,15 +32,6 @@ test "nothing shows whether a possible entry is true" {
   var mistaken = Rig.new(game)
   _ = mistaken.press("\r")
   expect truthful.press("h10+2\r") == mistaken.press("h10+2\r")
-}
-
-test "play moves on by itself, and a half-typed code survives" {
-  var rig = playing(["h10+2 v11f"])
-  _ = rig.press("h10")
-  rig.wait(5900ms)
-  expect not rig.screen().contains("v11f")
-  rig.wait(100ms)
-  expect rig.press("+2\r").contains("▶ v11f") and rig.log() == "h10+2"
 }
 
 test "a pause stops the clock and the typing" {
@@ -105,108 +56,6 @@ test "one stray q doesn't end the game" {
   expect not rig.session.has_quit()
   _ = rig.press("q")
   expect rig.session.has_quit()
-}
-
-test "the break waits for a half-typed code" {
-  var rig = playing(["h10+2"])
-  expect rig.press("\th10\t").contains("Finish that code") and rig.app.drill.phase is :live
-  _ = rig.press("+2\r\t")
-  expect rig.app.drill.phase is :on_break and rig.log() == "h10+2"
-}
-
-test "the box score shows her totals and her lineup" {
-  screen = playing(["h10+2"]).press("h10+2\rh10-2\rh10r\rh10+3\rh10-1\rh10f\rv11s17\r")
-  expect screen.contains(" h  Otters   PTS    2P   3P   FT REB PF")
-  expect screen.contains("•10 Player0    5   1-2  1-1  0-1 1-1  1")
-  expect screen.contains(" 11 Player9 ") and screen.contains("•17 Player15")
-}
-
-test "in a break, a code replaces the selected entry, and the totals follow" {
-  var rig = playing(["h10+2 v11f"])
-  _ = rig.press("h11+3\r\tv11f\r\t\t")
-  screen = rig.press("{down}h10+2\r")
-  expect rig.log() == "h10+2 v11f" and screen.contains("Otters 2 - 0")
-  expect screen.contains("•10 Player0    2") and screen.contains("•11 Player1    0")
-}
-
-test "a code typed on a narrated line adds an entry, and replaces none" {
-  var rig = playing(["h10-2 v11r v12+2"])
-  _ = rig.press("\th10-2\r\tv12+2\r\t\t")
-  _ = rig.press("{down}v11r\r")
-  expect rig.log() == "h10-2 v11r v12+2" and rig.app.drill.book.entries[1].at == 1
-}
-
-test "only an entry can be deleted, even on the last row" {
-  var rig = playing(["h10+2"])
-  key = each("x", delete)
-  expect rig.press("\th10+2\r\t{key}").contains("Select one of your entries")
-  expect rig.press("{down}{down}{key}").contains("Deleted h10+2") and rig.log() == ""
-}
-
-test "nothing can be deleted during play" {
-  var rig = playing(["h10+2"])
-  _ = rig.press("h10+2\r{up}{delete}x\r")
-  expect rig.log() == "h10+2"
-}
-
-test "w goes round the warnings, and adding the missed substitution clears them" {
-  var rig = playing(["h10s15 h15+2 h15f"])
-  expect rig.press("\th15+2\r\th15f\r\t\t").contains("(2 warnings)")
-  for row in [2, 4, 2] {
-    _ = rig.press("w")
-    expect rig.app.selected == row
-  }
-
-  expect rig.press("{up}{up}h10s15\r").contains("(0 warnings)")
-  expect rig.press("w").contains("Your log has no warnings")
-}
-
-test "a break opens at the quarter that has ended, and shows nothing of the next" {
-  var rig = playing(["h10+2", "v11+2", "v12+3"])
-  screen = rig.press("h10+2\r\t\to\t\t")
-  expect rig.app.rows()[rig.app.selected] == :play(2)
-  expect screen.contains("v11+2") and not screen.contains("v12+3")
-  expect screen.contains("Your book: Otters 2 - 0 Falcons   Scoreboard: 2 - 2")
-}
-
-// She has one play on time, one late, one mistyped, one missed, and one entry too many.
-fn reviewing() -> Rig {
-  var rig = playing(["h10r v11f h12+3 v13+1"])
-  _ = rig.press("h10r\rh10r\r\t\tv11f\rh12+2\r\t\t\to")
-  rig
-}
-
-test "the summary sets her score beside the true one" {
-  screen = reviewing().screen()
-  expect screen.contains("Final score  Otters 3 - 1 Falcons")
-  expect screen.contains("Your book    Otters 2 - 0 Falcons")
-  expect screen.contains("2 of 4 plays credited, 9 differences in the totals")
-  expect screen.contains("1 on time, 1 late, 0 corrected")
-}
-
-test "a difference names its play, and Enter goes there and Esc back" {
-  var rig = reviewing()
-  screen = rig.press("{right}{down}")
-  expect screen.contains("Player0 (home 10), rebounds: you have 2, and it was 1")
-  expect screen.contains("You logged h10r an extra time.")
-  expect rig.highlighted().contains("Player2 (home 12), points: you have 2, and it was 3")
-  expect rig.highlighted().contains("-1 Q1 0:01 h12+3")
-
-  expect rig.press("\r").contains("3 slips")
-  expect rig.highlighted().contains("You logged h12+2, and it was h12+3.")
-  _ = rig.press("n")
-  expect rig.highlighted().contains("You didn't log v13+1.")
-  _ = rig.press(escape)
-  expect rig.highlighted().contains("points: you have 2, and it was 3")
-}
-
-test "slips that leave the totals right are still shown" {
-  var rig = playing(["h10+2 . . . v10s15"])
-  _ = rig.press("\t\t\t\th10+2\r\th11s16\r\to")
-  expect rig.press("\t\r").contains("Every player's totals are right.")
-  screen = rig.press("\t")
-  expect screen.contains("You logged h10+2 4 lines later, too late for credit.")
-  expect screen.contains("You logged h11s16, and it was v10s15.")
 }
 
 test "a scorer who types what she's told has no warning and no difference" (number: u32) {

@@ -3,6 +3,13 @@ import ../driver { Rig, at_break, at_tip, playing }
 import ../event { BookKind, Event }
 import ../helpers
 
+test "the box score shows her totals and her lineup" {
+  screen = playing(["h10+2"]).press("h10+2\rh10-2\rh10r\rh10+3\rh10-1\rh10f\rv11s17\r")
+  expect screen.contains(" h  Otters   PTS    2P   3P   FT REB PF")
+  expect screen.contains("•10 Player0    5   1-2  1-1  0-1 1-1  1")
+  expect screen.contains(" 11 Player9 ") and screen.contains("•17 Player15")
+}
+
 data Figure { value: Int, is_highlighted: Bool }
 
 // Reads a player's figures off the screen, from left to right.

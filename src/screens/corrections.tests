@@ -1,4 +1,46 @@
-import ../driver { Rig, at_break, down, playing, up }
+import ../driver { Rig, at_break, delete, down, playing, up }
+
+test "a break opens at the quarter that has ended, and shows nothing of the next" {
+  var rig = playing(["h10+2", "v11+2", "v12+3"])
+  screen = rig.press("h10+2\r\t\to\t\t")
+  expect rig.app.rows()[rig.app.selected] == :play(2)
+  expect screen.contains("v11+2") and not screen.contains("v12+3")
+  expect screen.contains("Your book: Otters 2 - 0 Falcons   Scoreboard: 2 - 2")
+}
+
+test "in a break, a code replaces the selected entry, and the totals follow" {
+  var rig = playing(["h10+2 v11f"])
+  _ = rig.press("h11+3\r\tv11f\r\t\t")
+  screen = rig.press("{down}h10+2\r")
+  expect rig.log() == "h10+2 v11f" and screen.contains("Otters 2 - 0")
+  expect screen.contains("•10 Player0    2") and screen.contains("•11 Player1    0")
+}
+
+test "a code typed on a narrated line adds an entry, and replaces none" {
+  var rig = playing(["h10-2 v11r v12+2"])
+  _ = rig.press("\th10-2\r\tv12+2\r\t\t")
+  _ = rig.press("{down}v11r\r")
+  expect rig.log() == "h10-2 v11r v12+2" and rig.app.drill.book.entries[1].at == 1
+}
+
+test "only an entry can be deleted, even on the last row" {
+  var rig = playing(["h10+2"])
+  key = each("x", delete)
+  expect rig.press("\th10+2\r\t{key}").contains("Select one of your entries")
+  expect rig.press("{down}{down}{key}").contains("Deleted h10+2") and rig.log() == ""
+}
+
+test "w goes round the warnings, and adding the missed substitution clears them" {
+  var rig = playing(["h10s15 h15+2 h15f"])
+  expect rig.press("\th15+2\r\th15f\r\t\t").contains("(2 warnings)")
+  for row in [2, 4, 2] {
+    _ = rig.press("w")
+    expect rig.app.selected == row
+  }
+
+  expect rig.press("{up}{up}h10s15\r").contains("(0 warnings)")
+  expect rig.press("w").contains("Your log has no warnings")
+}
 
 table Step           | keys: Str {
   basket             | "h10+2\r"
@@ -203,19 +245,19 @@ test "a delete shows the entry's line selected, even if it had scrolled away" {
   _ = rig.press("h10+2\r".repeat(15) + "\t\t")
   rig.go_to(:entry(14))
   expect not rig.screen().contains("v10f")
-  _ = rig.press(each("x", driver.delete))
+  _ = rig.press(each("x", delete))
   expect rig.highlighted().contains("Q1 0:01 v10f")
 }
 
 test "nothing is deleted while a code is half typed, or behind the pause dialog" {
   var rig = playing(["h10+2"])
   _ = rig.press("h10+2\r\t\t{down}{each("h1", "p")}")
-  _ = rig.press("x{driver.delete}o")
+  _ = rig.press("x{delete}o")
   expect rig.log() == "h10+2" and rig.app.drill.phase is :on_break
 }
 
 test "deleting an entry and typing it again keeps the one before it" {
-  key = each("x", driver.delete)
+  key = each("x", delete)
   var rig = at_break(7, [(2, ""), (3, "v34-3 v34r")])
   rig.go_to(:entry(1))
   _ = rig.press(key.repeat(each(1, 2)))

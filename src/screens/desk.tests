@@ -1,4 +1,31 @@
-import ../driver { playing }
+import ../driver { escape, playing }
+
+test "a code is explained as it's typed, and logged at Enter" {
+  var rig = playing(["h10+2"])
+  expect rig.press("h10+").contains("end with the shot's points")
+  expect rig.press("3").contains("Player0 (home 10) makes a three") and rig.log() == ""
+  expect rig.press("\r").contains("Otters 3 - 0 Falcons") and rig.log() == "h10+3"
+}
+
+test "Backspace, Esc, capitals, spaces and = do what she'd expect" {
+  var rig = playing(["h10+2"])
+  _ = rig.press("h1é\x7f0r\x7ff\rv1{escape}")
+  _ = rig.press("V11 =2\r\r")
+  expect rig.log() == "h10f v11+2"
+}
+
+test "_ stands for -, and pasted text is ignored" {
+  var rig = playing(["h10+2"])
+  _ = rig.press("\x1b[200~h10+2\r\x1b[201~\rh11_3\r")
+  expect rig.log() == "h11-3"
+}
+
+test "a text that isn't a code is refused, and doesn't spoil the next one" {
+  var rig = playing(["h10+2"])
+  expect rig.press("h99+2\r").contains("! Not logged: h99+2 (the Otters have no number 99)")
+  _ = rig.press("h10+2\r")
+  expect rig.log() == "h10+2"
+}
 
 test "the full book's prompts and line of codes teach its four codes" {
   var rig = playing(["."], :full)

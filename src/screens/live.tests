@@ -1,4 +1,4 @@
-import ../driver { Rig, playing }
+import ../driver { Rig, delete, down, playing, up }
 import ../event { BookKind }
 import ../game { Game }
 import ../helpers
@@ -53,8 +53,7 @@ test "a scorer who goes by the screen alone has every play on time" (number: u32
 }
 
 test "each pace gives a play the time that the first screen promised" {
-  (keys, promise, time) =
-    each((driver.up, "10s", 10s), ("", "6s", 6s), (driver.down, "3.5s", 3500ms))
+  (keys, promise, time) = each((up, "10s", 10s), ("", "6s", 6s), (down, "3.5s", 3500ms))
   var rig = Rig.new(helpers.game_of(["h10f h11f"]))
   _ = rig.press(keys)
   expect rig.highlighted().contains(" {promise} for each play")
@@ -63,6 +62,22 @@ test "each pace gives a play the time that the first screen promised" {
   expect rig.screen().contains("▶ h10f")
   rig.wait(100ms)
   expect rig.screen().contains("▶ h11f")
+}
+
+test "play moves on by itself, and a half-typed code survives" {
+  var rig = playing(["h10+2 v11f"])
+  _ = rig.press("h10")
+  rig.wait(5900ms)
+  expect not rig.screen().contains("v11f")
+  rig.wait(100ms)
+  expect rig.press("+2\r").contains("▶ v11f") and rig.log() == "h10+2"
+}
+
+test "the break waits for a half-typed code" {
+  var rig = playing(["h10+2"])
+  expect rig.press("\th10\t").contains("Finish that code") and rig.app.drill.phase is :live
+  _ = rig.press("+2\r\t")
+  expect rig.app.drill.phase is :on_break and rig.log() == "h10+2"
 }
 
 test "the countdown shows how much of the play's time is left" {
@@ -76,4 +91,17 @@ test "her latest entries are listed in order, and just the impossible ones are f
   var rig = playing(["."])
   expect rig.press("h10+2\rh15+2\rv10f\r").contains("Your log: h10+2 !h15+2 v10f\n")
   expect rig.press("h11-2\r".repeat(12) + "h16f\r").contains(" h11-2 !h16f\n")
+}
+
+test "a basket from her bench is pointed out and kept, even if the player really came on" {
+  var rig = playing(["h10s15 h15+2"])
+  screen = rig.press("\th15+2\r")
+  expect screen.contains("! Logged h15+2, but you have Player5 (home 15) on the bench")
+  expect screen.contains("Your log: !h15+2")
+}
+
+test "nothing can be deleted during play" {
+  var rig = playing(["h10+2"])
+  _ = rig.press("h10+2\r{up}{delete}x\r")
+  expect rig.log() == "h10+2"
 }

@@ -1,6 +1,46 @@
 import random
 import ../driver { Rig, at_break, down, escape, panel_rows, playing, right }
 
+// She has one play on time, one late, one mistyped, one missed, and one entry too many.
+fn reviewing() -> Rig {
+  var rig = playing(["h10r v11f h12+3 v13+1"])
+  _ = rig.press("h10r\rh10r\r\t\tv11f\rh12+2\r\t\t\to")
+  rig
+}
+
+test "the summary sets her score beside the true one" {
+  screen = reviewing().screen()
+  expect screen.contains("Final score  Otters 3 - 1 Falcons")
+  expect screen.contains("Your book    Otters 2 - 0 Falcons")
+  expect screen.contains("2 of 4 plays credited, 9 differences in the totals")
+  expect screen.contains("1 on time, 1 late, 0 corrected")
+}
+
+test "a difference names its play, and Enter goes there and Esc back" {
+  var rig = reviewing()
+  screen = rig.press("{right}{down}")
+  expect screen.contains("Player0 (home 10), rebounds: you have 2, and it was 1")
+  expect screen.contains("You logged h10r an extra time.")
+  expect rig.highlighted().contains("Player2 (home 12), points: you have 2, and it was 3")
+  expect rig.highlighted().contains("-1 Q1 0:01 h12+3")
+
+  expect rig.press("\r").contains("3 slips")
+  expect rig.highlighted().contains("You logged h12+2, and it was h12+3.")
+  _ = rig.press("n")
+  expect rig.highlighted().contains("You didn't log v13+1.")
+  _ = rig.press(escape)
+  expect rig.highlighted().contains("points: you have 2, and it was 3")
+}
+
+test "slips that leave the totals right are still shown" {
+  var rig = playing(["h10+2 . . . v10s15"])
+  _ = rig.press("\t\t\t\th10+2\r\th11s16\r\to")
+  expect rig.press("\t\r").contains("Every player's totals are right.")
+  screen = rig.press("\t")
+  expect screen.contains("You logged h10+2 4 lines later, too late for credit.")
+  expect screen.contains("You logged h11s16, and it was v10s15.")
+}
+
 // She has three plays on time, two late and one corrected, and has made each kind of slip.
 fn mixed_game() -> Rig {
   var rig = playing(["h10f h11f h12f h13f h14f v10f v11+3 v12f ."])

@@ -1,6 +1,14 @@
 import ../driver { Rig, down, left, right }
 import ../game { Game }
+import ../helpers { game_of }
 import ../narration { Quarter }
+
+test "the first screen teaches the codes and sets the pace" {
+  var rig = Rig.new(game_of(["h10+2"]))
+  expect rig.screen().contains("h10s15   Player0 (home 10) goes off for Player5 (home 15)")
+  _ = rig.press("{down}\r")
+  expect rig.app.drill.pace is :quick and rig.app.drill.phase is :live
+}
 
 test "Left and Right give the very game that the other book would have" (
   number: u32,
