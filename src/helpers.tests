@@ -3,6 +3,7 @@ import random
 import ./code
 import ./event { BookKind, Event }
 import ./game { Game, Line, Play }
+import ./review { Review }
 import ./roster { Member, Player, Roster, Seat, Team }
 import ./scorebook { Entry, Scorebook }
 
@@ -95,4 +96,20 @@ pub fn offensive_by_hand(events: [Event], player: Player) -> Int {
   }
 
   count
+}
+
+// Each difference as its seat and statistic, both totals, and the plays that it leads to.
+pub fn differences_for(game: Str, typed: Str) -> List<Text> {
+  Review.new(plays_of(game), book_of(typed)).differences.map(each => {
+    plays = each.causes.map(slip => slip.play)
+    "{each.cell.player.seat} {each.cell.stat.name} {each.hers}/{each.actual} {plays}"
+  })
+}
+
+// Just those of offensive rebounds, as in "0 0/1 [1], 2 1/0 [1]".
+pub fn offensive_differences(game: Str, typed: Str) -> Text {
+  differences_for(game, typed)
+    .filter(each => each.contains("offensive"))
+    .join(", ")
+    .replace(" offensive_rebounds", "")
 }
