@@ -12,7 +12,7 @@ test "an offensive rebound with no credit leads to its own play" {
   expect offensive_differences(game, "h11-2@0 h10r@5") == ""
 }
 
-test "one with credit leads to the miss that she left out or got wrong" {
+test "an offensive rebound with credit leads to the miss that she left out or got wrong" {
   miss = each("", "v11-2@1", "h11+2@1", "h11f@1", "h11-2@5")
   expect offensive_differences(". h11-2 v10b h10r . .", "{miss} h10r@3") == "0 0/1 [1]"
   expect offensive_differences(". v11-2 h10r", "h11-2@2 h10r@2") == "0 1/0 [1]"

@@ -30,7 +30,7 @@ test "the full book reads four more codes" {
   expect parse(teams, :full, each("h12s", "h12st4", "h12stt")) fails :needs_substitute
 }
 
-test "the basic book refuses them" {
+test "the basic book refuses an assist, a block, a turnover and a steal" {
   expect parse(sample_teams(), :basic, each("h12a", "h12b", "h12t")) fails :needs_action(_)
   expect parse(sample_teams(), :basic, "h12st") fails :needs_substitute
 }

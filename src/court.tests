@@ -40,7 +40,7 @@ test "a free throw follows the other team's foul, or the same player's free thro
   expect last_warning("{each("v10f", "v17f", "h10+2 v10f", "h10+1", "h10-1")} {shot}") is none
 }
 
-test "a free throw after anything else has no foul" {
+test "a free throw is flagged after all but an opponent's foul or its shooter's free throw" {
   shot = "{each("", "v10s15")} h10{each("+1", "-1")}"
   earlier = each("", "h11f", "v10f h11f", "v10f h10+2", "v10f h11+1", "v10+1", "v10f h10-1 h10r")
   expect last_warning("{earlier} {shot}") == :no_foul_for_free_throw
@@ -56,7 +56,7 @@ test "an assist follows a teammate's two or three, even a flagged one" {
   expect last_warning("{each("h11+2", "h11+3", "h17+2")} {assist}") is none
 }
 
-test "an assist after anything else has no basket" {
+test "an assist is flagged after anything but a teammate's two or three" {
   earlier = each("", "h10+2", "v11+2", "h11-2", "v11f h11+1", "h11+3 h12a", "h11+2 v11f")
   expect last_warning("{earlier} {each("", "v10s15")} h10a") == :no_basket_for_assist
 }
@@ -65,7 +65,7 @@ test "a block follows an opponent's missed two or three, even a flagged one" {
   expect last_warning("{each("v11-2", "v11-3", "v17-2")} {each("", "v10s15")} h10b") is none
 }
 
-test "a block after anything else has no miss" {
+test "a block is flagged after anything but an opponent's missed two or three" {
   earlier = each("", "h11-2", "v11+2", "h11f v11-1", "v11-2 h11r", "v11-2 h11b")
   expect last_warning("{earlier} {each("", "v10s15")} h10b") == :no_miss_for_block
 }
@@ -74,7 +74,7 @@ test "a steal follows an opponent's turnover, even a flagged one" {
   expect last_warning("{each("v11t", "v17t")} {each("", "v10s15")} h10st") is none
 }
 
-test "a steal after anything else has no turnover" {
+test "a steal is flagged after anything but an opponent's turnover" {
   earlier = each("", "h11t", "v11-2", "v11t h11st", "v11t v11f")
   expect last_warning("{earlier} {each("", "v10s15")} h10st") == :no_turnover_for_steal
 }
@@ -85,12 +85,12 @@ test "the bench and five fouls come first for each of the full book's codes" {
   expect last_warning("h10f ".repeat(5) + "h10{action}") == :fouled_out(home(0))
 }
 
-test "a turnover ends a miss, and the other three don't" {
+test "a turnover ends a miss, and an assist, a block or a steal doesn't" {
   expect last_warning("h10-2 {each("h11t", "v11t")} v10r") == :no_miss_to_rebound
   expect last_warning("h10-2 {each("h11a", "v11b", "v11st")} v10r") is none
 }
 
-test "any of the four parts a free throw from its foul" {
+test "an assist, a block, a turnover or a steal parts a free throw from its foul" {
   expect last_warning("v10f h11{each("a", "b", "t", "st")} h10+1") == :no_foul_for_free_throw
 }
 

@@ -40,12 +40,12 @@ test "of two like plays, an entry has the one that keeps her log in order" {
   expect credits_for("h10r h11-2 h10r", "h11-2@2 h10r@2") == [1, 2]
 }
 
-test "if neither does, the later has it" {
+test "if neither of two like plays keeps her log in order, the later has the credit" {
   expect credits_for("v10f h10r h11-2 h10r", "h10r@3 v10f@3 h11-2@3") == [3, 0, 2]
   expect credits_for("h10r h11-2 h10r v10f", "v10f@3 h10r@3 h11-2@3") == [3, 2, 1]
 }
 
-test "two other entries that are swapped don't hide which one does" {
+test "two swapped entries don't hide which of two like plays keeps a third in order" {
   expect credits_for("h10r h11-2 h10r v10f", "h10r@2 v10f@3 h11-2@3") == [0, 3, 1]
 }
 
@@ -70,7 +70,10 @@ fn most_credit(plays: [Play], entries: [Entry], taken: List<Int>) -> Int {
   best
 }
 
-test "no other matching gives more credit" (samples: [Sample?; 10], typed: [(Sample, Time); 7]) {
+test "no way of sharing out the plays gives more credit than she gets" (
+  samples: [Sample?; 10],
+  typed: [(Sample, Time); 7],
+) {
   (plays, book) = (helpers.sample_plays(samples), helpers.sample_book(typed))
   expect match_up(plays, book.entries).count(credit => credit is not none)
     == most_credit(plays, book.entries, [])

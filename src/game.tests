@@ -203,7 +203,7 @@ test "the full game is the basic one, with more lines and a player for each turn
   }
 }
 
-test "game 7 has the basic game's 27 lines, besides its assists and blocks" {
+test "the full game 7 has the basic game's 27 lines, besides its assists and blocks" {
   kept = Game.invent(7, 1, :full).plays
     .filter(play => play.event?.action is not some(:assists | :blocks))
   expect kept == Game.invent(7, 1).plays and kept.size == 27

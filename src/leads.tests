@@ -52,7 +52,7 @@ test "a wrong code soon after a like play leads to its own play alone" {
   expect shown.leads.all(lead => lead.ends_with(" on 4: You logged v30+2, and it was v11+2."))
 }
 
-test "it still does if she leaves out a later play" {
+test "a wrong code soon after a like play leads to its own, though she leaves out a later one" {
   shown = reviewed(at_break(28, [(4, "v30+2"), (14, "")], lag: 2))
   expect shown.summary.contains("12 of 14 plays credited")
   expect shown.leads.filter(lead => lead.starts_with("Xiong"))
@@ -95,7 +95,7 @@ test "two wrong codes in a row each lead to their own free throw" {
     == ["Gallo points +1 on 4: You logged h12+2, and it was h12+1."]
 }
 
-test "so does the same wrong code twice, three lines late" {
+test "the same wrong code twice, three lines late, leads to each of two free throws" {
   shown = reviewed(at_break(7, [(11, "h3-1"), (12, "h3-1")], lag: 3))
   expect shown.summary.contains("23 of 25 plays credited, 2 differences")
   expect shown.leads == [
@@ -106,7 +106,7 @@ test "so does the same wrong code twice, three lines late" {
   ]
 }
 
-test "leaving out or repeating any other play spoils none of those" {
+test "a wrong code leads to its own play, whichever distant play she leaves out or repeats" {
   set_time_limit(120s)
   (number, lag, wrong) = each(
     (28, 2, copy [(4, "v30+2")][..]),
@@ -144,12 +144,12 @@ test "a rebound that landed ahead of its miss is explained by what her log holds
   expect shown.leads == ["Okafor offensive rebounds -1 on 7: {follows("h12-1", "didn't count")}"]
 }
 
-test "so is one whose miss has credit from a wrong code" {
+test "a rebound whose miss has credit from a wrong code is explained by what her log holds" {
   expect reviewed(at_break(36, [(3, ""), (5, "h14-2")])).leads
     .has("Reyes offensive rebounds -1 on 4: {follows("v41+2", "didn't count")}")
 }
 
-test "the entry that it follows may be a miss, a rebound or none" {
+test "a rebound that's out of order may be said to follow a miss, a rebound or no shot" {
   swapped = reviewed(at_break(7, [(15, ""), (16, "v4-2 v43r")]))
   expect swapped.leads == [
     "Varga offensive rebounds -1 on 17: {follows("v43r", "didn't count")}",
@@ -172,7 +172,7 @@ test "four lines late, a miss that she left out is blamed, and not her lateness"
   expect shown.line(20) == "✗ You logged h3r 4 lines later, too late for credit."
 }
 
-test "so is a miss that she mistyped" {
+test "four lines late, a miss that she mistyped is blamed, and not her lateness" {
   shown = reviewed(at_break(7, [(16, "h3-2")], lag: 4))
   expect shown.leads.filter(lead => lead.starts_with("Varga"))
     == ["Varga offensive rebounds -1 on 16: You didn't log v4-2."]

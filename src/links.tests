@@ -1,6 +1,6 @@
 import ./helpers { offensive_differences }
 
-test "so does one that's up to 12 lines late, even out of order" {
+test "a rebound that's up to 12 lines late, even out of order, leads to the miss that she lost" {
   game = ". h11-2 h10r v10f" + " .".repeat(12)
   miss = each("", "v11-2@1", "h11+2@1")
   expect offensive_differences(game, "{miss} v10f@3 h10r@{each(6, 14)}") == "0 0/1 [1]"

@@ -31,7 +31,7 @@ fn all_readings(pairs: [Pair], chosen: List<Pair>) -> List<List<Pair>> {
   [chosen] + next.flat_map(pair => all_readings(next, chosen + [pair]))
 }
 
-test "the plays are those that trying every reading finds" (
+test "each entry has just the plays that trying every reading finds" (
   samples: [Sample?; 10],
   typed: [(Sample, Time); 5],
 ) {

@@ -13,7 +13,7 @@ test "an entry stays after those of its own line unless another place is better"
   expect placed("v10r", "h10-2@1 h10+2@1") == (2, 1)
 }
 
-test "it may follow an entry of the next two lines, but not of the third" {
+test "an added entry may follow an entry of the next two lines, but not of the third" {
   expect placed("v10r", "h10-2@2 v10+2@2") == (1, 2)
   expect placed("v10r", "h10-2@3") == (1, 3)
   expect placed("v10r", "h10-2@4") == (0, 1)
@@ -37,7 +37,7 @@ test "two lines behind, a rebound that she adds on its own line follows her entr
   rig.expect_full_credit(25, "0 on time, 24 late, 1 corrected")
 }
 
-test "the wrong player's rebound lands in the same place, and only the review shows it" {
+test "a rebound added for the wrong player follows the miss, and only the review shows it" {
   var rig = at_break(7, [(15, "")], lag: 2)
   expect rig.type_on(15, "v4r").contains("(0 warnings)")
   expect rig.codes_under(16) == "h14-2 v4r"

@@ -8,11 +8,11 @@ test "a rebound of any miss by the rebounder's own team is offensive" {
   expect offensive_for_h10("{each("h10", "h11")}-{each(1, 2, 3)} h10r") == 1
 }
 
-test "a rebound of the other team's miss, or of none, isn't" {
+test "a rebound of the other team's miss, or of none, isn't offensive" {
   expect offensive_for_h10(each("v10-1 h10r", "v10-2 h10r", "v10-3 h10r", "h10r h11-2", "")) == 0
 }
 
-test "the latest miss decides" {
+test "the latest miss decides whether a rebound is offensive" {
   expect offensive_for_h10("h11-2 v11-2 h10r") == 0 and offensive_for_h10("v11-2 h11-2 h10r") == 1
 }
 
@@ -21,7 +21,7 @@ test "a made shot, a rebound or a turnover by either team ends a miss" {
   expect offensive_for_h10("h11-2 {between} h10r") == 0
 }
 
-test "nothing else does" {
+test "a foul, a substitution, an assist, a block or a steal doesn't end a miss" {
   between = "{each("h", "v")}12{each("f", "s15", "a", "b", "st")}"
   expect offensive_for_h10("h11-2 {between} {between} h10r") == 1
 }
@@ -30,7 +30,7 @@ test "each miss gives at most one, and only to its rebounder" {
   expect offensive_for_h10("h11-2 h10r h10r h10-2 h11r h12-3 h10r v11-2 v10r") == 2
 }
 
-test "a rebound is offensive if its miss is by its own team" {
+test "REB shows a rebound as offensive just if its miss is by its own team" {
   (earlier, figure) = each(
     ("h13-2", "1-1"),
     ("h12-3", "1-1"),
@@ -77,7 +77,7 @@ test "typed as told, REB is the same at the buzzer, in the break and in the revi
   expect rig.screen().contains("25 of 25 plays credited, 0 differences in the totals")
 }
 
-test "game 7, typed as told, has every play on time" {
+test "typed as told, the full book has every play on time, and the basic book's REB" {
   var rig = at_break(7, [], book_kind: :full)
   expect rig.screen().contains("(0 warnings)")
   screen = rig.press("o")

@@ -53,7 +53,7 @@ test "a teammate's play is likelier than an opponent's" {
   expect slips_for("h10s15 v10s15", "h11s16@1") == "0 h10s15 h11s16, 1 v10s15 ."
 }
 
-test "the closer likeness wins" {
+test "a wrong code goes with the missed play that's most like it" {
   expect slips_for("h10-2 h10r", "h10-3@1") == "0 h10-2 h10-3, 1 h10r ."
   expect slips_for("h10-2 .", "h10f@0 h10-3@1") == "0 h10-2 h10-3, 0 . h10f"
 }
@@ -63,7 +63,7 @@ test "her order comes before the closer likeness" {
   expect slips_for("h10-2 v10f h10r", "v10f@1 h10-3@2") == "0 h10-2 ., 2 h10r h10-3"
 }
 
-test "it decides between like plays for entries that are too late as well" {
+test "her order decides between like plays, even for entries that are too late" {
   game = "h10r v10f h10r" + " .".repeat(6)
   expect slips_for(game, "h10r@6 v10f@7") == "0 h10r h10r, 1 v10f v10f, 2 h10r ."
 }
@@ -72,7 +72,7 @@ test "the right code, too late and out of order, still has its play before a wro
   expect slips_for("h10+2 v10f . . .", "h11+2@1 v10f@2 h10+2@4") == "0 h10+2 h10+2, 1 . h11+2"
 }
 
-test "but not if it was meant for another play" {
+test "a wrong code keeps its play from a late right code that's in order for another" {
   game = "h10+2 v10f . . h10+2 h12+2"
   expect slips_for(game, "h11+2@1 v10f@2 h10+2@4 h10+2@4 h12+2@5") == "0 h10+2 h11+2, 4 . h10+2"
 }

@@ -47,7 +47,7 @@ test "a free throw with no foul is pointed out during play" {
   expect rig.warnings() == ["1: {reason}"]
 }
 
-test "a new code that has its play draws no warning" {
+test "an assist, a block or a steal that has its play draws no warning" {
   codes = each("h13+2 h12a v43f h13+1", "h13+2 h3s41 h12a", "h13-2 v34b h25r", "h12t v4st")
   var rig = at_tip(7, :full)
   expect not rig.enter(codes).contains("!") and rig.log() == codes

@@ -1,5 +1,5 @@
 import ../code
-import ../driver { Rig, at_break, at_tip, playing }
+import ../driver { at_break, at_tip, playing }
 import ../event { BookKind, Event }
 import ../helpers
 
@@ -107,7 +107,7 @@ test "a miss that she took for a basket highlights the points and the makes, but
   expect highlights == [true, true, false, false, false, false, false, false, false, false]
 }
 
-test "given to an opponent it makes three, and only the wrong figure is highlighted" {
+test "an offensive rebound given to an opponent highlights his rebounds, but not offensive ones" {
   var rig = at_break(7, [(20, "v4r")])
   screen = rig.press("o")
   expect screen.contains("24 of 25 plays credited, 3 differences")
@@ -149,7 +149,7 @@ test "four figures of 10-10 cut the name short, and leave the visitors' half whe
   }
 }
 
-test "the new totals show in place of the shots, or beside them in a wide window" {
+test "the full book's totals show in place of the shots, or beside them in a wide window" {
   var rig = at_tip(7, :full)
   _ = rig.enter("h13+2 h12a h3t v4st v10-2")
   expect rig.enter("h25/b").contains("Logged h25b: Haddad (home 25) blocks a shot")

@@ -1,4 +1,4 @@
-import ../driver { Rig, at_break, delete, down, playing, up }
+import ../driver { at_break, delete, down, playing, up }
 
 test "a break opens at the quarter that has ended, and shows nothing of the next" {
   var rig = playing(["h10+2", "v11+2", "v12+3"])

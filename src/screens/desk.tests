@@ -37,7 +37,7 @@ test "the full book's prompts and line of codes teach its four codes" {
   expect rig.press("H12 ST").contains("Player2 (home 12) steals the ball")
 }
 
-test "the basic book refuses them, and never mentions them" {
+test "the basic book refuses the full book's codes, and never mentions them" {
   var rig = playing(["."], :basic)
   expect rig.press(each("", "\t\t")).contains("v5f foul  h12s4 sub\n")
   expect rig.press("h12").contains("then + - r f or s\n")

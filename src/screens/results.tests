@@ -187,18 +187,18 @@ test "a rebound that's logged before its miss is explained on both pages" {
     == ["~ Q1 0:01 h11-2", "✓ Q1 0:01 h10r", "          {explanation}"]
 }
 
+test "a rebound that her order made offensive is explained on both pages" {
+  screen =
+    playing(["h11-2 v10r v11-2"]).press("h11-2\r\t\tv11-2\rv10r\r\t\to{right.repeat(each(1, 2))}")
+  expect screen.contains("In your log this follows v11-2, so it counted as offensive.")
+}
+
 test "the longest explanation shows whole beside a scroll bar" {
   var rig = playing(["h11-2 h10r v10+2 v11+2 v12+2 v13+2" + " .".repeat(20)])
   _ = rig.press("\th10r\rh11-2\r" + "\t".repeat(26) + "o")
   screen = rig.press(right.repeat(each(1, 2)))
   expect screen.contains("┃")
   expect screen.contains("In your log this follows no shot, so it didn't count as offensive.")
-}
-
-test "so is one that her order made offensive" {
-  screen =
-    playing(["h11-2 v10r v11-2"]).press("h11-2\r\t\tv11-2\rv10r\r\t\to{right.repeat(each(1, 2))}")
-  expect screen.contains("In your log this follows v11-2, so it counted as offensive.")
 }
 
 table Told  | action: Str | decides_miss: Bool {
