@@ -177,3 +177,77 @@ test "four lines late, a miss that she mistyped is blamed, and not her lateness"
   expect shown.leads.filter(lead => lead.starts_with("Varga"))
     == ["Varga offensive rebounds -1 on 16: You didn't log v4-2."]
 }
+
+test "a rebound that's too late keeps the blame when an extra shot parts it from its miss" {
+  shown = reviewed(at_break(7, [(19, "h25-2 v14-2")], lag: 4))
+  expect shown.summary.contains(" 4 of 25 plays credited, 2 differences")
+  expect shown.leads == [
+    "Zhou offensive rebounds -1 on 20: You logged h3r 4 lines later, too late for credit.",
+    "Eriksen twos attempted +1 on 23: You logged v14-2 here, and no recent play matches it.",
+  ]
+}
+
+test "an extra shot has the blame if the rebound that it parts from its miss is in time" {
+  shown = reviewed(at_break(7, [(19, "h25-2 v14-2")], lag: 3))
+  expect shown.summary.contains("25 of 25 plays credited, 2 differences")
+  expect shown.leads == [
+    "Zhou offensive rebounds -1 on 22: You logged v14-2 here, and no recent play matches it.",
+    "Eriksen twos attempted +1 on 22: You logged v14-2 here, and no recent play matches it.",
+  ]
+}
+
+test "four lines late, leaving out the later of two like misses leads to the earlier" {
+  shown = reviewed(at_break(3, [(18, "")], lag: 4))
+  expect shown.summary.contains(" 5 of 25 plays credited")
+  expect shown.summary.contains(" 1 on time, 4 late")
+  expect shown.leads == [
+    "Quinn offensive rebounds -1 on 16: You didn't log v55-2.",
+    "Mbeki twos attempted -1 on 16: You didn't log v55-2.",
+  ]
+}
+
+test "three lines late, leaving out the later of two like misses leads to that one" {
+  shown = reviewed(at_break(3, [(18, "")], lag: 3))
+  expect shown.summary.contains("24 of 25 plays credited")
+  expect shown.leads == [
+    "Quinn offensive rebounds -1 on 18: You didn't log v55-2.",
+    "Mbeki twos attempted -1 on 18: You didn't log v55-2.",
+  ]
+}
+
+// She has logged line 4's three as a two, four lines late, and that entry is selected in the break.
+fn on_a_late_wrong_code() -> Rig {
+  var rig = at_break(7, [(4, ""), (8, "v10-2 v14+2")])
+  rig.go_to(:entry(6))
+  expect rig.highlighted().contains("v14+2")
+  rig
+}
+
+test "an entry that was too late is still too late once she has changed it to the right code" {
+  var rig = on_a_late_wrong_code()
+  _ = rig.enter("v14+3")
+  shown = reviewed(rig)
+  expect shown.summary.contains("24 of 25 plays credited, 0 differences")
+  expect shown.summary.contains(" 0 corrected")
+  expect shown.line(4) == "✗ You logged v14+3 4 lines later, too late for credit."
+}
+
+test "an entry that was too late earns credit once she deletes it and adds it under its play" {
+  var rig = on_a_late_wrong_code()
+  _ = rig.press("x")
+  _ = rig.type_on(4, "v14+3")
+  rig.expect_full_credit(25, " 1 corrected")
+  expect rig.press("{right}{right}").contains(" 0 slips ")
+}
+
+test "a play that's added ahead of her late entry for it is corrected, and that entry is extra" {
+  var rig = at_break(7, [], lag: 1)
+  _ = rig.type_on(4, "v14+3")
+  shown = reviewed(rig)
+  expect shown.summary.contains("25 of 25 plays credited, 3 differences")
+  expect shown.summary.contains(" 0 on time, 24 late, 1 corrected")
+  expect shown.line(4) == "+ You logged v14+3 an extra time."
+  expect shown.leads == ["points +3", "threes made +1", "threes attempted +1"].map(
+    total => "Eriksen {total} on 4: You logged v14+3 an extra time."
+  )
+}

@@ -57,6 +57,13 @@ test "a rebound with no miss isn't offensive, and any other warning makes no dif
   expect rig.warnings() == ["1: you have {reason}"]
 }
 
+test "a rebound of a teammate's miss is offensive across a break, and draws no warning" {
+  var rig = at_tip(7, quarters: 2)
+  while not rig.app.drill.is_at_buzzer() { _ = rig.press("\t") }
+  expect rebounds_shown(rig.press("h13-2\r\toh12r\r")) == "Walsh 1-1"
+  expect rig.app.drill.latest().quarter == 2 and rig.warnings().is_empty()
+}
+
 test "a rebound is offensive after a block but not a turnover, whichever columns are showing" {
   (between, shown) = each(("v34b", "Haddad 1-1"), ("h12t", "Haddad 0-1"))
   var rig = at_tip(7, :full)

@@ -223,6 +223,15 @@ test "a wide window shows everything, and there / does nothing" {
   expect rig.app == before and not screen.contains("/")
 }
 
+test "her choice of columns outlasts a wide window, even if she presses / there" {
+  var rig = at_tip(7, :full)
+  _ = rig.press("/")
+  rig.session.resize((120, 22))
+  _ = rig.press("/")
+  rig.session.resize((80, 22))
+  expect rig.screen().contains(swapped)
+}
+
 test "the basic book has no more columns at any width, and / is typed like any other key" {
   var rig = playing(["."], :basic)
   rig.session.resize((each(80, 120), 22))
