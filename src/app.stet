@@ -1,7 +1,7 @@
 // The state of the interface, and what the scorer can do to it.
 import ./code
 import ./court
-import ./drill { Drill }
+import ./drill { Drill, Pace }
 import ./event { Event }
 import ./game { Game }
 import ./scorebook { Entry }
@@ -25,20 +25,19 @@ pub data App {
   drill: Drill,
   draft: Text = "",
   notice: Notice? = none,
-  // The selected row of whichever list is showing.
-  selected: Size = 0,
   is_paused: Bool = false,
   // Whether a narrow box score has the full book's four totals in place of the shots.
   are_columns_swapped: Bool = false,
   page: Page = :summary,
-  // The list of plays has its own selection, so that she can return to the difference that led
-  // there.
+  // Each list has its own selection: the first screen's paces, a break's rows, and the review's
+  // causes and plays. So she can return from a play to the difference that led there.
+  selected_pace: Pace = :steady,
+  selected_row: Size = 0,
+  selected_cause: Size = 0,
   selected_play: Size = 0,
 }
 
-pub fn App.new(take game: Game) -> App {
-  App { drill: Drill.new(game), selected: Int(drill.Pace.steady) }
-}
+pub fn App.new(take game: Game) -> App { App { drill: Drill.new(game) } }
 
 // Neither Caps Lock nor Shift matters, and spaces are left out.
 pub fn App.type_char(edit self, char: Char) {
@@ -54,8 +53,8 @@ pub fn App.submit(edit self) {
   // A code on a narrated line keeps every entry, and leaves a narrated line selected. So no entry
   // is lost, however many codes she types in a row.
   claim if old @drill.phase is :on_break
-      and (old self).rows().get(old @selected) is some(:play(_)) {
-    @drill.phase is :on_break and @rows()[@selected] is :play(_) and every entry: Entry {
+      and (old self).rows().get(old @selected_row) is some(:play(_)) {
+    @drill.phase is :on_break and @rows()[@selected_row] is :play(_) and every entry: Entry {
       @drill.book.entries.count_of(entry) >= (old @drill.book.entries).count_of(entry)
     }
   }
@@ -63,7 +62,7 @@ pub fn App.submit(edit self) {
   event = @take_draft() else return
   if @drill.phase is :live { return @report("Logged", @drill.enter(event)) }
 
-  match @rows()[@selected] {
+  match @rows()[@selected_row] {
     :play(at) => {
       index = @drill.add_missed(at, event)
       @report("Added", index, is_moved: @drill.book.entries[index].at > at)
@@ -111,7 +110,7 @@ pub fn App.move_on(edit self) {
   }
 
   @drill.move_on()
-  if changes_screen { (@notice, @selected) = (none, 0) }
+  if changes_screen { @notice = none }
 
   // A break opens at the start of the quarter that has just ended.
   if @drill.phase is :on_break { @select(:play(@drill.quarter_start())) }
@@ -133,18 +132,18 @@ pub fn App.rows(self) -> List<Row> {
 }
 
 fn App.select(edit self, row: Row) {
-  @selected = @rows().find(row) else panic("there's no such row")
+  @selected_row = @rows().find(row) else panic("there's no such row")
 }
 
 pub fn App.delete_selected(edit self) {
   // She's left on the entry's line, where neither a code nor a delete can cost her another entry.
-  claim if (old self).rows()[old @selected] is :entry(index) {
-    @rows()[@selected] == :play((old @drill.book.entries)[index].at)
+  claim if (old self).rows()[old @selected_row] is :entry(index) {
+    @rows()[@selected_row] == :play((old @drill.book.entries)[index].at)
   } else {
-    @drill.book == old @drill.book and @selected == old @selected
+    @drill.book == old @drill.book and @selected_row == old @selected_row
   }
 
-  :entry(index) = @rows()[@selected] else return @warn("Select one of your entries to delete")
+  :entry(index) = @rows()[@selected_row] else return @warn("Select one of your entries to delete")
   entry = @drill.book.entries[index]
   @drill.remove(index)
   @notice = Notice { tone: :plain, text: "Deleted {code.write(@drill.teams(), entry.event)}" }
@@ -170,5 +169,5 @@ pub fn App.select_next_warning(edit self) {
     return
   }
 
-  @selected = warned.first_where(position => position > @selected) else first
+  @selected_row = warned.first_where(position => position > @selected_row) else first
 }

@@ -46,7 +46,7 @@ pub fn Rig.enter(edit self, codes: Str) -> Text { @press(codes.replace(" ", "\r"
 
 // Goes to a row of the break's list by the arrows.
 pub fn Rig.go_to(edit self, row: Row) {
-  distance = (@app.rows().find(row) else panic("there's no such row")) - @app.selected
+  distance = (@app.rows().find(row) else panic("there's no such row")) - @app.selected_row
   arrow = if distance < 0 { up } else { down }
   _ = @press(arrow.repeat(distance.abs()))
 }

@@ -32,7 +32,7 @@ test "two lines behind, a rebound that she adds on its own line follows her entr
   var rig = at_break(7, [(15, "")], lag: 2)
   screen = rig.type_on(15, "v43r")
   expect rig.warnings() == []
-  expect rig.codes_under(16) == "h14-2 v43r" and rig.app.rows()[rig.app.selected] == :play(15)
+  expect rig.codes_under(16) == "h14-2 v43r" and rig.app.rows()[rig.app.selected_row] == :play(15)
   expect screen.contains("Added under a later line: v43r")
   rig.expect_full_credit(25, "0 on time, 24 late, 1 corrected")
 }

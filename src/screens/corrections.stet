@@ -16,10 +16,11 @@ pub fn show(edit app: App, window_width: Size) {
   desk.header(app.drill, "Break after Q{app.drill.latest().quarter}", scoreboard(app.drill))
   title = "Correct your log ({app.warned_rows().size.with_noun("warning", "warnings")})"
   ui.panel(title, height: :fill, () => {
-    app.selected = ui.list("log", rows.size, app.selected, index => row(app.drill, rows[index]))
+    app.selected_row =
+      ui.list("log", rows.size, app.selected_row, index => row(app.drill, rows[index]))
   })
 
-  desk.prompt(app, match rows[app.selected] {
+  desk.prompt(app, match rows[app.selected_row] {
     :play(_) => "type a code to add an entry under this line"
     :entry(_) => "type a code to replace this entry"
   })

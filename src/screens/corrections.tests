@@ -3,7 +3,7 @@ import ../driver { at_break, delete, down, playing, up }
 test "a break opens at the quarter that has ended, and shows nothing of the next" {
   var rig = playing(["h10+2", "v11+2", "v12+3"])
   screen = rig.press("h10+2\r\t\to\t\t")
-  expect rig.app.rows()[rig.app.selected] == :play(2)
+  expect rig.app.rows()[rig.app.selected_row] == :play(2)
   expect screen.contains("v11+2") and not screen.contains("v12+3")
   expect screen.contains("Your book: Otters 2 - 0 Falcons   Scoreboard: 2 - 2")
 }
@@ -35,7 +35,7 @@ test "w goes round the warnings, and adding the missed substitution clears them"
   expect rig.press("\th15+2\r\th15f\r\t\t").contains("(2 warnings)")
   for row in [2, 4, 2] {
     _ = rig.press("w")
-    expect rig.app.selected == row
+    expect rig.app.selected_row == row
   }
 
   expect rig.press("{up}{up}h10s15\r").contains("(0 warnings)")
@@ -163,7 +163,7 @@ test "her keys change the log just as they change a plain list" (
     model.take_step(step)
     expect plain_rows(rig.app) == model.rows
     expect (rig.app.drill.phase is :on_break) == model.is_break
-    expect not model.is_break or rig.app.selected == model.selected
+    expect not model.is_break or rig.app.selected_row == model.selected
   }
 
   expect plain_rows(rig.app) == model.rows
@@ -194,7 +194,7 @@ test "codes in a row from a narrated line lose no entry, and each selects the ne
 
     _ = rig.press("{typed.code}\r")
     expect rig.log().words().map(word => Text(word)).sorted() == expected.sorted()
-    expect rig.app.rows()[rig.app.selected] == :play(line)
+    expect rig.app.rows()[rig.app.selected_row] == :play(line)
   }
 }
 
@@ -261,7 +261,7 @@ test "deleting an entry and typing it again keeps the one before it" {
   var rig = at_break(7, [(2, ""), (3, "v34-3 v34r")])
   rig.go_to(:entry(1))
   _ = rig.press(key.repeat(each(1, 2)))
-  selected = rig.app.rows()[rig.app.selected]
+  selected = rig.app.rows()[rig.app.selected_row]
   expect rig.codes_under(3) == "v34-3"
 
   _ = rig.press("v34r\r")

@@ -105,14 +105,14 @@ fn differences(edit app: App, review: Review) {
       return ui.label(" Every player's totals are right.", style: look.good)
     }
 
-    app.selected = ui.list("differences", items.size, app.selected, item => {
+    app.selected_cause = ui.list("differences", items.size, app.selected_cause, item => {
       (index, cause) = items[item]
       if cause == 0 { heading(app.drill, review.differences[index]) }
       cause_lines(app.drill, review.differences[index], review.differences[index].causes[cause])
     })
 
     if ui.is_pressed(:enter) {
-      (index, cause) = items[app.selected]
+      (index, cause) = items[app.selected_cause]
       (app.page, app.selected_play) = (:plays, review.differences[index].causes[cause].play)
     }
   })

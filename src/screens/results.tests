@@ -136,7 +136,7 @@ test "a steal given to the wrong Falcon makes two differences, which lead to its
     expect rig.app.page is :plays and rig.app.selected_play == steal - 1
   }
 
-  expect rig.app.selected == 1
+  expect rig.app.selected_cause == 1
 }
 
 test "the drift chart rises at a slip, and falls when another cancels it" {

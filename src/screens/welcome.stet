@@ -28,8 +28,8 @@ pub fn show(edit app: App) {
       )
       ui.label("")
       book_row(kind)
-      app.selected =
-        ui.list("pace", Pace.all.size, app.selected, index => pace_row(Pace.all[index]))
+      chosen = ui.list("pace", Pace.all.size, Int(app.selected_pace), at => pace_row(Pace.all[at]))
+      app.selected_pace = Pace.all[chosen]
     },
   )
   look.legend([
@@ -40,7 +40,7 @@ pub fn show(edit app: App) {
   ])
 
   if ui.is_pressed(:left) or ui.is_pressed(:right) { app.drill.switch_book() }
-  if ui.is_pressed(:enter) { app.drill.start(Pace.all[app.selected]) }
+  if ui.is_pressed(:enter) { app.drill.start(app.selected_pace) }
   if look.is_letter_pressed('q') { ui.quit() }
 }
 
