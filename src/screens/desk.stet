@@ -39,18 +39,21 @@ fn meaning(app: App) -> Text {
 // The smallest window has one row for these, so the full book's are packed into 80 columns.
 pub fn codes(kind: BookKind) {
   if kind is :full {
-    return look.tight_legend([
-      ("v5+2", "made"),
-      ("-3", "miss"),
-      ("+1", "FT"),
-      ("r", "reb"),
-      ("f", "foul"),
-      ("s4", "sub"),
-      ("a", "assist"),
-      ("b", "block"),
-      ("t", "turnover"),
-      ("st", "steal"),
-    ])
+    return look.legend(
+      [
+        ("v5+2", "made"),
+        ("-3", "miss"),
+        ("+1", "FT"),
+        ("r", "reb"),
+        ("f", "foul"),
+        ("s4", "sub"),
+        ("a", "assist"),
+        ("b", "block"),
+        ("t", "turnover"),
+        ("st", "steal"),
+      ],
+      gap: 1,
+    )
   }
 
   look.legend([

@@ -33,13 +33,13 @@ pub fn is_letter_pressed(letter: Char) -> Bool {
   ui.is_pressed(:char(letter)) or ui.is_pressed(:char(letter.upper_ascii()))
 }
 
-// A row of keys, each with what it does.
-pub fn legend(items: [(Str, Str)]) {
-  line(items.flat_map(((key, meaning)) => [run(key, strong), run(" {meaning}  ", muted)]))
-}
+// A row of keys, each with what it does, and `gap` spaces between them.
+pub fn legend(items: [(Str, Str)], gap: Size = 2) {
+  var runs = List<Run>()
+  for (key, meaning) in items {
+    if not runs.is_empty() { runs.push(run(" ".repeat(gap), muted)) }
+    runs += [run(key, strong), run(" {meaning}", muted)]
+  }
 
-// The same, with just one space between the items.
-pub fn tight_legend(items: [(Str, Str)]) {
-  runs = items.flat_map(((key, meaning)) => [run(" "), run(key, strong), run(" {meaning}", muted)])
-  line(runs[1..])
+  line(runs)
 }
