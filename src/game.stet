@@ -91,6 +91,14 @@ type Script {
 
 pub spec fn events_of(plays: [Play]) -> [Event] { plays.filter_map(play => play.event) }
 
+// A sum over the game's events is the same as one over its plays.
+pub proof fn events_add_up(plays: [Play], cell: Cell) {
+  claim events_of(plays).sum(event => cell.amount(event))
+    == plays.sum(play => cell.amount_if_any(play.event))
+
+  if not plays.is_empty() { events_add_up(plays[..plays.size - 1], cell) }
+}
+
 spec fn points(events: [Event], team: Team) -> Int {
   events.sum(event => stats.points_for(team, event))
 }

@@ -150,10 +150,9 @@ proof fn none_is_recent(plays: [Play], entries: [Entry], credits: [Size?], found
 
 pub fn true_total(plays: [Play], cell: Cell) -> Int {
   claim result == stats.total_of(game.events_of(plays), cell)
-  claim cell.stat is :offensive_rebounds
-    or result == plays.sum(play => slips.amount(cell, play.event))
+  claim if stats.is_plain_sum(cell) { result == plays.sum(play => cell.amount_if_any(play.event)) }
 
-  proof slips.events_add_up(plays, cell)
+  proof game.events_add_up(plays, cell)
   cell.total(plays.filter_map(play => play.event))
 }
 

@@ -1,7 +1,7 @@
 // The scorer's event log. It stores no totals, so they can't fall behind a correction.
 import ./event { Event }
 import ./roster { Team }
-import ./stats { Cell }
+import ./stats { Cell, is_plain_sum }
 
 pub data Entry {
   event: Event,
@@ -31,8 +31,7 @@ pub fn Scorebook.events(self) -> List<Event> {
 
 pub fn Scorebook.total(self, cell: Cell) -> Int {
   claim result == stats.total_of(@events(), cell)
-  claim cell.stat is :offensive_rebounds
-    or result == @entries.sum(entry => cell.amount(entry.event))
+  claim if is_plain_sum(cell) { result == @entries.sum(entry => cell.amount(entry.event)) }
 
   cell.total(@events())
 }
@@ -59,8 +58,9 @@ pub fn Scorebook.add(edit self, entry: Entry) -> Size {
   claim every later in @entries[result + 1..] { later.at > entry.at }
   claim if (old @entries).all(other => other.at <= entry.at) { @entries == old @entries + [entry] }
   claim every cell: Cell {
-    cell.stat is :offensive_rebounds
-      or @total(cell) == (old self).total(cell) + cell.amount(entry.event)
+    if is_plain_sum(cell) {
+      @total(cell) == (old self).total(cell) + cell.amount(entry.event)
+    }
   }
 
   index = @end_of(entry.at)
@@ -74,8 +74,9 @@ pub fn Scorebook.insert(edit self, index: Size, entry: Entry) {
   proved require every later in @entries[index..] { entry.at <= later.at }
   claim @entries == (old @entries)[..index] + [entry] + (old @entries)[index..]
   claim every cell: Cell {
-    cell.stat is :offensive_rebounds
-      or @total(cell) == (old self).total(cell) + cell.amount(entry.event)
+    if is_plain_sum(cell) {
+      @total(cell) == (old self).total(cell) + cell.amount(entry.event)
+    }
   }
 
   @entries.insert(index, entry)
@@ -95,9 +96,10 @@ pub fn Scorebook.correct(edit self, index: Size, event: Event) {
   claim @entries[index].is_correction
     == ((old @entries)[index].is_correction or (old @entries)[index].event != event)
   claim every cell: Cell {
-    cell.stat is :offensive_rebounds
-      or @total(cell)
+    if is_plain_sum(cell) {
+      @total(cell)
         == (old self).total(cell) - cell.amount((old @entries)[index].event) + cell.amount(event)
+    }
   }
 
   // Typing the same code again isn't a correction, and mustn't cost an entry its live credit.
@@ -109,8 +111,9 @@ pub fn Scorebook.remove(edit self, index: Size) {
   require index < @entries.size
   claim @entries == (old @entries)[..index] + (old @entries)[index + 1..]
   claim every cell: Cell {
-    cell.stat is :offensive_rebounds
-      or @total(cell) == (old self).total(cell) - cell.amount((old @entries)[index].event)
+    if is_plain_sum(cell) {
+      @total(cell) == (old self).total(cell) - cell.amount((old @entries)[index].event)
+    }
   }
 
   _ = @entries.remove(index)

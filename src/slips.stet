@@ -23,11 +23,7 @@ pub data Slip {
 // How far this slip moves one of her totals from the true one.
 pub fn Slip.effect(self, cell: Cell) -> Int {
   if cell.stat is :offensive_rebounds { return @miscounts.sum(each => each.effect(cell.player)) }
-  amount(cell, @entry?.event) - amount(cell, @missed)
-}
-
-pub fn amount(cell: Cell, event: Event?) -> stats.Amount {
-  if event is some(happened) { cell.amount(happened) } else { 0 }
+  cell.amount_if_any(@entry?.event) - cell.amount_if_any(@missed)
 }
 
 // The slips, in the order of the game.
@@ -75,9 +71,9 @@ pub fn find(plays: [Play], entries: [Entry], credits: [Size?]) -> List<Slip> {
 fn leftovers(plays: [Play], entries: [Entry], credits: [Size?]) -> (List<Slip>, List<Entry>) {
   proved require is_sound(plays, entries, credits)
   claim every cell: Cell {
-    drift(result.0, result.1, cell)
+    gap_so_far(result.0, result.1, cell)
       == entries.sum(entry => cell.amount(entry.event))
-        - plays.sum(play => amount(cell, play.event))
+        - plays.sum(play => cell.amount_if_any(play.event))
   }
 
   claim plays_missed(result.0) == plays_owed(plays, credits)
@@ -101,9 +97,9 @@ fn leftovers(plays: [Play], entries: [Entry], credits: [Size?]) -> (List<Slip>, 
     }
 
     invariant every cell: Cell {
-      strays.sum(stray => cell.amount(stray.event)) - owed.sum(event => amount(cell, event))
+      strays.sum(stray => cell.amount(stray.event)) - owed.sum(event => cell.amount_if_any(event))
         == entries[..index].sum(done => cell.amount(done.event))
-          - plays.sum(play => amount(cell, play.event))
+          - plays.sum(play => cell.amount_if_any(play.event))
     }
 
     invariant every stray: Entry {
@@ -119,7 +115,7 @@ fn leftovers(plays: [Play], entries: [Entry], credits: [Size?]) -> (List<Slip>, 
   var slips = List<Slip>()
   for play, missed in owed {
     invariant every cell: Cell {
-      slips.sum(slip => slip.effect(cell)) == -owed[..play].sum(event => amount(cell, event))
+      slips.sum(slip => slip.effect(cell)) == -owed[..play].sum(event => cell.amount_if_any(event))
     }
 
     invariant every other in 0..plays.size {
@@ -165,7 +161,7 @@ fn pair_round(edit slips: List<Slip>, strays: [Entry], hints: Hints, round: Int)
   var others = List<Entry>()
   for index, entry in strays {
     invariant every cell: Cell {
-      drift(slips, others, cell) == drift(old slips, strays[..index], cell)
+      gap_so_far(slips, others, cell) == gap_so_far(old slips, strays[..index], cell)
     }
 
     found = slips.find_last_where(slip => {
@@ -184,7 +180,10 @@ fn pair_round(edit slips: List<Slip>, strays: [Entry], hints: Hints, round: Int)
 // An entry that stands for no missed play belongs to the play that it repeats, or failing that, to
 // the line that was being narrated.
 fn add_unpaired(edit slips: List<Slip>, strays: [Entry], plays: [Play]) {
-  claim every cell: Cell { drift(slips, [], cell) == drift(old slips, strays, cell) }
+  claim every cell: Cell {
+    gap_so_far(slips, [], cell) == gap_so_far(old slips, strays, cell)
+  }
+
   claim every play: Int { times_missed(slips, play) == times_missed(old slips, play) }
   claim every entry: Entry {
     times_blamed(slips, entry) == copies(old slips, strays, entry)
@@ -197,7 +196,7 @@ fn add_unpaired(edit slips: List<Slip>, strays: [Entry], plays: [Play]) {
 
   for index, entry in strays {
     invariant every cell: Cell {
-      drift(slips, [], cell) == drift(old slips, strays[..index], cell)
+      gap_so_far(slips, [], cell) == gap_so_far(old slips, strays[..index], cell)
     }
 
     first = max(entry.at - memory, 0)
@@ -212,15 +211,15 @@ fn add_miscounts(edit slips: List<Slip>, plays: [Play], entries: [Entry], credit
   proved require is_sound(plays, entries, credits)
   proved require every slip in slips { is_fair(slip, plays, credits) and is_placed(slip, plays) }
   proved require every cell: Cell {
-    drift(slips, [], cell)
+    gap_so_far(slips, [], cell)
       == entries.sum(entry => cell.amount(entry.event))
-        - plays.sum(play => amount(cell, play.event))
+        - plays.sum(play => cell.amount_if_any(play.event))
   }
 
   claim every cell: Cell {
     slips.sum(slip => slip.effect(cell)) == gap(plays, entries, cell)
   } by {
-    events_add_up(plays, cell)
+    game.events_add_up(plays, cell)
   }
 
   claim every play: Int { times_missed(slips, play) == times_missed(old slips, play) }
@@ -300,7 +299,9 @@ spec fn is_of_order(slip: Slip, plays: [Play]) -> Bool {
 // Some of the stray entries have gone into the slips of plays near them, and nothing else has
 // changed.
 spec fn are_paired(slips: [Slip], left: [Entry], earlier: [Slip], strays: [Entry]) -> Bool {
-  (every cell: Cell { drift(slips, left, cell) == drift(earlier, strays, cell) })
+  (every cell: Cell {
+    gap_so_far(slips, left, cell) == gap_so_far(earlier, strays, cell)
+  })
     and (every play: Int { times_missed(slips, play) == times_missed(earlier, play) })
     and (every entry: Entry { copies(slips, left, entry) == copies(earlier, strays, entry) })
     and plays_missed(slips) == plays_missed(earlier)
@@ -324,18 +325,11 @@ spec fn copies(slips: [Slip], strays: [Entry], entry: Entry) -> Int {
 }
 
 // How far one of her totals is off, by the slips so far and the entries that are still to place.
-spec fn drift(slips: [Slip], strays: [Entry], cell: Cell) -> Int {
+spec fn gap_so_far(slips: [Slip], strays: [Entry], cell: Cell) -> Int {
   slips.sum(slip => slip.effect(cell)) + strays.sum(entry => cell.amount(entry.event))
 }
 
 // How far one of her totals is from the true one.
 spec fn gap(plays: [Play], entries: [Entry], cell: Cell) -> Int {
   total_of(entries.map(entry => entry.event), cell) - total_of(events_of(plays), cell)
-}
-
-pub proof fn events_add_up(plays: [Play], cell: Cell) {
-  claim events_of(plays).sum(event => cell.amount(event))
-    == plays.sum(play => amount(cell, play.event))
-
-  if not plays.is_empty() { events_add_up(plays[..plays.size - 1], cell) }
 }

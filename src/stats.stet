@@ -65,6 +65,11 @@ pub spec fn total_of(events: [Event], cell: Cell) -> Int {
   events.sum(event => cell.amount(event))
 }
 
+// Whether a total is the sum of what each event is worth by itself. Offensive rebounds aren't,
+// since a change to one event, such as a miss, can change what a later rebound is worth. So a claim
+// about one event's worth leaves them out, and it's `total_of` that says what they come to.
+pub spec fn is_plain_sum(cell: Cell) -> Bool { cell.stat is not :offensive_rebounds }
+
 // In any log and in any game, no player has more offensive rebounds than rebounds.
 claim every events: List<Event>, player: Player {
   total_of(events, Cell { player, stat: :offensive_rebounds })
@@ -75,6 +80,10 @@ claim every events: List<Event>, player: Player {
 // each frame calls it for every entry and every figure.
 pub inline fn Cell.amount(self, event: Event) -> Amount {
   if event.player == @player { worth(@stat, event.action) } else { 0 }
+}
+
+pub fn Cell.amount_if_any(self, event: Event?) -> Amount {
+  if event is some(happened) { @amount(happened) } else { 0 }
 }
 
 // An event never counts for anyone else.
