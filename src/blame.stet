@@ -42,7 +42,7 @@ fn Evidence.slip_of_lost_miss(self, rebound: Size) -> Size? {
 fn Evidence.slip_of_lost(self, lost: Size) -> Size? {
   event = @plays[lost].event
   @slips.find_min_by(slip => {
-    (slip.missed != event, slip.entry?.event == event, slip.play > lost, (lost - slip.play).abs())
+    (slip.missed() != event, slip.kind is :too_late(_), slip.play > lost, (lost - slip.play).abs())
   })
 }
 
@@ -51,7 +51,7 @@ fn Evidence.slip_of_miss(self, rebound: Size, index: Size) -> Size? {
   miss = try @miss_before(rebound)
 
   // She may have logged the miss, rightly or not, and then something else that took its place.
-  typo = @slips.first_where(slip => slip.play == miss and slip.missed is not none)?.entry
+  typo = @slips.first_where(slip => slip.play == miss and slip.missed() is not none)?.entry()
   logged = @credits.find(miss) else @entries.find_where(entry => entry == typo)
   last = @entries[..index].find_last_where(entry => decides_miss(entry.event))
   if logged is some(first) and last is some(between) and first < between {
@@ -68,7 +68,7 @@ fn Evidence.slip_of_play(self, play: Size) -> Size? {
     if nearest - earlier > grace { break }
     if other.event != @plays[play].event { continue }
     if not @credits.has(earlier) {
-      return @slips.find_where(slip => slip.play == earlier and slip.missed is not none)
+      return @slips.find_where(slip => slip.play == earlier and slip.missed() is not none)
     }
 
     nearest = earlier
@@ -86,7 +86,7 @@ fn Evidence.slip_of_entry(self, index: Size) -> Size? {
     if entry.event != nearest.event { continue }
     if @credits[later] is none {
       // Entries that are just the same each have a slip, and those take turns.
-      return @slips.find_min_by(slip => (slip.entry != entry, slip.miscounts.size))
+      return @slips.find_min_by(slip => (slip.entry() != entry, slip.miscounts.size))
     }
 
     nearest = entry

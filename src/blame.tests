@@ -100,7 +100,7 @@ test "one entry that's left out, mistyped or added is never blamed on her order"
 
       book = scorer.book_with(log)
       found = slips.find(plays, book.entries, credit.match_up(plays, book.entries))
-      expect found.all(slip => slip.missed is not none or slip.entry is not none)
+      expect found.all(slip => slip.kind is not :out_of_order(_, _))
     }
   }
 }
@@ -127,14 +127,14 @@ test "however late she is, a miss that's left out or mistyped answers for its re
         gap = offensive_by_hand(entries.map(entry => entry.event), cell.player)
           - offensive_by_hand(plays.filter_map(play => play.event), cell.player)
         causes = found.filter(slip => slip.effect(cell) != 0)
-        expect causes.map(slip => slip.missed)
+        expect causes.map(slip => slip.missed())
           == if gap == 0 { [] } else { [some(miss.entry.event)] }
         for cause in causes {
-          expect cause.entry?.event != cause.missed
+          expect cause.kind is :left_out(_) | :mistyped(_, _)
 
           // Her entry for a like miss may have been taken for this one.
           earlier = plays[max(miss.play - 12, 0)..miss.play]
-          expect cause.play == miss.play or earlier.any(play => play.event == cause.missed)
+          expect cause.play == miss.play or earlier.any(play => play.event == cause.missed())
         }
       }
     }

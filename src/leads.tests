@@ -124,8 +124,8 @@ test "a wrong code leads to its own play, whichever distant play she leaves out 
       _ = rig.press("o")
       :finished(review) = rig.app.drill.phase else panic("the game is over")
       for (line, typed) in wrong {
-        slip = review.slips.first_where(each => each.play == line - 1 and each.missed is not none)
-        expect slip?.entry.map(entry => code.write(game.teams, entry.event)) == typed
+        slip = review.slips.first_where(each => each.play == line - 1 and each.missed() is not none)
+        expect slip?.entry().map(entry => code.write(game.teams, entry.event)) == typed
       }
     }
   }

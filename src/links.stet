@@ -29,10 +29,11 @@ pub fn find(plays: [Play], entries: [Entry], credits: [Size?], slips: [Slip]) ->
   }
 
   // An entry that's out of order as well as too late is known only by its slip.
-  late = slips.filter(slip => slip.entry is some(entry) and slip.missed == entry.event)
+  late = slips.filter(slip => slip.kind is :too_late(_))
   for index, entry in entries {
     if links[index] is not none { continue }
-    links[index] = late.first_where(slip => slip.entry == entry and not links.has(slip.play))?.play
+    links[index] =
+      late.first_where(slip => slip.entry() == entry and not links.has(slip.play))?.play
   }
 
   links

@@ -71,7 +71,7 @@ pub fn Review.new(plays: [Play], book: Scorebook) -> Review {
 
   // She's never told that an entry was too late if it came within three lines.
   claim every slip in result.slips {
-    if slip.entry is some(entry) and slip.missed == entry.event { entry.at - slip.play > 3 }
+    if slip.kind is :too_late(entry) { entry.at - slip.play > 3 }
   }
 
   credits = credit.match_up(plays, book.entries)
@@ -144,7 +144,7 @@ proof fn none_is_recent(plays: [Play], entries: [Entry], credits: [Size?], found
   }
 
   claim every slip in found {
-    if slip.entry is some(entry) and slip.missed == entry.event { entry.at - slip.play > 3 }
+    if slip.kind is :too_late(entry) { entry.at - slip.play > 3 }
   }
 }
 
@@ -273,7 +273,7 @@ pub fn Review.credited(self) -> Int { @marks.count(mark => mark is not none) }
 
 // How many plays had something to record.
 pub fn Review.recordable(self) -> Int {
-  @credited() + @slips.count(slip => slip.missed is not none)
+  @credited() + @slips.count(slip => slip.missed() is not none)
 }
 
 // As in "48 of 52 plays credited, 6 differences in the totals".

@@ -55,7 +55,7 @@ test "a scorer who is never over three lines behind gets every play" (number: u3
 
   // Entries that overtake each other can only put her offensive rebounds wrong.
   happened = plays.filter_map(play => play.event)
-  expect review.slips.all(slip => slip.missed is none and slip.entry is none)
+  expect review.slips.all(slip => slip.kind is :out_of_order(_, _))
   expect review.differences.map(each => each.cell) == Cell.all().filter(cell => {
     cell.stat is :offensive_rebounds
       and offensive_by_hand(book.events(), cell.player) != offensive_by_hand(happened, cell.player)

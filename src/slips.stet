@@ -7,23 +7,54 @@ import ./game { Play, events_of }
 import ./links
 import ./miscounts { Miscount }
 import ./order { Hint, Hints }
+import ./rebounds { decides_miss }
 import ./scorebook { Entry }
 import ./stats { Cell, total_of }
 
-// A play that earned no credit, an entry that earned none, or one of each that seem to go together.
-// One with neither is a rebound that's miscounted just because her entries are out of order.
+// A mistake of hers, and the play that it leads to.
 pub data Slip {
   play: Size,
-  missed: Event?,
-  entry: Entry?,
+  kind: Kind,
   // The offensive rebounds that this put wrong, which may be in later plays.
   miscounts: List<Miscount> = [],
+}
+
+pub type Kind =
+  // No entry stands for the play.
+  | left_out(missed: Event)
+  // She typed the play rightly, but too late for credit.
+  | too_late(entry: Entry)
+  // She typed something else for the play.
+  | mistyped(missed: Event, entry: Entry)
+  // She typed the play an extra time.
+  | repeated(entry: Entry)
+  // The entry stands for no play, so it leads to the line that was showing.
+  | stray(entry: Entry)
+  // The play is a rebound that's miscounted just because of the order of her log. There it follows
+  // this shot, rebound or turnover, which makes it offensive or not.
+  | out_of_order(follows: Event?, is_offensive: Bool)
+
+// The event that went without credit.
+pub fn Slip.missed(self) -> Event? {
+  match @kind {
+    :left_out(missed) | :mistyped(missed, _) => missed
+    :too_late(entry) => entry.event
+    :repeated(_) | :stray(_) | :out_of_order(_, _) => none
+  }
+}
+
+// The entry that went without credit.
+pub fn Slip.entry(self) -> Entry? {
+  match @kind {
+    :too_late(entry) | :mistyped(_, entry) | :repeated(entry) | :stray(entry) => entry
+    :left_out(_) | :out_of_order(_, _) => none
+  }
 }
 
 // How far this slip moves one of her totals from the true one.
 pub fn Slip.effect(self, cell: Cell) -> Int {
   if cell.stat is :offensive_rebounds { return @miscounts.sum(each => each.effect(cell.player)) }
-  cell.amount_if_any(@entry?.event) - cell.amount_if_any(@missed)
+  cell.amount_if_any(@entry()?.event) - cell.amount_if_any(@missed())
 }
 
 // The slips, in the order of the game.
@@ -77,9 +108,7 @@ fn leftovers(plays: [Play], entries: [Entry], credits: [Size?]) -> (List<Slip>, 
   }
 
   claim plays_missed(result.0) == plays_owed(plays, credits)
-  claim every slip in result.0 {
-    slip.entry is none and slip.missed is not none and is_fair(slip, plays, credits)
-  }
+  claim every slip in result.0 { slip.kind is :left_out(_) and is_fair(slip, plays, credits) }
 
   claim every play in 0..plays.size {
     times_missed(result.0, play) == if is_owed(plays, credits, play) { 1 } else { 0 }
@@ -124,7 +153,7 @@ fn leftovers(plays: [Play], entries: [Entry], credits: [Size?]) -> (List<Slip>, 
 
     invariant plays_missed(slips) == owed[..play].count(event => event is not none)
 
-    if missed is not none { slips.push(Slip { play, missed, entry: none }) }
+    if missed is some(event) { slips.push(Slip { play, kind: :left_out(event) }) }
   }
 
   (slips, strays)
@@ -165,13 +194,20 @@ fn pair_round(edit slips: List<Slip>, strays: [Entry], hints: Hints, round: Int)
     }
 
     found = slips.find_last_where(slip => {
-      slip.entry is none
-        and slip.missed is some(missed)
+      slip.kind is :left_out(missed)
         and 0 <= entry.at - slip.play <= (if missed == entry.event { memory } else { grace })
         and round_of(likeness(missed, entry.event), hints.about(entry, slip.play)) == round
     })
 
-    if found is some(at) { slips[at].entry = entry } else { others.push(entry) }
+    if found is some(at) and slips[at].kind is :left_out(missed) {
+      slips[at].kind = if missed == entry.event {
+        :too_late(entry)
+      } else {
+        :mistyped(missed, entry)
+      }
+    } else {
+      others.push(entry)
+    }
   }
 
   others
@@ -191,7 +227,7 @@ fn add_unpaired(edit slips: List<Slip>, strays: [Entry], plays: [Play]) {
 
   claim plays_missed(slips) == plays_missed(old slips)
   claim every slip in slips {
-    (old slips).has(slip) or (slip.missed is none and is_placed(slip, plays))
+    (old slips).has(slip) or (slip.missed() is none and is_placed(slip, plays))
   }
 
   for index, entry in strays {
@@ -201,8 +237,10 @@ fn add_unpaired(edit slips: List<Slip>, strays: [Entry], plays: [Play]) {
 
     first = max(entry.at - memory, 0)
     repeated = plays[first..entry.at + 1].find_last_where(play => play.event == entry.event)
-    play = if repeated is some(offset) { first + offset } else { entry.at }
-    slips.push(Slip { play, missed: none, entry })
+    slips.push(match repeated {
+      some(offset) => Slip { play: first + offset, kind: :repeated(entry) }
+      none => Slip { play: entry.at, kind: :stray(entry) }
+    })
   }
 }
 
@@ -245,16 +283,18 @@ fn add_miscounts(edit slips: List<Slip>, plays: [Play], entries: [Entry], credit
     if found is some(at) {
       slips[at].miscounts.push(miscount)
     } else {
-      :linked(play, _) = miscount.source else panic("all that has no credit is in a slip")
-      slips.push(Slip { play, missed: none, entry: none, miscounts: [miscount] })
+      :linked(play, index) = miscount.source else panic("all that has no credit is in a slip")
+      follows = entries[..index].last_where(entry => decides_miss(entry.event))?.event
+      kind = Kind.out_of_order(follows, miscount.is_extra)
+      slips.push(Slip { play, kind, miscounts: [miscount] })
     }
   }
 }
 
 pub spec fn is_fair(slip: Slip, plays: [Play], credits: [Size?]) -> Bool {
-  slip.missed is none
+  slip.missed() is none
     or (slip.play < plays.size
-      and plays[slip.play].event == slip.missed
+      and plays[slip.play].event == slip.missed()
       and not credits.has(slip.play))
 }
 
@@ -264,10 +304,10 @@ pub spec fn is_owed(plays: [Play], credits: [Size?], play: Int) -> Bool {
 }
 
 pub spec fn times_missed(slips: [Slip], play: Int) -> Int {
-  slips.count(slip => slip.play == play and slip.missed is not none)
+  slips.count(slip => slip.play == play and slip.missed() is not none)
 }
 
-pub spec fn plays_missed(slips: [Slip]) -> Int { slips.count(slip => slip.missed is not none) }
+pub spec fn plays_missed(slips: [Slip]) -> Int { slips.count(slip => slip.missed() is not none) }
 
 pub spec fn plays_owed(plays: [Play], credits: [Size?]) -> Int {
   plays.count(play => play.event is not none) - credits.count(play => play is not none)
@@ -275,20 +315,23 @@ pub spec fn plays_owed(plays: [Play], credits: [Size?]) -> Int {
 
 // Entries are counted, since her log may have several that are just the same.
 pub spec fn times_blamed(slips: [Slip], entry: Entry) -> Int {
-  slips.count(slip => slip.entry == entry)
+  slips.count(slip => slip.entry() == entry)
 }
 
 pub spec fn times_uncredited(entries: [Entry], credits: [Size?], entry: Entry) -> Int {
   range_list(0, entries.size).count(at => entries[at] == entry and credits[at] is none)
 }
 
-// A slip leads to a play of the game. An entry that stands for no missed play leads to the line
-// that was showing, or to a play that it repeats.
+// A slip leads to a play of the game, and what its kind says of that play is so.
 pub spec fn is_placed(slip: Slip, plays: [Play]) -> Bool {
   play = plays.get(slip.play) else return false
-  entry = slip.entry else return slip.missed is not none or is_of_order(slip, plays)
-  if slip.missed is not none { return is_near(slip) }
-  entry.at == slip.play or (play.event == entry.event and 0 <= entry.at - slip.play <= 12)
+  match slip.kind {
+    :left_out(_) => true
+    :too_late(_) | :mistyped(_, _) => is_near(slip)
+    :repeated(entry) => play.event == entry.event and 0 <= entry.at - slip.play <= 12
+    :stray(entry) => play.event != entry.event and entry.at == slip.play
+    :out_of_order(_, _) => is_of_order(slip, plays)
+  }
 }
 
 // A slip of order leads to the rebound that's miscounted.
@@ -309,14 +352,17 @@ spec fn are_paired(slips: [Slip], left: [Entry], earlier: [Slip], strays: [Entry
     and every at in 0..slips.size {
       (slip, before) = (slips[at], earlier[at])
       slip == before
-        or (slip.play == before.play and slip.missed == before.missed and is_near(slip))
+        or (slip.play == before.play and slip.missed() == before.missed() and is_near(slip))
     }
 }
 
 // The entry came within three lines of the missed play, or within 12 if it's the very same event.
 spec fn is_near(slip: Slip) -> Bool {
-  slip.entry is some(entry)
-    and 0 <= entry.at - slip.play <= if slip.missed == entry.event { 12 } else { 3 }
+  match slip.kind {
+    :too_late(entry) => 0 <= entry.at - slip.play <= 12
+    :mistyped(missed, entry) => missed != entry.event and 0 <= entry.at - slip.play <= 3
+    else => false
+  }
 }
 
 // How many of an entry there are, in the slips so far and among those that are still to place.

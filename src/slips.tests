@@ -11,7 +11,7 @@ fn written(event: Event?) -> Text {
 fn slips_for(game: Str, typed: Str) -> Text {
   (plays, book) = (plays_of(game), book_of(typed))
   find(plays, book.entries, credit.match_up(plays, book.entries))
-    .map(slip => "{slip.play} {written(slip.missed)} {written(slip.entry?.event)}")
+    .map(slip => "{slip.play} {written(slip.missed())} {written(slip.entry()?.event)}")
     .join(", ")
 }
 
@@ -85,6 +85,19 @@ test "an entry like nothing that happened leads to the line that was showing" {
   expect slips_for("h10+2 .", "v11f@1") == "0 h10+2 ., 1 . v11f"
 }
 
+test "each slip says what kind it is" {
+  (plays, book) =
+    (plays_of("h10f v11+3 h12+2 v13f . ."), book_of("v11+2@1 v13f@3 v13f@4 h10f@4 h14r@5"))
+  typed = book.entries
+  expect find(plays, typed, credit.match_up(plays, typed)).map(slip => slip.kind) == [
+    :too_late(typed[3]),
+    :mistyped(helpers.coded("v11+3"), typed[0]),
+    :left_out(helpers.coded("h12+2")),
+    :repeated(typed[2]),
+    :stray(typed[4]),
+  ]
+}
+
 test "all that lacks credit is in exactly one slip" (
   samples: [Sample?; 10],
   typed: [(Sample, Time)],
@@ -93,7 +106,7 @@ test "all that lacks credit is in exactly one slip" (
   credits = credit.match_up(plays, book.entries)
   slips = find(plays, book.entries, credits)
   for at, play in plays {
-    missed = slips.filter(slip => slip.play == at).filter_map(slip => slip.missed)
+    missed = slips.filter(slip => slip.play == at).filter_map(slip => slip.missed())
     expect missed == if play.event is some(event) and not credits.has(at) { [event] } else { [] }
   }
 
@@ -102,7 +115,7 @@ test "all that lacks credit is in exactly one slip" (
     if credits[index] is none { strays.push(entry) }
   }
 
-  entered = slips.filter_map(slip => slip.entry)
+  entered = slips.filter_map(slip => slip.entry())
   expect entered.size == strays.size
   for stray in strays {
     expect entered.count(entry => entry == stray) == strays.count(entry => entry == stray)
@@ -119,7 +132,8 @@ test "with one entry for each play, in order, each wrong code leads to its own p
     found = find(plays, entries, credit.match_up(plays, entries))
     for meant in sitting.checked {
       happened = plays[meant.play].event
-      here = found.filter(slip => slip.play == meant.play).map(slip => (slip.missed, slip.entry))
+      here =
+        found.filter(slip => slip.play == meant.play).map(slip => (slip.missed(), slip.entry()))
       expect here
         == if happened == meant.entry.event { [] } else { [(happened, some(meant.entry))] }
     }

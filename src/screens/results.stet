@@ -4,8 +4,9 @@ import extra/tui { Run }
 import ../app { App, Page }
 import ../code
 import ../drill { Drill }
-import ../rebounds { decides_miss }
 import ../review { Difference, Mark, Review }
+import ../roster { Roster }
+import ../scorebook { Entry }
 import ../slips { Slip }
 import ./box_score
 import ./look { line, run }
@@ -137,7 +138,7 @@ fn cause_lines(drill: Drill, difference: Difference, slip: Slip) {
   line([run(" {signed} ", look.bad), run("{play.time()} ", look.muted), run(play.sentence)])
 
   // The longest explanation needs a column of the indent, to show whole in the smallest window.
-  explanation = explain(drill, slip)
+  explanation = explain(drill.teams(), slip)
   ui.label(" ".repeat(min(12, list_width - explanation.size)) + explanation, style: look.muted)
 }
 
@@ -148,7 +149,7 @@ fn every_play(edit app: App, review: Review) {
       slips = review.slips.filter(slip => slip.play == at)
       line([sign(review.marks[at], slips), run(" {play.time()} ", look.muted), run(play.sentence)])
       for slip in slips {
-        ui.label("          {explain(app.drill, slip)}", style: look.bad)
+        ui.label("          {explain(app.drill.teams(), slip)}", style: look.bad)
       }
     })
   })
@@ -179,29 +180,23 @@ fn sign(mark: Mark?, slips: [Slip]) -> Run {
   }
 }
 
-fn explain(drill: Drill, slip: Slip) -> Text {
-  teams = drill.teams()
-  entry = slip.entry else {
-    missed = slip.missed else return explain_order(drill, slip)
-    return "You didn't log {code.write(teams, missed)}."
-  }
-
-  typed = code.write(teams, entry.event)
-  match slip.missed {
-    some(missed) if missed == entry.event =>
-      "You logged {typed} {entry.at - slip.play} lines later, too late for credit."
-    some(missed) => "You logged {typed}, and it was {code.write(teams, missed)}."
-    none if drill.true_event(slip.play) == entry.event => "You logged {typed} an extra time."
-    none => "You logged {typed} here, and no recent play matches it."
+fn explain(teams: Roster, slip: Slip) -> Text {
+  match slip.kind {
+    :left_out(missed) => "You didn't log {code.write(teams, missed)}."
+    :too_late(entry) =>
+      "{you_logged(teams, entry)} {entry.at - slip.play} lines later, too late for credit."
+    :mistyped(missed, entry) =>
+      "{you_logged(teams, entry)}, and it was {code.write(teams, missed)}."
+    :repeated(entry) => "{you_logged(teams, entry)} an extra time."
+    :stray(entry) => "{you_logged(teams, entry)} here, and no recent play matches it."
+    :out_of_order(follows, is_offensive) => {
+      // This doesn't say whose fault the order is, since she may not have chosen where an entry
+      // went.
+      earlier = follows.map(event => code.write(teams, event)) else "no shot"
+      outcome = if is_offensive { "counted" } else { "didn't count" }
+      "In your log this follows {earlier}, so it {outcome} as offensive."
+    }
   }
 }
 
-// This doesn't say whose fault the order is, since she may not have chosen where an entry went.
-fn explain_order(drill: Drill, slip: Slip) -> Text {
-  [miscount] = slip.miscounts else panic("a slip of order is about one rebound")
-  :linked(_, index) = miscount.source else panic("a slip of order is about one of her entries")
-  last = drill.book.events()[..index].last_where(event => decides_miss(event))
-  earlier = last.map(event => code.write(drill.teams(), event)) else "no shot"
-  outcome = if miscount.is_extra { "counted" } else { "didn't count" }
-  "In your log this follows {earlier}, so it {outcome} as offensive."
-}
+fn you_logged(teams: Roster, entry: Entry) -> Text { "You logged {code.write(teams, entry.event)}" }
