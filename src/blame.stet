@@ -12,17 +12,28 @@ pub data Evidence {
   credits: [Size?],
   links: [Size?],
   slips: [Slip],
+  slips_by_entry: read Map<Entry, List<Size>>,
+}
+
+// The positions of each entry's slips. It has several if her log has others that are just the same.
+pub fn index_by_entry(slips: [Slip]) -> Map<Entry, List<Size>> {
+  var positions = Map<Entry, List<Size>>()
+  for at, slip in slips {
+    if slip.entry() is some(entry) { positions.get_or_insert(entry, []).push(at) }
+  }
+
+  positions
 }
 
 // The slip's position, or none if only the order of her entries is at fault.
 pub fn Evidence.culprit(self, source: Source) -> Size? {
   match source {
-    :missed(play) => @slip_of_lost(play)
-    :stray(index) => @slip_of_entry(index)
+    :missed(play) => @blame_untyped_play(play)
+    :stray(index) => @blame_uncredited_entry(index)
     :linked(play, index) => {
       is_too_late = @credits[index] != play
-      cause = if is_too_late { @slip_of_lost_miss(play) } else { @slip_of_miss(play, index) }
-      cause else @slip_of_play(play) else @slip_of_entry(index)
+      cause = if is_too_late { @blame_untyped_miss(play) } else { @blame_what_parted(play, index) }
+      cause else @blame_uncredited_play(play) else @blame_uncredited_entry(index)
     }
   }
 }
@@ -32,22 +43,31 @@ fn Evidence.miss_before(self, rebound: Size) -> Size? {
 }
 
 // The slip of a rebound's miss, if she left that out or mistyped it, and wasn't just late with it.
-fn Evidence.slip_of_lost_miss(self, rebound: Size) -> Size? {
+fn Evidence.blame_untyped_miss(self, rebound: Size) -> Size? {
   miss = try @miss_before(rebound)
-  if @links.has(miss) { none } else { @slip_of_lost(miss) }
+  if @links.has(miss) { none } else { @blame_untyped_play(miss) }
 }
 
 // A play that she never typed rightly has its own slip, unless an entry that was too late for a
 // like play was taken for it. Then it's the like play that seems to be missing.
-fn Evidence.slip_of_lost(self, lost: Size) -> Size? {
-  event = @plays[lost].event
-  @slips.find_min_by(slip => {
-    (slip.missed() != event, slip.kind is :too_late(_), slip.play > lost, (lost - slip.play).abs())
-  })
+fn Evidence.blame_untyped_play(self, untyped: Size) -> Size? {
+  var alike = List<Size>()
+  for at, slip in @slips {
+    if slip.missed() == @plays[untyped].event { alike.push(at) }
+  }
+
+  missing = alike.filter(at => @slips[at].kind is not :too_late(_))
+  @nearest(missing, untyped) else @nearest(alike, untyped)
+}
+
+// Of the slips at these positions, the latest that's at or before a play, or else the earliest.
+fn Evidence.nearest(self, positions: [Size], play: Size) -> Size? {
+  positions.filter(at => @slips[at].play <= play).max_by(at => @slips[at].play)
+    else positions.min_by(at => @slips[at].play)
 }
 
 // The slip that parted a rebound from its miss, though the entry at `index` has credit for it.
-fn Evidence.slip_of_miss(self, rebound: Size, index: Size) -> Size? {
+fn Evidence.blame_what_parted(self, rebound: Size, index: Size) -> Size? {
   miss = try @miss_before(rebound)
 
   // She may have logged the miss, rightly or not, and then something else that took its place.
@@ -55,14 +75,14 @@ fn Evidence.slip_of_miss(self, rebound: Size, index: Size) -> Size? {
   logged = @credits.find(miss) else @entries.find_where(entry => entry == typo)
   last = @entries[..index].find_last_where(entry => decides_miss(entry.event))
   if logged is some(first) and last is some(between) and first < between {
-    return @slip_of_entry(between) else @slip_of_play(miss)
+    return @blame_uncredited_entry(between) else @blame_uncredited_play(miss)
   }
 
-  @slip_of_play(miss)
+  @blame_uncredited_play(miss)
 }
 
 // If she leaves out one of a run of like plays, an earlier one may be what goes without credit.
-fn Evidence.slip_of_play(self, play: Size) -> Size? {
+fn Evidence.blame_uncredited_play(self, play: Size) -> Size? {
   var nearest = play
   for earlier, other in reverse @plays[..play + 1] {
     if nearest - earlier > grace { break }
@@ -78,7 +98,7 @@ fn Evidence.slip_of_play(self, play: Size) -> Size? {
 }
 
 // If she has one too many in a run of like entries, a later one may be what goes without credit.
-fn Evidence.slip_of_entry(self, index: Size) -> Size? {
+fn Evidence.blame_uncredited_entry(self, index: Size) -> Size? {
   var nearest = @entries[index]
   for later in index..@entries.size {
     entry = @entries[later]
@@ -86,7 +106,8 @@ fn Evidence.slip_of_entry(self, index: Size) -> Size? {
     if entry.event != nearest.event { continue }
     if @credits[later] is none {
       // Entries that are just the same each have a slip, and those take turns.
-      return @slips.find_min_by(slip => (slip.entry() != entry, slip.miscounts.size))
+      own = @slips_by_entry.get(entry) else panic("an entry that has no credit is in a slip")
+      return own.min_by(at => @slips[at].miscounts.size)
     }
 
     nearest = entry

@@ -267,6 +267,7 @@ fn add_miscounts(edit slips: List<Slip>, plays: [Play], entries: [Entry], credit
 
   linked = links.find(plays, entries, credits, slips)
   all = miscounts.find(plays, entries, linked)
+  slips_by_entry = blame.index_by_entry(slips)
   for done, miscount in all {
     invariant every cell: Cell {
       slips.sum(slip => slip.effect(cell))
@@ -278,8 +279,15 @@ fn add_miscounts(edit slips: List<Slip>, plays: [Play], entries: [Entry], credit
           }
     }
 
-    found =
-      blame.Evidence { plays, entries, credits, links: linked, slips }.culprit(miscount.source)
+    found = blame.Evidence {
+      plays,
+      entries,
+      credits,
+      links: linked,
+      slips,
+      slips_by_entry,
+    }.culprit(miscount.source)
+
     if found is some(at) {
       slips[at].miscounts.push(miscount)
     } else {
