@@ -79,25 +79,3 @@ fn best_before(pairs: [Pair], play_count: Size) -> List<Int> {
 fn mirrored(pairs: [Pair], play_count: Size) -> List<Pair> {
   pairs.reversed().map(pair => Pair { ..pair, play: play_count - 1 - pair.play })
 }
-
-// The best readings of the entries that have no credit. Those that are just the same share theirs.
-pub type Hints { by_entry: Map<Entry, List<Size>> }
-
-pub fn Hints.new(plays: [Play], entries: [Entry], credits: [Size?]) -> Hints {
-  var by_entry = Map<Entry, List<Size>>()
-  for index, meant in readings(plays, entries, credits) {
-    if credits[index] is not none { continue }
-    for play in meant { by_entry.get_or_insert(entries[index], []).push_unique(play) }
-  }
-
-  Hints { by_entry }
-}
-
-// Her order is against a pair if it has another play for the entry, and another entry for the play.
-pub type Hint = in_favor | against | neither
-
-pub fn Hints.about(self, entry: Entry, play: Size) -> Hint {
-  meant = @by_entry.get(entry) else return :neither
-  if meant.has(play) { return :in_favor }
-  if @by_entry.any((_, others) => others.has(play)) { :against } else { :neither }
-}

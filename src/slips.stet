@@ -1,12 +1,12 @@
 // Turns what wasn't credited, and each miscounted offensive rebound, into slips. Each is tied to
 // the play responsible.
 import ./blame
-import ./credit { grace, is_sound, memory }
-import ./event { Event, Likeness, likeness }
+import ./credit { is_sound }
+import ./event { Event }
 import ./game { Play, events_of }
 import ./links
 import ./miscounts { Miscount }
-import ./order { Hint, Hints }
+import ./pairing
 import ./rebounds { decides_miss }
 import ./scorebook { Entry }
 import ./stats { Cell, total_of }
@@ -84,164 +84,10 @@ pub fn find(plays: [Play], entries: [Entry], credits: [Size?]) -> List<Slip> {
     result.sum(slip => slip.effect(cell)) == gap(plays, entries, cell)
   }
 
-  var (slips, strays) = leftovers(plays, entries, credits)
-  strays = pair_up(edit slips, strays, Hints.new(plays, entries, credits))
-  add_unpaired(edit slips, strays, plays)
-
-  // This is quicker to prove before the sort than after it.
-  prove every entry: Entry {
-    times_blamed(slips, entry) == times_uncredited(entries, credits, entry)
-  }
-
+  var slips = pairing.find(plays, entries, credits)
   add_miscounts(edit slips, plays, entries, credits)
   slips.sort_by(slip => slip.play)
   slips
-}
-
-// A slip for each play that has no credit, and the entries that have none.
-fn leftovers(plays: [Play], entries: [Entry], credits: [Size?]) -> (List<Slip>, List<Entry>) {
-  proved require is_sound(plays, entries, credits)
-  claim every cell: Cell {
-    gap_so_far(result.0, result.1, cell)
-      == entries.sum(entry => cell.amount(entry.event))
-        - plays.sum(play => cell.amount_if_any(play.event))
-  }
-
-  claim plays_missed(result.0) == plays_owed(plays, credits)
-  claim every slip in result.0 { slip.kind is :left_out(_) and is_fair(slip, plays, credits) }
-
-  claim every play in 0..plays.size {
-    times_missed(result.0, play) == if is_owed(plays, credits, play) { 1 } else { 0 }
-  }
-
-  claim every entry: Entry {
-    result.1.count_of(entry) == times_uncredited(entries, credits, entry)
-  }
-
-  var owed = plays.map(play => play.event), strays = List<Entry>()
-  for index, entry in entries {
-    invariant owed.size == plays.size
-    invariant every play in 0..plays.size {
-      owed[play] == if credits[..index].has(play) { none } else { plays[play].event }
-    }
-
-    invariant every cell: Cell {
-      strays.sum(stray => cell.amount(stray.event)) - owed.sum(event => cell.amount_if_any(event))
-        == entries[..index].sum(done => cell.amount(done.event))
-          - plays.sum(play => cell.amount_if_any(play.event))
-    }
-
-    invariant every stray: Entry {
-      strays.count_of(stray)
-        == range_list(0, index).count(at => entries[at] == stray and credits[at] is none)
-    }
-
-    invariant owed.count(event => event is not none) == plays_owed(plays, credits[..index])
-
-    if credits[index] is some(play) { owed[play] = none } else { strays.push(entry) }
-  }
-
-  var slips = List<Slip>()
-  for play, missed in owed {
-    invariant every cell: Cell {
-      slips.sum(slip => slip.effect(cell)) == -owed[..play].sum(event => cell.amount_if_any(event))
-    }
-
-    invariant every other in 0..plays.size {
-      times_missed(slips, other) == if other < play and owed[other] is not none { 1 } else { 0 }
-    }
-
-    invariant plays_missed(slips) == owed[..play].count(event => event is not none)
-
-    if missed is some(event) { slips.push(Slip { play, kind: :left_out(event) }) }
-  }
-
-  (slips, strays)
-}
-
-const rounds = 7
-
-// The likeliest pairs are made first, so that a vague one can't break them up.
-table round_of(alike: Likeness, hint: Hint) -> Int? {
-  :identical | :in_favor => 0
-  :identical | :neither  => 1
-  :close     | :in_favor => 2
-  :related   | :in_favor => 3
-  :identical | :against  => 4
-  :close     | _         => 5
-  :related   | _         => 6
-  :unrelated | _         => none
-}
-
-// Gives stray entries to the missed plays that they seem to stand for, and returns the others.
-fn pair_up(edit slips: List<Slip>, strays: [Entry], hints: Hints) -> List<Entry> {
-  claim are_paired(slips, result, old slips, strays)
-
-  var others = copy strays
-  for round in 0..rounds { others = pair_round(edit slips, others, hints, round) }
-
-  others
-}
-
-// Each stray entry goes to the latest missed play that it's paired with in this round.
-fn pair_round(edit slips: List<Slip>, strays: [Entry], hints: Hints, round: Int) -> List<Entry> {
-  claim are_paired(slips, result, old slips, strays)
-
-  var others = List<Entry>()
-  for index, entry in strays {
-    invariant every cell: Cell {
-      gap_so_far(slips, others, cell) == gap_so_far(old slips, strays[..index], cell)
-    }
-
-    found = slips.find_last_where(slip => {
-      slip.kind is :left_out(missed)
-        and 0 <= entry.at - slip.play <= (if missed == entry.event { memory } else { grace })
-        and round_of(likeness(missed, entry.event), hints.about(entry, slip.play)) == round
-    })
-
-    if found is some(at) and slips[at].kind is :left_out(missed) {
-      slips[at].kind = if missed == entry.event {
-        :too_late(entry)
-      } else {
-        :mistyped(missed, entry)
-      }
-    } else {
-      others.push(entry)
-    }
-  }
-
-  others
-}
-
-// An entry that stands for no missed play belongs to the play that it repeats, or failing that, to
-// the line that was being narrated.
-fn add_unpaired(edit slips: List<Slip>, strays: [Entry], plays: [Play]) {
-  claim every cell: Cell {
-    gap_so_far(slips, [], cell) == gap_so_far(old slips, strays, cell)
-  }
-
-  claim every play: Int { times_missed(slips, play) == times_missed(old slips, play) }
-  claim every entry: Entry {
-    times_blamed(slips, entry) == copies(old slips, strays, entry)
-  }
-
-  claim plays_missed(slips) == plays_missed(old slips)
-  claim every slip in slips {
-    (old slips).has(slip) or (slip.missed() is none and is_placed(slip, plays))
-  }
-
-  for index, entry in strays {
-    invariant every cell: Cell {
-      gap_so_far(slips, [], cell) == gap_so_far(old slips, strays[..index], cell)
-    }
-
-    first = max(entry.at - memory, 0)
-    repeated = plays[first..entry.at + 1].find_last_where(play => play.event == entry.event)
-    slips.push(match repeated {
-      some(offset) => Slip { play: first + offset, kind: :repeated(entry) }
-      none => Slip { play: entry.at, kind: :stray(entry) }
-    })
-  }
 }
 
 // Each miscount goes to the slip behind it, or else gets one of its own on the rebound's play.
@@ -249,7 +95,7 @@ fn add_miscounts(edit slips: List<Slip>, plays: [Play], entries: [Entry], credit
   proved require is_sound(plays, entries, credits)
   proved require every slip in slips { is_fair(slip, plays, credits) and is_placed(slip, plays) }
   proved require every cell: Cell {
-    gap_so_far(slips, [], cell)
+    slips.sum(slip => slip.effect(cell))
       == entries.sum(entry => cell.amount(entry.event))
         - plays.sum(play => cell.amount_if_any(play.event))
   }
@@ -347,40 +193,13 @@ spec fn is_of_order(slip: Slip, plays: [Play]) -> Bool {
   slip.miscounts.size > 0 and miscounts.is_rebound_by(plays, slip.play, slip.miscounts[0].rebounder)
 }
 
-// Some of the stray entries have gone into the slips of plays near them, and nothing else has
-// changed.
-spec fn are_paired(slips: [Slip], left: [Entry], earlier: [Slip], strays: [Entry]) -> Bool {
-  (every cell: Cell {
-    gap_so_far(slips, left, cell) == gap_so_far(earlier, strays, cell)
-  })
-    and (every play: Int { times_missed(slips, play) == times_missed(earlier, play) })
-    and (every entry: Entry { copies(slips, left, entry) == copies(earlier, strays, entry) })
-    and plays_missed(slips) == plays_missed(earlier)
-    and slips.size == earlier.size
-    and every at in 0..slips.size {
-      (slip, before) = (slips[at], earlier[at])
-      slip == before
-        or (slip.play == before.play and slip.missed() == before.missed() and is_near(slip))
-    }
-}
-
 // The entry came within three lines of the missed play, or within 12 if it's the very same event.
-spec fn is_near(slip: Slip) -> Bool {
+pub spec fn is_near(slip: Slip) -> Bool {
   match slip.kind {
     :too_late(entry) => 0 <= entry.at - slip.play <= 12
     :mistyped(missed, entry) => missed != entry.event and 0 <= entry.at - slip.play <= 3
     else => false
   }
-}
-
-// How many of an entry there are, in the slips so far and among those that are still to place.
-spec fn copies(slips: [Slip], strays: [Entry], entry: Entry) -> Int {
-  times_blamed(slips, entry) + strays.count_of(entry)
-}
-
-// How far one of her totals is off, by the slips so far and the entries that are still to place.
-spec fn gap_so_far(slips: [Slip], strays: [Entry], cell: Cell) -> Int {
-  slips.sum(slip => slip.effect(cell)) + strays.sum(entry => cell.amount(entry.event))
 }
 
 // How far one of her totals is from the true one.

@@ -1,5 +1,5 @@
 import ./code
-import ./event { BookKind }
+import ./event { BookKind, Event }
 import ./helpers { Sample, Time, book_of, plays_of, sample_teams }
 import ./scorer
 
@@ -11,6 +11,7 @@ fn written(event: Event?) -> Text {
 fn slips_for(game: Str, typed: Str) -> Text {
   (plays, book) = (plays_of(game), book_of(typed))
   find(plays, book.entries, credit.match_up(plays, book.entries))
+    .sorted_by(slip => slip.play)
     .map(slip => "{slip.play} {written(slip.missed())} {written(slip.entry()?.event)}")
     .join(", ")
 }
@@ -89,13 +90,16 @@ test "each slip says what kind it is" {
   (plays, book) =
     (plays_of("h10f v11+3 h12+2 v13f . ."), book_of("v11+2@1 v13f@3 v13f@4 h10f@4 h14r@5"))
   typed = book.entries
-  expect find(plays, typed, credit.match_up(plays, typed)).map(slip => slip.kind) == [
-    :too_late(typed[3]),
-    :mistyped(helpers.coded("v11+3"), typed[0]),
-    :left_out(helpers.coded("h12+2")),
-    :repeated(typed[2]),
-    :stray(typed[4]),
-  ]
+  expect find(plays, typed, credit.match_up(plays, typed))
+      .sorted_by(slip => slip.play)
+      .map(slip => slip.kind)
+    == [
+      :too_late(typed[3]),
+      :mistyped(helpers.coded("v11+3"), typed[0]),
+      :left_out(helpers.coded("h12+2")),
+      :repeated(typed[2]),
+      :stray(typed[4]),
+    ]
 }
 
 test "all that lacks credit is in exactly one slip" (
@@ -110,15 +114,15 @@ test "all that lacks credit is in exactly one slip" (
     expect missed == if play.event is some(event) and not credits.has(at) { [event] } else { [] }
   }
 
-  var strays = List<Entry>()
+  var uncredited = List<Entry>()
   for index, entry in book.entries {
-    if credits[index] is none { strays.push(entry) }
+    if credits[index] is none { uncredited.push(entry) }
   }
 
   entered = slips.filter_map(slip => slip.entry())
-  expect entered.size == strays.size
-  for stray in strays {
-    expect entered.count(entry => entry == stray) == strays.count(entry => entry == stray)
+  expect entered.size == uncredited.size
+  for each in uncredited {
+    expect entered.count(entry => entry == each) == uncredited.count(entry => entry == each)
   }
 }
 
