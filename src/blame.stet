@@ -1,6 +1,6 @@
 // Picks the slip that put an offensive rebound wrong.
-import ./credit { grace }
 import ./game { Play }
+import ./lateness { grace }
 import ./miscounts { Source }
 import ./rebounds { decides_miss }
 import ./scorebook { Entry }

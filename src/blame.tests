@@ -4,6 +4,7 @@ import ./helpers { book_of, home, offensive_by_hand, offensive_differences, play
 import ./review { Review }
 import ./scorer
 import ./stats { Cell }
+import ./credit
 
 test "an offensive rebound with no credit leads to its own play" {
   game = "h11-2 h10r . . . ."

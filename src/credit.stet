@@ -1,13 +1,8 @@
 // Decides which play, if any, each entry is credited with.
 import ./game { Play }
+import ./lateness { grace }
 import ./order { Readings }
 import ./scorebook { Entry, is_in_order }
-
-// How many more lines may have been narrated by the time that a play is entered.
-pub const grace = 3
-
-// How far back to look for the play behind an entry that came too late.
-pub const memory = 12
 
 // For each entry, the position of the play that it has claimed.
 pub type Credits = List<Size?>
@@ -17,11 +12,16 @@ pub fn match_up(plays: [Play], entries: [Entry]) -> Credits {
   claim is_sound(plays, entries, result)
   claim is_complete(plays, entries, result)
   claim is_first_come(plays, entries, result)
-  spec readings = order.readings(plays, entries, claim_oldest(plays, entries))
+  spec readings = order.readings_given_credit(plays, entries, claim_oldest(plays, entries))
   claim is_newest_in_order(plays, entries, readings, result)
 
   var credits = claim_oldest(plays, entries)
-  prefer_likeliest(plays, entries, order.readings(plays, entries, credits), edit credits)
+  prefer_likeliest(
+    plays,
+    entries,
+    order.readings_given_credit(plays, entries, credits),
+    edit credits,
+  )
   credits
 }
 

@@ -1,7 +1,8 @@
 // Decides which play each entry that has the right code stands for, even if it came too late for
 // credit. Being late moves no total, so offensive rebounds are compared by this, and not by credit.
-import ./credit { grace, is_sound }
+import ./credit { is_sound }
 import ./game { Play }
+import ./lateness { grace }
 import ./order
 import ./scorebook { Entry }
 import ./slips { Slip, is_fair }
@@ -14,9 +15,9 @@ pub fn find(plays: [Play], entries: [Entry], credits: [Size?], slips: [Slip]) ->
   claim are_links(plays, entries, result)
 
   // An entry that's too late for its own play may have credit for a like one that came since. So
-  // her log is read as if nothing had credit.
+  // her log is read without regard to credit.
   var links = copy credits
-  for index, meant in order.readings(plays, entries, List.filled(entries.size, none)) {
+  for index, meant in order.readings_ignoring_credit(plays, entries) {
     entry = entries[index]
     if credits[index] is some(play) and meant.has(play) { continue }
     own = meant.first_where(play => {

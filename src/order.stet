@@ -4,9 +4,9 @@
 // any entry or play, so one slip doesn't put the rest of the game out of step. The best readings
 // place the most right codes, then the most wrong codes that were in time, and then the most
 // others.
-import ./credit { grace, memory }
 import ./event { Event, likeness }
 import ./game { Play }
+import ./lateness { grace, memory }
 import ./scorebook { Entry }
 
 // For each entry, the plays that it has in any of the best readings, latest first. There are
@@ -16,17 +16,30 @@ pub type Readings = List<List<Size>>
 // A play that an entry could stand for, and what that adds to a reading.
 data Pair { index: Size, play: Size, worth: Int }
 
-// It only matters which entries have credit, and not which of two like plays each one has.
-pub fn readings(plays: [Play], entries: [Entry], credits: [Size?]) -> Readings {
+// An entry that has credit stands for a recent play that's just the same, and any other entry for
+// an event that lacks credit somewhere. Which of two like plays has a credit makes no difference.
+pub fn readings_given_credit(plays: [Play], entries: [Entry], credits: [Size?]) -> Readings {
   claim result.size == entries.size
 
-  pairs = possible_pairs(plays, entries, credits)
-  before = best_before(pairs, plays.size)
-  after = best_before(mirrored(pairs, plays.size), plays.size).reversed()
+  best_readings(pairs_given_credit(plays, entries, credits), entries.size, plays.size)
+}
+
+// Any entry may have come too late, and may stand for any play that's like it.
+pub fn readings_ignoring_credit(plays: [Play], entries: [Entry]) -> Readings {
+  claim result.size == entries.size
+
+  best_readings(pairs_where(plays, entries, (_, _) => true), entries.size, plays.size)
+}
+
+fn best_readings(pairs: [Pair], entry_count: Size, play_count: Size) -> Readings {
+  claim result.size == entry_count
+
+  before = best_before(pairs, play_count)
+  after = best_before(mirrored(pairs, play_count), play_count).reversed()
   totals = List.filled_by(pairs.size, at => before[at] + pairs[at].worth + after[at])
   best = totals.max()
 
-  var found = List.filled(entries.size, List<Size>())
+  var found = List.filled(entry_count, List<Size>())
   for at, pair in pairs {
     if totals[at] == best { found[pair.index].push(pair.play) }
   }
@@ -34,26 +47,30 @@ pub fn readings(plays: [Play], entries: [Entry], credits: [Size?]) -> Readings {
   found
 }
 
-// These are in the order of the log, and each entry's are latest first.
-fn possible_pairs(plays: [Play], entries: [Entry], credits: [Size?]) -> List<Pair> {
-  var owed = Set<Event>(), pairs = List<Pair>()
+fn pairs_given_credit(plays: [Play], entries: [Entry], credits: [Size?]) -> List<Pair> {
+  var owed = Set<Event>()
   for at, play in plays {
     if play.event is some(event) and not credits.has(at) { owed.add(event) }
   }
 
+  pairs_where(plays, entries, (index, play) => {
+    if credits[index] is none { return plays[play].event is some(event) and owed.has(event) }
+    entries[index].at - play <= grace and plays[play].event == entries[index].event
+  })
+}
+
+// These are in the order of the log, and each entry's are latest first.
+fn pairs_where(plays: [Play], entries: [Entry], is_allowed: fn(Size, Size) -> Bool) -> List<Pair> {
   // One pair of a better kind is worth more than a whole game of the next kind.
   scale = plays.size + 1
+  var pairs = List<Pair>()
   for index, entry in entries {
-    has_credit = credits[index] is not none
-    reach = if has_credit { grace } else { memory }
-    for play in reverse max(entry.at - reach, 0)..min(entry.at + 1, plays.size) {
+    for play in reverse max(entry.at - memory, 0)..min(entry.at + 1, plays.size) {
+      if not is_allowed(index, play) { continue }
       event = plays[play].event else continue
-
-      // If every play like this one has credit, no entry that lacks credit was meant for it.
-      if not has_credit and not owed.has(event) { continue }
       if event == entry.event {
         pairs.push(Pair { index, play, worth: scale * scale })
-      } else if not has_credit and likeness(event, entry.event) is not :unrelated {
+      } else if likeness(event, entry.event) is not :unrelated {
         pairs.push(Pair { index, play, worth: if entry.at - play <= grace { scale } else { 1 } })
       }
     }

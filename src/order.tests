@@ -3,7 +3,7 @@ import ./helpers { Sample, Time, book_of, plays_of }
 
 fn readings_for(game: Str, typed: Str) -> Readings {
   (plays, book) = (plays_of(game), book_of(typed))
-  readings(plays, book.entries, credit.match_up(plays, book.entries))
+  readings_given_credit(plays, book.entries, credit.match_up(plays, book.entries))
 }
 
 test "an entry has each play that its neighbors allow, latest first" {
@@ -19,6 +19,12 @@ test "a wrong code holds a place too, unless it's like no play that lacks credit
 
 test "an entry that's out of order has no play" {
   expect readings_for("h10r v10f v11f", "v10f@2 v11f@2 h10r@2") == [[1], [2], []]
+}
+
+test "an entry that has credit can be read as too late for a like play only if credit is ignored" {
+  (game, typed) = ("h10r v10f h10r . . .", "h10r@4 v10f@5")
+  expect readings_for(game, typed) == [[2], [1]]
+  expect readings_ignoring_credit(plays_of(game), book_of(typed).entries) == [[0], [1]]
 }
 
 test "an empty log or game has nothing to read" {
@@ -37,10 +43,10 @@ test "each entry has just the plays that trying every reading finds" (
 ) {
   (plays, entries) = (helpers.sample_plays(samples), helpers.sample_book(typed).entries)
   credits = credit.match_up(plays, entries)
-  all = all_readings(possible_pairs(plays, entries, credits), [])
+  all = all_readings(pairs_given_credit(plays, entries, credits), [])
   most = all.map(reading => reading.sum(pair => pair.worth)).max()
   best = all.filter(reading => reading.sum(pair => pair.worth) == most).flat_map(each => each)
-  for index, found in readings(plays, entries, credits) {
+  for index, found in readings_given_credit(plays, entries, credits) {
     expected = Set.of(best.filter(pair => pair.index == index).map(pair => pair.play))
     expect found == expected.keys().sorted().reversed()
   }

@@ -1,8 +1,9 @@
 // Turns the plays and the entries that have no credit into slips, pairing those that seem to go
 // together.
-import ./credit { grace, is_sound, memory }
+import ./credit { is_sound }
 import ./event { Likeness, likeness }
 import ./game { Play }
+import ./lateness { grace, memory }
 import ./order
 import ./scorebook { Entry }
 import ./slips {
@@ -100,7 +101,7 @@ fn leftovers(plays: [Play], entries: [Entry], credits: [Size?]) -> (List<Slip>, 
 // The readings of the entries that have no credit. Those that are just the same pool theirs.
 fn pooled_readings(plays: [Play], entries: [Entry], credits: [Size?]) -> Map<Entry, List<Size>> {
   var pooled = Map<Entry, List<Size>>()
-  for index, meant in order.readings(plays, entries, credits) {
+  for index, meant in order.readings_given_credit(plays, entries, credits) {
     if credits[index] is not none { continue }
     for play in meant { pooled.get_or_insert(entries[index], []).push_unique(play) }
   }

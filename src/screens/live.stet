@@ -4,8 +4,8 @@ import extra/tui { Run }
 import ../app { App }
 import ../code
 import ../court
-import ../credit
 import ../drill { Drill }
+import ../lateness
 import ./box_score
 import ./desk
 import ./look { line, run }
@@ -47,7 +47,7 @@ fn narration(drill: Drill, rows: Size) {
     play = drill.line(at)
     (marker, style) = match drill.now - at {
       0 => ("▶", look.strong)
-      age if age <= credit.grace => ("│", look.plain)
+      age if age <= lateness.grace => ("│", look.plain)
       else => (" ", look.muted)
     }
 

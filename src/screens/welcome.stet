@@ -2,9 +2,9 @@
 import extra/term_ui as ui
 import ../app { App }
 import ../code
-import ../credit
 import ../drill { Pace }
 import ../event { Action, BookKind, Event }
+import ../lateness
 import ../roster { Player, Roster, Team }
 import ./look { line, run }
 
@@ -23,7 +23,7 @@ pub fn show(edit app: App) {
       examples(app.drill.teams())
       if kind is :full { full_book_examples(app.drill.teams()) } else { ui.label("") }
       ui.text(
-        "An entry counts if it's up to {credit.grace} lines late. {turnover_advice(kind)} "
+        "An entry counts if it's up to {lateness.grace} lines late. {turnover_advice(kind)} "
           + "You can correct your log after each quarter."
       )
       ui.label("")
