@@ -1,6 +1,7 @@
 // Picks the slip that put an offensive rebound wrong.
 import ./game { Play }
 import ./lateness { grace }
+import ./links { Links }
 import ./miscounts { Source }
 import ./rebounds { decides_miss }
 import ./scorebook { Entry }
@@ -10,7 +11,7 @@ pub data Evidence {
   plays: [Play],
   entries: [Entry],
   credits: [Size?],
-  links: [Size?],
+  links: read Links,
   slips: [Slip],
   slips_by_entry: read Map<Entry, List<Size>>,
 }
@@ -45,7 +46,7 @@ fn Evidence.miss_before(self, rebound: Size) -> Size? {
 // The slip of a rebound's miss, if she left that out or mistyped it, and wasn't just late with it.
 fn Evidence.blame_untyped_miss(self, rebound: Size) -> Size? {
   miss = try @miss_before(rebound)
-  if @links.has(miss) { none } else { @blame_untyped_play(miss) }
+  if @links.entry_of(miss) is none { @blame_untyped_play(miss) } else { none }
 }
 
 // A play that she never typed rightly has its own slip, unless an entry that was too late for a

@@ -8,8 +8,13 @@ import ./scorebook { Entry }
 import ./slips { Slip, is_fair }
 
 // For each entry, its play. These are just the credits, unless an entry came too late. Every entry
-// that has credit has a link, and no play has two.
-pub fn find(plays: [Play], entries: [Entry], credits: [Size?], slips: [Slip]) -> List<Size?> {
+// that has credit has a link, and no play has two. Only `find` makes them, so credits can't be
+// passed in their place.
+pub type Links { pub readonly by_entry: List<Size?> }
+
+pub fn Links.entry_of(self, play: Size) -> Size? { @by_entry.find(play) }
+
+pub fn find(plays: [Play], entries: [Entry], credits: [Size?], slips: [Slip]) -> Links {
   proved require is_sound(plays, entries, credits)
   proved require every slip in slips { is_fair(slip, plays, credits) }
   claim are_links(plays, entries, result)
@@ -37,12 +42,12 @@ pub fn find(plays: [Play], entries: [Entry], credits: [Size?], slips: [Slip]) ->
       late.first_where(slip => slip.entry() == entry and not links.has(slip.play))?.play
   }
 
-  links
+  Links { by_entry: links }
 }
 
-pub spec fn are_links(plays: [Play], entries: [Entry], links: [Size?]) -> Bool {
-  links.size == entries.size and every index in 0..entries.size {
-    if links[index] is some(play) {
+pub spec fn are_links(plays: [Play], entries: [Entry], links: Links) -> Bool {
+  links.by_entry.size == entries.size and every index in 0..entries.size {
+    if links.by_entry[index] is some(play) {
       play < plays.size and plays[play].event == entries[index].event
     }
   }

@@ -2,7 +2,7 @@
 // since whether a rebound is offensive depends on what comes before it.
 import ./event { Event }
 import ./game { Play, events_of }
-import ./links as linking { are_links }
+import ./links as linking { Links, are_links }
 import ./rebounds { own_misses_rebounded }
 import ./roster { Player }
 import ./scorebook { Entry }
@@ -18,7 +18,7 @@ pub fn Miscount.effect(self, player: Player) -> Int {
   if player != @rebounder { 0 } else if @is_extra { 1 } else { -1 }
 }
 
-pub fn find(plays: [Play], entries: [Entry], links: [Size?]) -> List<Miscount> {
+pub fn find(plays: [Play], entries: [Entry], links: Links) -> List<Miscount> {
   proved require are_links(plays, entries, links)
   claim every miscount in result { is_at_rebound(miscount, plays) }
   claim every player: Player {
@@ -38,7 +38,7 @@ pub fn find(plays: [Play], entries: [Entry], links: [Size?]) -> List<Miscount> {
     }
 
     if not rebounds.is_offensive(events[..index], event) { continue }
-    source: Source = match links[index] {
+    source: Source = match links.by_entry[index] {
       some(play) if owed[play] == event.player => {
         owed[play] = none
         continue
@@ -59,7 +59,7 @@ pub fn find(plays: [Play], entries: [Entry], links: [Size?]) -> List<Miscount> {
     }
 
     rebounder = unmatched else continue
-    source: Source = if links.find(play) is some(index) {
+    source: Source = if links.entry_of(play) is some(index) {
       :linked(play, index)
     } else {
       :missed(play)

@@ -1,9 +1,12 @@
 import ./credit
 import ./helpers { book_of, home, plays_of }
+import ./pairing
 
 fn miscounts_for(game: Str, typed: Str) -> List<Miscount> {
   (plays, book) = (plays_of(game), book_of(typed))
-  find(plays, book.entries, credit.match_up(plays, book.entries))
+  credits = credit.match_up(plays, book.entries)
+  paired = pairing.find(plays, book.entries, credits)
+  find(plays, book.entries, linking.find(plays, book.entries, credits, paired))
 }
 
 fn extra(rebounder: Player, source: Source) -> Miscount {
@@ -27,4 +30,10 @@ test "an offensive rebound that's given to a teammate is miscounted for both" {
 test "a rebound with credit is miscounted if her log gives it the wrong miss, or none" {
   expect miscounts_for(". v11-2 h10r", "h11-2@1 h10r@2") == [extra(home(0), :linked(2, 1))]
   expect miscounts_for(". h11-2 h10r", "h10r@2") == [lacking(home(0), :linked(2, 0))]
+}
+
+test "a rebound that's too late for credit is miscounted only if it has lost its miss" {
+  game = "h11-2 h10r . . . ."
+  expect miscounts_for(game, "h11-2@4 h10r@5") == []
+  expect miscounts_for(game, "h10r@5") == [lacking(home(0), :linked(1, 0))]
 }
