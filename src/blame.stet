@@ -2,12 +2,64 @@
 import ./game { Play }
 import ./lateness { grace }
 import ./links { Links }
-import ./miscounts { Source }
+import ./miscounts { is_at_rebound }
 import ./rebounds { decides_miss }
 import ./scorebook { Entry }
-import ./slips { Slip }
+import ./slips {
+  Miscount, Slip, Source, is_fair, is_placed, plays_missed, times_blamed, times_missed,
+}
+import ./stats { Cell }
 
-pub data Evidence {
+// Each miscount goes to the slip behind it, or else gets one of its own on the rebound's play.
+pub fn hand_out(
+  edit slips: List<Slip>,
+  miscounts: [Miscount],
+  plays: [Play],
+  entries: [Entry],
+  credits: [Size?],
+  links: Links,
+) {
+  proved require every slip in slips { is_fair(slip, plays, credits) and is_placed(slip, plays) }
+  proved require every miscount in miscounts { is_at_rebound(miscount, plays) }
+  claim have_gained(slips, old slips, miscounts)
+  claim every play: Int { times_missed(slips, play) == times_missed(old slips, play) }
+  claim every entry: Entry { times_blamed(slips, entry) == times_blamed(old slips, entry) }
+  claim plays_missed(slips) == plays_missed(old slips)
+  claim every slip in slips { is_fair(slip, plays, credits) and is_placed(slip, plays) }
+
+  slips_by_entry = index_by_entry(slips)
+  for done, miscount in miscounts {
+    invariant have_gained(slips, old slips, miscounts[..done])
+
+    evidence = Evidence { plays, entries, credits, links, slips, slips_by_entry }
+    if evidence.culprit(miscount.source) is some(at) {
+      slips[at].miscounts.push(miscount)
+    } else {
+      slips.push(out_of_order_slip(miscount, entries))
+    }
+  }
+}
+
+fn out_of_order_slip(miscount: Miscount, entries: [Entry]) -> Slip {
+  :linked(play, index) = miscount.source else panic("all that has no credit is in a slip")
+  follows = entries[..index].last_where(entry => decides_miss(entry.event))?.event
+  Slip { play, kind: :out_of_order(follows, miscount.is_extra), miscounts: [miscount] }
+}
+
+// The slips move the offensive rebounds by these miscounts too, and every other total as they did.
+spec fn have_gained(slips: [Slip], earlier: [Slip], miscounts: [Miscount]) -> Bool {
+  every cell: Cell {
+    gain = if cell.stat is :offensive_rebounds {
+      miscounts.sum(each => each.effect(cell.player))
+    } else {
+      0
+    }
+
+    slips.sum(slip => slip.effect(cell)) == earlier.sum(slip => slip.effect(cell)) + gain
+  }
+}
+
+data Evidence {
   plays: [Play],
   entries: [Entry],
   credits: [Size?],
@@ -17,7 +69,7 @@ pub data Evidence {
 }
 
 // The positions of each entry's slips. It has several if her log has others that are just the same.
-pub fn index_by_entry(slips: [Slip]) -> Map<Entry, List<Size>> {
+fn index_by_entry(slips: [Slip]) -> Map<Entry, List<Size>> {
   var positions = Map<Entry, List<Size>>()
   for at, slip in slips {
     if slip.entry() is some(entry) { positions.get_or_insert(entry, []).push(at) }
@@ -27,7 +79,7 @@ pub fn index_by_entry(slips: [Slip]) -> Map<Entry, List<Size>> {
 }
 
 // The slip's position, or none if only the order of her entries is at fault.
-pub fn Evidence.culprit(self, source: Source) -> Size? {
+fn Evidence.culprit(self, source: Source) -> Size? {
   match source {
     :missed(play) => @blame_untyped_play(play)
     :stray(index) => @blame_uncredited_entry(index)

@@ -1,10 +1,9 @@
 import random
+import ./comparison { Comparison }
 import ./event { BookKind, Event }
 import ./helpers { book_of, home, offensive_by_hand, offensive_differences, plays_of }
 import ./review { Review }
 import ./scorer
-import ./stats { Cell }
-import ./credit
 
 test "an offensive rebound with no credit leads to its own play" {
   game = "h11-2 h10r . . . ."
@@ -100,7 +99,7 @@ test "one entry that's left out, mistyped or added is never blamed on her order"
       }
 
       book = scorer.book_with(log)
-      found = slips.find(plays, book.entries, credit.match_up(plays, book.entries))
+      found = Comparison.new(plays, book.entries).slips
       expect found.all(slip => slip.kind is not :out_of_order(_, _))
     }
   }
@@ -123,7 +122,7 @@ test "however late she is, a miss that's left out or mistyped answers for its re
       if is_mistyped and typo.event.action is :rebounds { continue }
       var entries = log.map(meant => meant.entry)
       if is_mistyped { entries[index] = typo } else { _ = entries.remove(index) }
-      found = slips.find(plays, entries, credit.match_up(plays, entries))
+      found = Comparison.new(plays, entries).slips
       for cell in Cell.all().filter(each => each.stat is :offensive_rebounds) {
         gap = offensive_by_hand(entries.map(entry => entry.event), cell.player)
           - offensive_by_hand(plays.filter_map(play => play.event), cell.player)

@@ -6,17 +6,7 @@ import ./links as linking { Links, are_links }
 import ./rebounds { own_misses_rebounded }
 import ./roster { Player }
 import ./scorebook { Entry }
-
-// Where a rebound is among the plays, among her entries, or both.
-pub type Source = missed(play: Size) | stray(index: Size) | linked(play: Size, index: Size)
-
-// It's extra if it's offensive in her log, and otherwise it's offensive in the game.
-pub data Miscount { rebounder: Player, is_extra: Bool, source: Source }
-
-// How far this moves a player's offensive rebounds from the true number.
-pub fn Miscount.effect(self, player: Player) -> Int {
-  if player != @rebounder { 0 } else if @is_extra { 1 } else { -1 }
-}
+import ./slips { Miscount, Source, is_rebound_by }
 
 pub fn find(plays: [Play], entries: [Entry], links: Links) -> List<Miscount> {
   proved require are_links(plays, entries, links)
@@ -105,8 +95,4 @@ pub spec fn is_at_rebound(miscount: Miscount, plays: [Play]) -> Bool {
     :missed(play) | :linked(play, _) => is_rebound_by(plays, play, miscount.rebounder)
     :stray(_) => true
   }
-}
-
-pub spec fn is_rebound_by(plays: [Play], play: Int, player: Player) -> Bool {
-  0 <= play < plays.size and plays[play].event == Event { player, action: :rebounds }
 }

@@ -1,4 +1,5 @@
 import ./code
+import ./comparison { Comparison }
 import ./event { BookKind, Event }
 import ./helpers { Sample, Time, book_of, plays_of, sample_teams }
 import ./scorer
@@ -10,8 +11,7 @@ fn written(event: Event?) -> Text {
 // Each slip as its play's position, what she missed and what she typed.
 fn slips_for(game: Str, typed: Str) -> Text {
   (plays, book) = (plays_of(game), book_of(typed))
-  find(plays, book.entries, credit.match_up(plays, book.entries))
-    .sorted_by(slip => slip.play)
+  Comparison.new(plays, book.entries).slips
     .map(slip => "{slip.play} {written(slip.missed())} {written(slip.entry()?.event)}")
     .join(", ")
 }
@@ -90,16 +90,13 @@ test "each slip says what kind it is" {
   (plays, book) =
     (plays_of("h10f v11+3 h12+2 v13f . ."), book_of("v11+2@1 v13f@3 v13f@4 h10f@4 h14r@5"))
   typed = book.entries
-  expect find(plays, typed, credit.match_up(plays, typed))
-      .sorted_by(slip => slip.play)
-      .map(slip => slip.kind)
-    == [
-      :too_late(typed[3]),
-      :mistyped(helpers.coded("v11+3"), typed[0]),
-      :left_out(helpers.coded("h12+2")),
-      :repeated(typed[2]),
-      :stray(typed[4]),
-    ]
+  expect Comparison.new(plays, typed).slips.map(slip => slip.kind) == [
+    :too_late(typed[3]),
+    :mistyped(helpers.coded("v11+3"), typed[0]),
+    :left_out(helpers.coded("h12+2")),
+    :repeated(typed[2]),
+    :stray(typed[4]),
+  ]
 }
 
 test "all that lacks credit is in exactly one slip" (
@@ -107,8 +104,7 @@ test "all that lacks credit is in exactly one slip" (
   typed: [(Sample, Time)],
 ) {
   (plays, book) = (helpers.sample_plays(samples), helpers.sample_book(typed))
-  credits = credit.match_up(plays, book.entries)
-  slips = find(plays, book.entries, credits)
+  Comparison { credits, slips } = Comparison.new(plays, book.entries)
   for at, play in plays {
     missed = slips.filter(slip => slip.play == at).filter_map(slip => slip.missed())
     expect missed == if play.event is some(event) and not credits.has(at) { [event] } else { [] }
@@ -133,7 +129,7 @@ test "with one entry for each play, in order, each wrong code leads to its own p
 ) {
   for sitting in scorer.sittings(seed, samples, kind) {
     (plays, entries) = (sitting.plays, sitting.entries())
-    found = find(plays, entries, credit.match_up(plays, entries))
+    found = Comparison.new(plays, entries).slips
     for meant in sitting.checked {
       happened = plays[meant.play].event
       here =

@@ -1,4 +1,5 @@
-// Compares the finished log with the true game.
+// What she's told after the game: each play's mark, the totals that she has wrong, and her drift.
+import ./comparison { Comparison }
 import ./court
 import ./credit
 import ./game { Play }
@@ -74,8 +75,7 @@ pub fn Review.new(plays: [Play], book: Scorebook) -> Review {
     if slip.kind is :too_late(entry) { entry.at - slip.play > 3 }
   }
 
-  credits = credit.match_up(plays, book.entries)
-  found = slips.find(plays, book.entries, credits)
+  Comparison { credits, slips: found } = Comparison.new(plays, book.entries)
   proof none_is_recent(plays, book.entries, credits, found)
   Review {
     marks: marks(plays, book, credits),

@@ -1,15 +1,9 @@
-// Turns what wasn't credited, and each miscounted offensive rebound, into slips. Each is tied to
-// the play responsible.
-import ./blame
-import ./credit { is_sound }
+// What a slip is, and the terms that the claims about slips use.
 import ./event { Event }
-import ./game { Play, events_of }
-import ./links
-import ./miscounts { Miscount }
-import ./pairing
-import ./rebounds { decides_miss }
+import ./game { Play }
+import ./roster { Player }
 import ./scorebook { Entry }
-import ./stats { Cell, total_of }
+import ./stats { Cell }
 
 // A mistake of hers, and the play that it leads to.
 pub data Slip {
@@ -57,92 +51,15 @@ pub fn Slip.effect(self, cell: Cell) -> Int {
   cell.amount_if_any(@entry()?.event) - cell.amount_if_any(@missed())
 }
 
-// The slips, in the order of the game.
-pub fn find(plays: [Play], entries: [Entry], credits: [Size?]) -> List<Slip> {
-  proved require is_sound(plays, entries, credits)
+// Where a rebound is among the plays, among her entries, or both.
+pub type Source = missed(play: Size) | stray(index: Size) | linked(play: Size, index: Size)
 
-  // She's never blamed for missing a play that she has credit for, or one that didn't happen.
-  claim every slip in result { is_fair(slip, plays, credits) }
+// A rebound that's offensive in just one of her log and the game. It's extra if that's her log.
+pub data Miscount { rebounder: Player, is_extra: Bool, source: Source }
 
-  // Each play that has no credit is in just one slip, even a substitution, which moves no total.
-  claim every play in 0..plays.size {
-    times_missed(result, play) == if is_owed(plays, credits, play) { 1 } else { 0 }
-  }
-
-  claim plays_missed(result) == plays_owed(plays, credits)
-
-  // So is each entry that has none, and no slip holds any other entry.
-  claim every entry: Entry {
-    times_blamed(result, entry) == times_uncredited(entries, credits, entry)
-  }
-
-  claim every slip in result { is_placed(slip, plays) }
-  claim every later in 1..result.size { result[later - 1].play <= result[later].play }
-
-  // The slips account for all that her totals are off by.
-  claim every cell: Cell {
-    result.sum(slip => slip.effect(cell)) == gap(plays, entries, cell)
-  }
-
-  var slips = pairing.find(plays, entries, credits)
-  add_miscounts(edit slips, plays, entries, credits)
-  slips.sort_by(slip => slip.play)
-  slips
-}
-
-// Each miscount goes to the slip behind it, or else gets one of its own on the rebound's play.
-fn add_miscounts(edit slips: List<Slip>, plays: [Play], entries: [Entry], credits: [Size?]) {
-  proved require is_sound(plays, entries, credits)
-  proved require every slip in slips { is_fair(slip, plays, credits) and is_placed(slip, plays) }
-  proved require every cell: Cell {
-    slips.sum(slip => slip.effect(cell))
-      == entries.sum(entry => cell.amount(entry.event))
-        - plays.sum(play => cell.amount_if_any(play.event))
-  }
-
-  claim every cell: Cell {
-    slips.sum(slip => slip.effect(cell)) == gap(plays, entries, cell)
-  } by {
-    game.events_add_up(plays, cell)
-  }
-
-  claim every play: Int { times_missed(slips, play) == times_missed(old slips, play) }
-  claim every entry: Entry { times_blamed(slips, entry) == times_blamed(old slips, entry) }
-  claim plays_missed(slips) == plays_missed(old slips)
-  claim every slip in slips { is_fair(slip, plays, credits) and is_placed(slip, plays) }
-
-  linked = links.find(plays, entries, credits, slips)
-  all = miscounts.find(plays, entries, linked)
-  slips_by_entry = blame.index_by_entry(slips)
-  for done, miscount in all {
-    invariant every cell: Cell {
-      slips.sum(slip => slip.effect(cell))
-        == (old slips).sum(slip => slip.effect(cell))
-          + if cell.stat is :offensive_rebounds {
-            all[..done].sum(each => each.effect(cell.player))
-          } else {
-            0
-          }
-    }
-
-    found = blame.Evidence {
-      plays,
-      entries,
-      credits,
-      links: linked,
-      slips,
-      slips_by_entry,
-    }.culprit(miscount.source)
-
-    if found is some(at) {
-      slips[at].miscounts.push(miscount)
-    } else {
-      :linked(play, index) = miscount.source else panic("all that has no credit is in a slip")
-      follows = entries[..index].last_where(entry => decides_miss(entry.event))?.event
-      kind = Kind.out_of_order(follows, miscount.is_extra)
-      slips.push(Slip { play, kind, miscounts: [miscount] })
-    }
-  }
+// How far this moves a player's offensive rebounds from the true number.
+pub fn Miscount.effect(self, player: Player) -> Int {
+  if player != @rebounder { 0 } else if @is_extra { 1 } else { -1 }
 }
 
 pub spec fn is_fair(slip: Slip, plays: [Play], credits: [Size?]) -> Bool {
@@ -190,7 +107,11 @@ pub spec fn is_placed(slip: Slip, plays: [Play]) -> Bool {
 
 // A slip of order leads to the rebound that's miscounted.
 spec fn is_of_order(slip: Slip, plays: [Play]) -> Bool {
-  slip.miscounts.size > 0 and miscounts.is_rebound_by(plays, slip.play, slip.miscounts[0].rebounder)
+  slip.miscounts.size > 0 and is_rebound_by(plays, slip.play, slip.miscounts[0].rebounder)
+}
+
+pub spec fn is_rebound_by(plays: [Play], play: Int, player: Player) -> Bool {
+  0 <= play < plays.size and plays[play].event == Event { player, action: :rebounds }
 }
 
 // The entry came within three lines of the missed play, or within 12 if it's the very same event.
@@ -200,9 +121,4 @@ pub spec fn is_near(slip: Slip) -> Bool {
     :mistyped(missed, entry) => missed != entry.event and 0 <= entry.at - slip.play <= 3
     else => false
   }
-}
-
-// How far one of her totals is from the true one.
-spec fn gap(plays: [Play], entries: [Entry], cell: Cell) -> Int {
-  total_of(entries.map(entry => entry.event), cell) - total_of(events_of(plays), cell)
 }
