@@ -9,8 +9,13 @@
 //
 // So "which play is this entry for?" has two answers. Credits say what she has earned, and links
 // say what she meant, which differs only if she was too late.
+//
+// Both answers are chosen with the help of `order`'s readings, which are the plays that would keep
+// her log in order. It's read twice. The first two steps share the readings that take credit as
+// given. The third ignores credit, since an entry that's too late for its own play may have credit
+// for a like one.
 import ./blame
-import ./credit { Credits }
+import ./credit { Credits, Matching }
 import ./game { Play, events_of }
 import ./links
 import ./miscounts
@@ -27,7 +32,7 @@ pub data Comparison { credits: Credits, slips: List<Slip> }
 
 pub fn Comparison.new(plays: [Play], entries: [Entry]) -> Comparison {
   proved require is_in_order(entries)
-  claim result.credits == credit.match_up(plays, entries)
+  claim result.credits == credit.match_up(plays, entries).credits
 
   // She's never blamed for missing a play that she has credit for, or one that didn't happen.
   claim every slip in result.slips { is_fair(slip, plays, result.credits) }
@@ -56,8 +61,8 @@ pub fn Comparison.new(plays: [Play], entries: [Entry]) -> Comparison {
     game.events_add_up(plays, cell)
   }
 
-  credits = credit.match_up(plays, entries)
-  var found = pairing.find(plays, entries, credits)
+  Matching { credits, readings } = credit.match_up(plays, entries)
+  var found = pairing.find(plays, entries, credits, readings)
   linked = links.find(plays, entries, credits, found)
   miscounted = miscounts.find(plays, entries, linked)
   blame.hand_out(edit found, miscounted, plays, entries, credits, linked)

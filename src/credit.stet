@@ -7,22 +7,21 @@ import ./scorebook { Entry, is_in_order }
 // For each entry, the position of the play that it has claimed.
 pub type Credits = List<Size?>
 
-pub fn match_up(plays: [Play], entries: [Entry]) -> Credits {
+// The credits, and the readings of her order that chose between like plays.
+pub data Matching { credits: Credits, readings: Readings }
+
+pub fn match_up(plays: [Play], entries: [Entry]) -> Matching {
   proved require is_in_order(entries)
-  claim is_sound(plays, entries, result)
-  claim is_complete(plays, entries, result)
-  claim is_first_come(plays, entries, result)
-  spec readings = order.readings_given_credit(plays, entries, claim_oldest(plays, entries))
-  claim is_newest_in_order(plays, entries, readings, result)
+  claim is_sound(plays, entries, result.credits)
+  claim is_complete(plays, entries, result.credits)
+  claim is_first_come(plays, entries, result.credits)
+  spec allowed = order.readings_given_credit(plays, entries, claim_oldest(plays, entries))
+  claim is_newest_in_order(plays, entries, allowed, result.credits)
 
   var credits = claim_oldest(plays, entries)
-  prefer_likeliest(
-    plays,
-    entries,
-    order.readings_given_credit(plays, entries, credits),
-    edit credits,
-  )
-  credits
+  readings = order.readings_given_credit(plays, entries, credits)
+  prefer_likeliest(plays, entries, readings, edit credits)
+  Matching { credits, readings }
 }
 
 // Each entry takes the oldest play that it can. That one is the first to go out of reach, so a

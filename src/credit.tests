@@ -4,7 +4,7 @@ import ./helpers { Sample, Time, book_of, plays_of }
 import ./scorer
 
 fn credits_for(plays: Str, typed: Str) -> Credits {
-  match_up(plays_of(plays), book_of(typed).entries)
+  match_up(plays_of(plays), book_of(typed).entries).credits
 }
 
 test "an entry earns credit up to three lines late, and never early" {
@@ -75,7 +75,7 @@ test "no way of sharing out the plays gives more credit than she gets" (
   typed: [(Sample, Time); 7],
 ) {
   (plays, book) = (helpers.sample_plays(samples), helpers.sample_book(typed))
-  expect match_up(plays, book.entries).count(credit => credit is not none)
+  expect match_up(plays, book.entries).credits.count(credit => credit is not none)
     == most_credit(plays, book.entries, [])
 }
 
@@ -85,7 +85,7 @@ test "with one entry for each play, in order, each right code has credit for its
   kind: BookKind,
 ) {
   for sitting in scorer.sittings(seed, samples, kind) {
-    credits = match_up(sitting.plays, sitting.entries())
+    credits = match_up(sitting.plays, sitting.entries()).credits
     for index, meant in sitting.log {
       if not sitting.checked.has(meant) { continue }
       is_right = sitting.plays[meant.play].event == meant.entry.event
@@ -111,5 +111,5 @@ test "if she only leaves plays out, her entries have the latest plays that keep 
     latest.push(end)
   }
 
-  expect match_up(plays, entries) == latest.reversed()
+  expect match_up(plays, entries).credits == latest.reversed()
 }

@@ -81,7 +81,7 @@ test "the one play that she missed, added on its own line, leaves no warning and
 
     entries = drill.book.entries
     for index in 0..entries.size { expect court.warning(drill.book, index) is none }
-    expect credit.match_up(game.plays, entries).count(earned => earned is not none)
+    expect credit.match_up(game.plays, entries).credits.count(earned => earned is not none)
       == game.plays.count(each => each.event is not none)
   }
 }

@@ -1,11 +1,11 @@
-import ./credit
+import ./credit { Matching }
 import ./helpers { book_of, home, plays_of }
 import ./pairing
 
 fn miscounts_for(game: Str, typed: Str) -> List<Miscount> {
   (plays, book) = (plays_of(game), book_of(typed))
-  credits = credit.match_up(plays, book.entries)
-  paired = pairing.find(plays, book.entries, credits)
+  Matching { credits, readings } = credit.match_up(plays, book.entries)
+  paired = pairing.find(plays, book.entries, credits, readings)
   find(plays, book.entries, linking.find(plays, book.entries, credits, paired))
 }
 

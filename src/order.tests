@@ -3,7 +3,7 @@ import ./helpers { Sample, Time, book_of, plays_of }
 
 fn readings_for(game: Str, typed: Str) -> Readings {
   (plays, book) = (plays_of(game), book_of(typed))
-  readings_given_credit(plays, book.entries, credit.match_up(plays, book.entries))
+  readings_given_credit(plays, book.entries, credit.match_up(plays, book.entries).credits)
 }
 
 test "an entry has each play that its neighbors allow, latest first" {
@@ -42,7 +42,7 @@ test "each entry has just the plays that trying every reading finds" (
   typed: [(Sample, Time); 5],
 ) {
   (plays, entries) = (helpers.sample_plays(samples), helpers.sample_book(typed).entries)
-  credits = credit.match_up(plays, entries)
+  credits = credit.match_up(plays, entries).credits
   all = all_readings(pairs_given_credit(plays, entries, credits), [])
   most = all.map(reading => reading.sum(pair => pair.worth)).max()
   best = all.filter(reading => reading.sum(pair => pair.worth) == most).flat_map(each => each)
@@ -50,4 +50,13 @@ test "each entry has just the plays that trying every reading finds" (
     expected = Set.of(best.filter(pair => pair.index == index).map(pair => pair.play))
     expect found == expected.keys().sorted().reversed()
   }
+}
+
+test "choosing between like plays leaves the readings as they were" (
+  samples: [Sample?; 10],
+  typed: [(Sample, Time)],
+) {
+  (plays, entries) = (helpers.sample_plays(samples), helpers.sample_book(typed).entries)
+  matching = credit.match_up(plays, entries)
+  expect matching.readings == readings_given_credit(plays, entries, matching.credits)
 }

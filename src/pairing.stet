@@ -4,7 +4,7 @@ import ./credit { is_sound }
 import ./event { Likeness, likeness }
 import ./game { Play }
 import ./lateness { grace, memory }
-import ./order
+import ./order { Readings }
 import ./scorebook { Entry }
 import ./slips {
   Slip, is_fair, is_near, is_owed, is_placed, plays_missed, plays_owed, times_blamed, times_missed,
@@ -13,7 +13,7 @@ import ./slips {
 import ./stats { Cell }
 
 // These slips have no miscounts yet, so they account for every total but offensive rebounds.
-pub fn find(plays: [Play], entries: [Entry], credits: [Size?]) -> List<Slip> {
+pub fn find(plays: [Play], entries: [Entry], credits: [Size?], readings: Readings) -> List<Slip> {
   proved require is_sound(plays, entries, credits)
   claim every slip in result { is_fair(slip, plays, credits) and is_placed(slip, plays) }
   claim every play in 0..plays.size {
@@ -32,7 +32,7 @@ pub fn find(plays: [Play], entries: [Entry], credits: [Size?]) -> List<Slip> {
   }
 
   var (slips, unpaired) = leftovers(plays, entries, credits)
-  unpaired = pair_up(edit slips, unpaired, pooled_readings(plays, entries, credits))
+  unpaired = pair_up(edit slips, unpaired, pool(readings, entries, credits))
   add_unpaired(edit slips, unpaired, plays)
   slips
 }
@@ -99,9 +99,9 @@ fn leftovers(plays: [Play], entries: [Entry], credits: [Size?]) -> (List<Slip>, 
 }
 
 // The readings of the entries that have no credit. Those that are just the same pool theirs.
-fn pooled_readings(plays: [Play], entries: [Entry], credits: [Size?]) -> Map<Entry, List<Size>> {
+fn pool(readings: Readings, entries: [Entry], credits: [Size?]) -> Map<Entry, List<Size>> {
   var pooled = Map<Entry, List<Size>>()
-  for index, meant in order.readings_given_credit(plays, entries, credits) {
+  for index, meant in readings {
     if credits[index] is not none { continue }
     for play in meant { pooled.get_or_insert(entries[index], []).push_unique(play) }
   }

@@ -42,7 +42,7 @@ pub fn Review.new(plays: [Play], book: Scorebook) -> Review {
   }
 
   claim every slip in result.slips {
-    slips.is_fair(slip, plays, credit.match_up(plays, book.entries))
+    slips.is_fair(slip, plays, credit.match_up(plays, book.entries).credits)
   }
 
   // No cause is left out, not even two that cancel each other.
@@ -51,7 +51,7 @@ pub fn Review.new(plays: [Play], book: Scorebook) -> Review {
   }
 
   // What has credit is marked and counted, and all the rest is in the slips, once each.
-  spec earned = credit.match_up(plays, book.entries)
+  spec earned = credit.match_up(plays, book.entries).credits
   claim are_marks_of(result.marks, plays, book.entries, earned)
   claim every mark: Mark {
     result.count(mark) == times_earned(book.entries, earned, mark)
