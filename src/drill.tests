@@ -1,4 +1,4 @@
-import ./credit
+import ./compare/credit
 import ./event { BookKind }
 import ./helpers { coded, game_of }
 import ./scorer

@@ -1,11 +1,11 @@
 // What she's told after the game: each play's mark, the totals that she has wrong, and her drift.
-import ./comparison { Comparison }
+import ./compare/comparison { Comparison }
+import ./compare/credit
+import ./compare/slips { Slip }
 import ./court
-import ./credit
 import ./game { Play }
 import ./roster { Team }
 import ./scorebook { Entry, Scorebook }
-import ./slips { Slip }
 import ./stats { Cell }
 
 // A total that she has wrong, and the slips that moved it.

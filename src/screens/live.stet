@@ -3,9 +3,9 @@ import extra/term_ui as ui
 import extra/tui { Run }
 import ../app { App }
 import ../code
+import ../compare/lateness
 import ../court
 import ../drill { Drill }
-import ../lateness
 import ./box_score
 import ./desk
 import ./look { line, run }

@@ -3,11 +3,11 @@ import extra/term_ui as ui
 import extra/tui { Run }
 import ../app { App, Page }
 import ../code
+import ../compare/slips { Slip }
 import ../drill { Drill }
 import ../review { Difference, Mark, Review }
 import ../roster { Roster }
 import ../scorebook { Entry }
-import ../slips { Slip }
 import ./box_score
 import ./look { line, run }
 

@@ -2,9 +2,9 @@
 import extra/term_ui as ui
 import ../app { App }
 import ../code
+import ../compare/lateness
 import ../drill { Pace }
 import ../event { Action, BookKind, Event }
-import ../lateness
 import ../roster { Player, Roster, Team }
 import ./look { line, run }
 

@@ -1,8 +1,8 @@
-import ./code
+import ../code
+import ../event { BookKind, Event }
+import ../helpers { Sample, Time, book_of, plays_of, sample_teams }
+import ../scorer
 import ./comparison { Comparison }
-import ./event { BookKind, Event }
-import ./helpers { Sample, Time, book_of, plays_of, sample_teams }
-import ./scorer
 
 fn written(event: Event?) -> Text {
   if event is some(known) { code.write(sample_teams(), known) } else { "." }

@@ -1,5 +1,5 @@
+import ../helpers { book_of, home, plays_of }
 import ./credit { Matching }
-import ./helpers { book_of, home, plays_of }
 import ./pairing
 
 fn miscounts_for(game: Str, typed: Str) -> List<Miscount> {

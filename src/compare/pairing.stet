@@ -1,16 +1,16 @@
 // Turns the plays and the entries that have no credit into slips, pairing those that seem to go
 // together.
+import ../event { Likeness, likeness }
+import ../game { Play }
+import ../scorebook { Entry }
+import ../stats { Cell }
 import ./credit { is_sound }
-import ./event { Likeness, likeness }
-import ./game { Play }
 import ./lateness { grace, memory }
 import ./order { Readings }
-import ./scorebook { Entry }
 import ./slips {
   Slip, is_fair, is_near, is_owed, is_placed, plays_missed, plays_owed, times_blamed, times_missed,
   times_uncredited,
 }
-import ./stats { Cell }
 
 // These slips have no miscounts yet, so they account for every total but offensive rebounds.
 pub fn find(plays: [Play], entries: [Entry], credits: [Size?], readings: Readings) -> List<Slip> {

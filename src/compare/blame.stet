@@ -1,14 +1,14 @@
 // Picks the slip that put an offensive rebound wrong.
-import ./game { Play }
+import ../game { Play }
+import ../rebounds { decides_miss }
+import ../scorebook { Entry }
+import ../stats { Cell }
 import ./lateness { grace }
 import ./links { Links }
 import ./miscounts { is_at_rebound }
-import ./rebounds { decides_miss }
-import ./scorebook { Entry }
 import ./slips {
   Miscount, Slip, Source, is_fair, is_placed, plays_missed, times_blamed, times_missed,
 }
-import ./stats { Cell }
 
 // Each miscount goes to the slip behind it, or else gets one of its own on the rebound's play.
 pub fn hand_out(

@@ -4,10 +4,10 @@
 // any entry or play, so one slip doesn't put the rest of the game out of step. The best readings
 // place the most right codes, then the most wrong codes that were in time, and then the most
 // others.
-import ./event { Event, likeness }
-import ./game { Play }
+import ../event { Event, likeness }
+import ../game { Play }
+import ../scorebook { Entry }
 import ./lateness { grace, memory }
-import ./scorebook { Entry }
 
 // For each entry, the plays that it has in any of the best readings, latest first. There are
 // several if her order can't tell, and none if the entry is extra or out of order.

@@ -1,8 +1,8 @@
 // Decides which play, if any, each entry is credited with.
-import ./game { Play }
+import ../game { Play }
+import ../scorebook { Entry, is_in_order }
 import ./lateness { grace }
 import ./order { Readings }
-import ./scorebook { Entry, is_in_order }
 
 // For each entry, the position of the play that it has claimed.
 pub type Credits = List<Size?>

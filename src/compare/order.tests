@@ -1,5 +1,5 @@
+import ../helpers { Sample, Time, book_of, plays_of }
 import ./credit
-import ./helpers { Sample, Time, book_of, plays_of }
 
 fn readings_for(game: Str, typed: Str) -> Readings {
   (plays, book) = (plays_of(game), book_of(typed))

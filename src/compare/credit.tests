@@ -1,7 +1,7 @@
 import random
-import ./event { BookKind }
-import ./helpers { Sample, Time, book_of, plays_of }
-import ./scorer
+import ../event { BookKind }
+import ../helpers { Sample, Time, book_of, plays_of }
+import ../scorer
 
 fn credits_for(plays: Str, typed: Str) -> Credits {
   match_up(plays_of(plays), book_of(typed).entries).credits

@@ -1,4 +1,4 @@
-import ./helpers { offensive_differences }
+import ../helpers { offensive_differences }
 
 test "a rebound that's up to 12 lines late, even out of order, leads to the miss that she lost" {
   game = ". h11-2 h10r v10f" + " .".repeat(12)

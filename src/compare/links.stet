@@ -1,10 +1,10 @@
 // Decides which play each entry that has the right code stands for, even if it came too late for
 // credit. Being late moves no total, so offensive rebounds are compared by this, and not by credit.
+import ../game { Play }
+import ../scorebook { Entry }
 import ./credit { is_sound }
-import ./game { Play }
 import ./lateness { grace }
 import ./order
-import ./scorebook { Entry }
 import ./slips { Slip, is_fair }
 
 // For each entry, its play. These are just the credits, unless an entry came too late. Every entry

@@ -1,9 +1,9 @@
 // What a slip is, and the terms that the claims about slips use.
-import ./event { Event }
-import ./game { Play }
-import ./roster { Player }
-import ./scorebook { Entry }
-import ./stats { Cell }
+import ../event { Event }
+import ../game { Play }
+import ../roster { Player }
+import ../scorebook { Entry }
+import ../stats { Cell }
 
 // A mistake of hers, and the play that it leads to.
 pub data Slip {

@@ -1,9 +1,9 @@
 import random
+import ../event { BookKind, Event }
+import ../helpers { book_of, home, offensive_by_hand, offensive_differences, plays_of }
+import ../review { Review }
+import ../scorer
 import ./comparison { Comparison }
-import ./event { BookKind, Event }
-import ./helpers { book_of, home, offensive_by_hand, offensive_differences, plays_of }
-import ./review { Review }
-import ./scorer
 
 test "an offensive rebound with no credit leads to its own play" {
   game = "h11-2 h10r . . . ."

@@ -14,18 +14,18 @@
 // her log in order. It's read twice. The first two steps share the readings that take credit as
 // given. The third ignores credit, since an entry that's too late for its own play may have credit
 // for a like one.
+import ../game { Play, events_of }
+import ../scorebook { Entry, is_in_order }
+import ../stats { Cell, total_of }
 import ./blame
 import ./credit { Credits, Matching }
-import ./game { Play, events_of }
 import ./links
 import ./miscounts
 import ./pairing
-import ./scorebook { Entry, is_in_order }
 import ./slips {
   Slip, is_fair, is_owed, is_placed, plays_missed, plays_owed, times_blamed, times_missed,
   times_uncredited,
 }
-import ./stats { Cell, total_of }
 
 // The slips are in the order of the game.
 pub data Comparison { credits: Credits, slips: List<Slip> }

@@ -1,11 +1,11 @@
 // Finds the offensive rebounds that only her log has, or only the game. Credit doesn't settle that,
 // since whether a rebound is offensive depends on what comes before it.
-import ./event { Event }
-import ./game { Play, events_of }
+import ../event { Event }
+import ../game { Play, events_of }
+import ../rebounds { own_misses_rebounded }
+import ../roster { Player }
+import ../scorebook { Entry }
 import ./links as linking { Links, are_links }
-import ./rebounds { own_misses_rebounded }
-import ./roster { Player }
-import ./scorebook { Entry }
 import ./slips { Miscount, Source, is_rebound_by }
 
 pub fn find(plays: [Play], entries: [Entry], links: Links) -> List<Miscount> {
