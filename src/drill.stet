@@ -93,13 +93,6 @@ pub fn Drill.scoreboard(self, team: Team) -> Int {
   review.true_score(@game.plays[..@now + 1], team)
 }
 
-// What really happened in a play. Only the review may say.
-pub fn Drill.true_event(self, at: Size) -> Event? {
-  require @phase is :finished(_), at <= @now
-
-  @game.plays[at].event
-}
-
 pub fn Drill.switch_book(edit self) {
   require @phase is :before_game
   claim @book == old @book

@@ -10,8 +10,6 @@ import ./desk
 import ./look { line, run }
 
 pub fn show(edit app: App, window_width: Size) {
-  claim Drill.true_event never called
-
   rows = app.rows()
   desk.header(app.drill, "Break after Q{app.drill.latest().quarter}", scoreboard(app.drill))
   title = "Correct your log ({app.warned_rows().size.with_noun("warning", "warnings")})"

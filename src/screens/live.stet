@@ -13,7 +13,6 @@ import ./look { line, run }
 const tick = 100ms
 
 pub fn show(edit app: App, window_width: Size) {
-  claim Drill.true_event never called
   claim Drill.scoreboard never called
 
   desk.header(app.drill, app.drill.latest().time())
