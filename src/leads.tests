@@ -1,6 +1,6 @@
 // Where the review leads, in whole runs of one untimed quarter. Here line 1 is the tip.
 import ./code
-import ./driver { Rig, at_break, codes_told, down, escape, panel_rows, right }
+import ./driver { Rig, at_break, at_tip, codes_told, down, escape, panel_rows, right }
 import ./game { Game }
 
 // All that the review shows at 80 columns.
@@ -43,6 +43,30 @@ fn reviewed(take rig: Rig) -> Shown {
 }
 
 fn Shown.line(self, line: Int) -> Text { @lines[line - 1] }
+
+test "the first drill in README.md runs as it's shown there" {
+  var rig = at_tip(7)
+  for (sentence, typed) in [
+    ("A three from Varga (visitor 34) rattles in and out.", "v34-3"),
+    ("The rebound falls to Varga (visitor 34).", "v34r"),
+    ("Nothing but net for Eriksen (visitor 14), a three-pointer.", "v14+2"),
+    ("Silva (home 13) banks in a short jumper for two.", "h13+2"),
+    ("Silva (home 13) is whistled for a foul.", "h13f"),
+    ("Baptiste (home 42) comes on for Silva (home 13).", "h13s42"),
+  ] {
+    expect rig.press("\t{typed}\r").contains("▶ {sentence}")
+  }
+
+  rest = "v10-2 h25r v43f h12-1 h12-1 h14r h14-2 v43r v4-2 v34r "
+    + "v43+2 h25-2 h3r h12-3 v34r v10+3 h14+2 v10-3 h14r"
+  for typed in rest.words() { _ = rig.press("\t{typed}\r") }
+  expect rig.press("\t\to").contains("24 of 25 plays credited, 5 differences in the totals")
+  expect panel_rows(rig.press(right))[..3] == [
+    "Eriksen (visitor 14), points: you have 2, and it was 3",
+    " -1 Q1 6:43 Nothing but net for Eriksen (visitor 14), a three-pointer.",
+    "            You logged v14+2, and it was v14+3.",
+  ]
+}
 
 test "a wrong code soon after a like play leads to its own play alone" {
   shown = reviewed(at_break(28, [(4, "v30+2")], lag: 2))
