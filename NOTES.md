@@ -31,7 +31,7 @@ These are the ones that neither SPEC.md nor README.md gives.
 ### Warnings
 - A flagged entry counts like any other: in her totals, for credit, and as what the next entries follow. So a pair of free throws with no foul draws one warning, and a player is on court or not by the last substitution that names them, even a flagged one.
 - Warnings are worked out again after each correction.
-- An entry that lacks its play is told "you have no missed shot to rebound", "you have no foul for this free throw", "you have no teammate's basket for this assist", "you have no opponent's miss for this block" or "you have no opponent's turnover for this steal". On the bench and fouled out come first.
+- An entry that lacks its play is told "you have no missed shot to rebound", "you have no foul for this free throw", "you have no teammate's basket for this assist", "you have no opponent's miss for this block" or "you have no opponent's turnover for this steal".
 
 ### Breaks
 - A break shows all the narration so far, so she can correct any earlier quarter.

@@ -77,7 +77,7 @@ Type it on its own line, even if you were running behind. It goes under that lin
 ## Offensive rebounds
 The REB column gives a player's offensive rebounds and then all rebounds, as a newspaper does. So `2-5` is five rebounds, two of them offensive.
 
-There's no code to type. A rebound is offensive if the latest missed two, three or free throw before it in your log is by the rebounder's own team, with no made shot, rebound or turnover since. So a rebound that has credit can still be miscounted, if you left out its miss, got the miss wrong or logged something else between them. The review then leads to that slip. It also leads to a miss that you left out or got wrong if you typed the rebound up to 12 lines late, though the rebound earns no credit, and the [limit](#limits) on like plays applies. If your entries are only in a different order from the plays, it leads to the rebound, and names the shot, rebound or turnover that it follows in your log.
+There's no code to type. A rebound is offensive if the latest missed two, three or free throw before it in your log is by the rebounder's own team, with no made shot, rebound or turnover since. So a rebound that has credit can still be miscounted, if you left out its miss, got the miss wrong or logged something else between them. The review then leads to that slip. It also leads to a miss that you left out or got wrong if you typed the rebound up to 12 lines late, though the rebound earns no credit. When you're that late, it may lead to an earlier miss with the same code, as [Limits](#limits) explains. If your entries are only in a different order from the plays, it leads to the rebound, and names the shot, rebound or turnover that it follows in your log.
 
 ## The full book
 The basic book is the default. Choose the full one with `--book full`, or with Left and Right on the first screen. It has four more codes, and a total for each:
@@ -121,7 +121,6 @@ The review goes by the order of your log, wrong codes included. Of two like play
 - Being on the bench comes before any other reason. For a free throw, an assist, a block or a steal, five fouls come next.
 - An added entry takes the earliest of the allowed places that leave the fewest warnings, going only by your log, the line and the code.
 - It leaves no warning if your log is in order, is at most three lines late, and would be a possible game with that play.
-- During play, the screen never asks for the true score.
 
 **Credit**
 - An entry has credit only for the very same play, from up to three lines earlier. No play is credited twice.
@@ -139,6 +138,7 @@ The review goes by the order of your log, wrong codes included. Of two like play
 
 **The game**
 - Every invented game has a winner, and no play that would draw a warning. A log of just its plays, in order, has no warning and no wrong total.
+- During play, the screen never asks for the true score.
 - The two books have the same teams and score, and the basic game needs none of the full book's codes.
 - Without its assists, blocks and steals, the full game has the basic game's lines, in the same order and at the same times. Only its turnovers are told differently.
 
